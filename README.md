@@ -1,0 +1,2 @@
+# geomask
+A Stet package that blurs sensitive places on a map, as SPEC.md describes.
