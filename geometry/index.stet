@@ -1,0 +1,129 @@
+// Finds the items that are near a place, without looking at all of them.
+
+import ./plane { Bounds, nowhere }
+
+const leaf_size = 8
+
+pub trait Bounded: Plain { bounds(self) -> Bounds uses nothing }
+
+// A tree of rectangles over a list. It keeps the list's order, and is quick if items that are close
+// in the list are close on the map.
+pub type Index<T: Bounded> { pub readonly items: List<T>, root: Node }
+  claim @root.start == 0 and @root.end == @items.size and is_sound(@root, @items)
+
+// A node stands for items[start..end].
+type Node { start: Size, end: Size, bounds: Bounds, below: Below }
+type Below = leaf | halves(Node, Node)
+
+spec fn is_sound<T: Bounded>(node: Node, items: [T]) -> Bool {
+  node.start <= node.end <= items.size
+    and (every i in node.start..node.end { node.bounds.encloses(items[i].bounds()) })
+    and match node.below {
+      :leaf => true
+      :halves(first, second) => first.start == node.start
+        and first.end == second.start
+        and second.end == node.end
+        and is_sound(first, items)
+        and is_sound(second, items)
+    }
+}
+
+pub fn Index.new(take items: List<T>) -> Index<T> {
+  claim identical(result.items, old items)
+
+  root = build(items, 0, items.size)
+  Index { items, root }
+}
+
+fn build<T: Bounded>(items: [T], start: Size, end: Size) -> Node {
+  proved require start <= end <= items.size
+  claim result.start == start and result.end == end and is_sound(result, items)
+  decreases end - start
+
+  if end - start <= leaf_size {
+    var bounds = nowhere
+    for at in start..end {
+      invariant every i in start..at { bounds.encloses(items[i].bounds()) }
+
+      bounds = bounds.union(items[at].bounds())
+    }
+
+    return Node { start, end, bounds, below: :leaf }
+  }
+
+  middle = (start + end) / 2
+  first = build(items, start, middle)
+  second = build(items, middle, end)
+  Node { start, end, bounds: first.bounds.union(second.bounds), below: :halves(first, second) }
+}
+
+// A rectangle around all of the items.
+pub fn Index.extent(self) -> Bounds {
+  claim every item in @items { result.encloses(item.bounds()) }
+
+  @root.bounds
+}
+
+// The items whose bounds overlap `window`, in their order.
+pub fn Index.near(self, window: Bounds) -> List<T> {
+  claim identical(result, @items.filter(item => item.bounds().overlaps(window)))
+
+  var found = List<T>()
+  collect(@root, @items, window, edit found)
+  found
+}
+
+fn collect<T: Bounded>(node: Node, items: [T], window: Bounds, edit found: List<T>) {
+  proved require is_sound(node, items)
+  claim identical(
+    found,
+    old found + items[node.start..node.end].filter(item => item.bounds().overlaps(window)),
+  )
+
+  if not node.bounds.overlaps(window) { return }
+  match node.below {
+    :leaf => for item in items[node.start..node.end] {
+      if item.bounds().overlaps(window) { found.push(item) }
+    }
+    :halves(first, second) => {
+      collect(first, items, window, edit found)
+      collect(second, items, window, edit found)
+    }
+  }
+}
+
+// An index holds one of these in place of something large, such as a polygon. `at` is that thing's
+// position in a list of the caller's.
+pub data Slot { box: Bounds, at: Size }
+
+pub Slot is Bounded {
+  fn bounds(self) -> Bounds { @box }
+}
+
+// Finds which of a list's rectangles are near a place, whatever order they're in.
+pub type Finder { pub readonly boxes: List<Bounds>, slots: Index<Slot> }
+  claim every slot in @slots.items { slot.at < @boxes.size and slot.box == @boxes[slot.at] }
+  claim every at, box in @boxes { @slots.items.has(Slot { box, at }) }
+
+pub fn Finder.new(boxes: [Bounds]) -> Finder {
+  claim result.boxes == boxes
+
+  var slots = List.filled_by(boxes.size, at => Slot { box: boxes[at], at })
+  slots.sort_by_int(slot => slot.box.middle().curve_order())
+  Finder { boxes, slots: Index(slots) }
+}
+
+// A rectangle around all of the rectangles.
+pub fn Finder.extent(self) -> Bounds {
+  claim every box in @boxes { result.encloses(box) }
+
+  @slots.extent()
+}
+
+// The positions of the rectangles that overlap `window`, in no particular order.
+pub fn Finder.near(self, window: Bounds) -> List<Size> {
+  claim every at in result { at < @boxes.size }
+  claim every at, box in @boxes { result.has(at) == box.overlaps(window) }
+
+  @slots.near(window).map(slot => slot.at)
+}

@@ -1,0 +1,92 @@
+// Points and rectangles on a flat map. Coordinates are whole numbers, so nothing here rounds.
+
+// This is about the most for which a squared distance or a cross product still fits in an Int.
+pub const max_coordinate = 1_000_000_000
+
+pub type Coordinate = Int where -max_coordinate <= it <= max_coordinate
+
+// x grows to the east and y to the north, in the same unit.
+pub data Point { x: Coordinate, y: Coordinate }
+
+// Rounds to the nearest point. Returns none if a number is out of range, or is NaN.
+pub fn Point.nearest(x: F64, y: F64) -> Point? {
+  Point {
+    x: try x.round().to_int(-max_coordinate, max_coordinate),
+    y: try y.round().to_int(-max_coordinate, max_coordinate),
+  }
+}
+
+// The square of the distance between two points, as claims speak of it.
+pub spec fn squared_gap(a: Point, b: Point) -> Int {
+  (a.x - b.x) * (a.x - b.x) + (a.y - b.y) * (a.y - b.y)
+}
+
+pub fn Point.squared_distance(self, other: Point) -> Int {
+  claim result == squared_gap(self, other) and result >= 0
+
+  east = other.x - @x
+  north = other.y - @y
+  east * east + north * north
+}
+
+// The point's place along a Hilbert curve. Sorting by it keeps nearby points together.
+pub fn Point.curve_order(self) -> Int {
+  var x = @x + max_coordinate, y = @y + max_coordinate, order = 0
+  for level in reverse 0..31 {
+    east = (x >> level) & 1
+    north = (y >> level) & 1
+    order = (order << 2) | ((3 * east) ^ north)
+    if north == 0 {
+      (x, y) = if east == 1 { (~y, ~x) } else { (y, x) }
+    }
+  }
+
+  order
+}
+
+// A rectangle that includes its sides. It's empty if they're the wrong way round.
+pub data Bounds { west: Coordinate, south: Coordinate, east: Coordinate, north: Coordinate }
+
+pub const nowhere = Bounds {
+  west: max_coordinate,
+  south: max_coordinate,
+  east: -max_coordinate,
+  north: -max_coordinate,
+}
+
+pub fn Bounds.at(point: Point) -> Bounds {
+  Bounds { west: point.x, south: point.y, east: point.x, north: point.y }
+}
+
+// The part of the map that's at most `reach` from `center` along each axis.
+pub fn Bounds.around(center: Point, reach: Size) -> Bounds {
+  Bounds {
+    west: max(center.x - reach, -max_coordinate),
+    south: max(center.y - reach, -max_coordinate),
+    east: min(center.x + reach, max_coordinate),
+    north: min(center.y + reach, max_coordinate),
+  }
+}
+
+pub fn Bounds.has(self, point: Point) -> Bool {
+  @west <= point.x <= @east and @south <= point.y <= @north
+}
+
+pub fn Bounds.overlaps(self, other: Bounds) -> Bool {
+  @west <= other.east and other.west <= @east and @south <= other.north and other.south <= @north
+}
+
+pub spec fn Bounds.encloses(self, other: Bounds) -> Bool {
+  @west <= other.west and other.east <= @east and @south <= other.south and other.north <= @north
+}
+
+pub fn Bounds.union(self, other: Bounds) -> Bounds {
+  Bounds {
+    west: min(@west, other.west),
+    south: min(@south, other.south),
+    east: max(@east, other.east),
+    north: max(@north, other.north),
+  }
+}
+
+pub fn Bounds.middle(self) -> Point { Point { x: (@west + @east) / 2, y: (@south + @north) / 2 } }
