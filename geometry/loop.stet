@@ -1,0 +1,103 @@
+// A closed line with its edges indexed, so that a test of a point looks at only a few of them.
+
+import ./index { Index }
+import ./plane { Bounds, Point, max_coordinate }
+import ./polygon { Edge, Side, edge_at, edges_of, is_on_edge, leftness, passes, side_of_outline }
+
+pub type Loop { pub readonly corners: ProofOnly<List<Point>>, edges: Index<Edge> }
+  claim @edges.items == edges_of(@corners)
+
+pub fn Loop.new(corners: [Point]) -> Loop {
+  claim result.corners == corners
+
+  edges = List.filled_by(corners.size, at => Edge {
+    from: corners[at],
+    to: corners[(at + 1) % corners.size],
+  })
+
+  Loop { corners: proof_only(corners), edges: Index(edges) }
+}
+
+// A rectangle around the line, and so around all that's inside it.
+pub fn Loop.extent(self) -> Bounds {
+  claim every point: Point {
+    result.has(point) or side_of_outline(@corners, point) == :outside
+  }
+
+  extent = @edges.extent()
+  prove every point: Point {
+    extent.has(point) or side_of_outline(@corners, point) == :outside
+  } by {
+    far_point_is_outside(@corners, extent, point)
+  }
+
+  extent
+}
+
+pub fn Loop.side(self, point: Point) -> Side {
+  claim result == side_of_outline(@corners, point)
+
+  ray = Bounds { ..Bounds.at(point), east: max_coordinate }
+  edges = @edges.near(ray)
+  prove every edge in @edges.items { edge.bounds().overlaps(ray) or passes(edge, point) == 0 } by {
+    passes_from_afar(edge, point)
+  }
+
+  proof filter_sum(@edges.items, edge => edge.bounds().overlaps(ray), edge => passes(edge, point))
+  prove edges.sum(edge => passes(edge, point)) == @edges.items.sum(edge => passes(edge, point))
+  prove edges.sum(edge => winding(edge, point)) == edges.sum(edge => passes(edge, point))
+
+  if edges.any(edge => edge.bounds().has(point) and cross(edge, point) == 0) { return :border }
+  if edges.sum(edge => winding(edge, point)) != 0 { :inside } else { :outside }
+}
+
+fn cross(edge: Edge, point: Point) -> Int {
+  claim result == leftness(edge, point)
+
+  (edge.from.x - point.x) * (edge.to.y - point.y) - (edge.to.x - point.x) * (edge.from.y - point.y)
+}
+
+fn winding(edge: Edge, point: Point) -> Int {
+  claim result == passes(edge, point)
+
+  direction = Int(edge.to.y > point.y) - Int(edge.from.y > point.y)
+  if direction == cross(edge, point).sign() { direction } else { 0 }
+}
+
+spec fn is_north(corner: Point, point: Point) -> Int { Int(corner.y > point.y) }
+
+// For a point that's east or west of a whole edge, the slope of the edge doesn't matter.
+proof fn passes_from_afar(edge: Edge, point: Point) {
+  claim if point.x > max(edge.from.x, edge.to.x) { passes(edge, point) == 0 }
+  claim if point.x < min(edge.from.x, edge.to.x) {
+    passes(edge, point) == is_north(edge.to, point) - is_north(edge.from, point)
+  }
+}
+
+proof fn far_point_is_outside(corners: [Point], extent: Bounds, point: Point) {
+  require every edge in edges_of(corners) { extent.encloses(edge.bounds()) }
+  claim extent.has(point) or side_of_outline(corners, point) == :outside
+
+  if extent.has(point) or corners.size == 0 { return }
+  edges = edges_of(corners)
+  prove every edge in edges { not is_on_edge(edge, point) }
+  if point.x < extent.west {
+    crossings_cancel(edges, point)
+    prove edges.sum(edge => passes(edge, point)) == 0
+  } else {
+    prove every edge in edges { passes(edge, point) == 0 } by { passes_from_afar(edge, point) }
+    prove edges.sum(edge => passes(edge, point)) == 0
+  }
+}
+
+// Seen from the west of a chain of edges, each pass to the north undoes one to the south, so only
+// the chain's ends count.
+proof fn crossings_cancel(chain: [Edge], point: Point) {
+  require chain.size > 0, every at in 1..chain.size { chain[at - 1].to == chain[at].from }
+  require every edge in chain { point.x < min(edge.from.x, edge.to.x) }
+  claim chain.sum(edge => passes(edge, point))
+    == is_north(chain[chain.size - 1].to, point) - is_north(chain[0].from, point)
+
+  passes_from_afar(chain[chain.size - 1], point)
+  if chain.size > 1 { crossings_cancel(chain[..chain.size - 1], point) }
+}

@@ -1,0 +1,66 @@
+// A group of polygons, such as a district's parts or all of the excluded areas, indexed for quick
+// tests of a point.
+
+import ./index { Finder }
+import ./loop { Loop }
+import ./plane { Bounds, Point }
+import ./polygon { Polygon, Side, is_inside, side_of, side_of_outline, touches }
+
+type Shape { polygon: ProofOnly<Polygon>, outline: Loop, holes: List<Loop>, hole_finder: Finder }
+  claim @outline.corners == @polygon.outline
+  claim @holes.size == @polygon.holes.size
+    and @hole_finder.boxes.size == @holes.size
+    and every at, hole in @holes {
+      hole.corners == @polygon.holes[at] and @hole_finder.boxes[at] == hole.extent()
+    }
+
+fn Shape.new(polygon: Polygon) -> Shape {
+  claim result.polygon == polygon
+
+  holes = polygon.holes.map(hole => Loop(hole))
+  hole_finder = Finder(holes.map(hole => hole.extent()))
+  Shape { polygon: proof_only(polygon), outline: Loop(polygon.outline), holes, hole_finder }
+}
+
+fn Shape.side(self, point: Point) -> Side {
+  claim (result == :inside) == is_inside(@polygon, point)
+  claim (result != :outside) == touches(@polygon, point)
+
+  side = @outline.side(point)
+  if side == :outside { return :outside }
+  sides = @hole_finder.near(Bounds.at(point)).map(at => @holes[at].side(point))
+  if sides.has(:inside) { :outside } else if sides.has(:border) { :border } else { side }
+}
+
+pub type Region {
+  pub readonly polygons: ProofOnly<List<Polygon>>,
+  shapes: List<Shape>,
+  finder: Finder,
+}
+  claim @shapes.size == @polygons.size
+    and @finder.boxes.size == @shapes.size
+    and every at, shape in @shapes {
+      shape.polygon == @polygons[at] and @finder.boxes[at] == shape.outline.extent()
+    }
+
+pub fn Region.new(polygons: [Polygon]) -> Region {
+  claim result.polygons == polygons
+
+  shapes = polygons.map(polygon => Shape(polygon))
+  finder = Finder(shapes.map(shape => shape.outline.extent()))
+  Region { polygons: proof_only(polygons), shapes, finder }
+}
+
+// A rectangle around all of the polygons.
+pub fn Region.extent(self) -> Bounds {
+  claim every point: Point { result.has(point) or side_of(@polygons, point) == :outside }
+
+  @finder.extent()
+}
+
+pub fn Region.side(self, point: Point) -> Side {
+  claim result == side_of(@polygons, point)
+
+  sides = @finder.near(Bounds.at(point)).map(at => @shapes[at].side(point))
+  if sides.has(:inside) { :inside } else if sides.has(:border) { :border } else { :outside }
+}
