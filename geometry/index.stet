@@ -1,10 +1,14 @@
 // Finds the items that are near a place, without looking at all of them.
 
-import ./plane { Bounds, nowhere }
+import ./plane { Bounds, Point, nowhere }
 
 const leaf_size = 8
 
 pub trait Bounded: Plain { bounds(self) -> Bounds uses nothing }
+
+pub Point is Bounded {
+  fn bounds(self) -> Bounds { Bounds.at(self) }
+}
 
 // A tree of rectangles over a list. It keeps the list's order, and is quick if items that are close
 // in the list are close on the map.

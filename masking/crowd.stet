@@ -1,0 +1,56 @@
+// The background sites of one district, among which a sensitive site is hidden.
+
+import /geometry/index { Index }
+import /geometry/plane { Bounds, Point, max_coordinate, squared_gap }
+
+// Sites at one place count once, since fifty flats in a block still point to a single address.
+pub type Crowd { index: Index<Point> }
+
+pub spec fn Crowd.places(self) -> [Point] { @index.items }
+
+pub spec fn has_no_repeats(places: [Point]) -> Bool {
+  every place in places { places.count(other => other == place) == 1 }
+}
+
+pub fn Crowd.new(sites: [Point]) -> Crowd {
+  claim has_no_repeats(result.places())
+  claim every place: Point { result.places().has(place) == sites.has(place) }
+
+  var places = Set.of(sites).keys()
+  places.sort_by_int(place => place.curve_order())
+  Crowd { index: Index(places) }
+}
+
+// How many places lie within `reach` of a site. Its own place hides nothing, and is left out.
+pub spec fn neighbors_within(places: [Point], site: Point, reach: Int) -> Int {
+  places.count(place => place != site and squared_gap(place, site) <= reach * reach)
+}
+
+pub fn Crowd.count_within(self, site: Point, reach: Int) -> Size {
+  require 0 <= reach <= max_coordinate
+  claim result == neighbors_within(@places(), site, reach)
+
+  @count_in_circle(site, reach * reach, site)
+}
+
+// How many other places are at least as near to a site's new position as the site itself is.
+pub fn Crowd.count_as_near(self, site: Point, position: Point) -> Size {
+  claim result == @places()
+    .count(place => place != site and squared_gap(place, position) <= squared_gap(site, position))
+
+  @count_in_circle(position, site.squared_distance(position), site)
+}
+
+fn Crowd.count_in_circle(self, center: Point, squared_radius: Int, except: Point) -> Size {
+  require squared_radius >= 0
+  claim result
+    == @places().count(place => place != except and squared_gap(place, center) <= squared_radius)
+
+  window = Bounds.around(center, squared_radius.isqrt())
+  prove every place in @places() {
+    if squared_gap(place, center) <= squared_radius { window.has(place) }
+  }
+
+  @index.near(window)
+    .count(place => place != except and place.squared_distance(center) <= squared_radius)
+}

@@ -1,0 +1,84 @@
+// How far a site may move: the user's limits, and the ring that they give for one site.
+
+import /geometry/plane { Point, max_coordinate, squared_gap }
+import ./crowd { Crowd, neighbors_within }
+
+// A length, in the map's unit.
+pub type Distance = Int where 1 <= it <= max_coordinate
+
+pub data Policy {
+  neighbors: Int,          // How many background sites have to lie within a ring's outer radius.
+  min_distance: Distance,  // Every site moves at least this far, however crowded its area is.
+  max_distance: Distance,  // No site moves farther. One whose ring would have to is withheld.
+} where neighbors >= 1 and min_distance <= max_distance
+
+// The points whose distance from a site is from `inner` to `outer`, including both.
+pub data Ring { inner: Distance, outer: Distance } where inner <= outer
+
+pub spec fn is_in_ring(ring: Ring, site: Point, position: Point) -> Bool {
+  ring.inner * ring.inner <= squared_gap(site, position) <= ring.outer * ring.outer
+}
+
+pub fn Ring.has(self, site: Point, position: Point) -> Bool {
+  claim result == is_in_ring(self, site, position)
+
+  squared = site.squared_distance(position)
+  squared >= @inner * @inner and squared <= @outer * @outer
+}
+
+// Even in a crowd, a ring has some width. With none, a site would be a known distance from its new
+// position.
+fn Policy.least_outer(self) -> Distance { min(2 * @min_distance, @max_distance) }
+
+// Returns the smallest ring that has enough neighbors within reach, or none if even the largest has
+// too few.
+pub fn size_ring(crowd: Crowd, site: Point, policy: Policy) -> Ring? {
+  spec places = crowd.places()
+
+  claim (result is none) == (neighbors_within(places, site, policy.max_distance) < policy.neighbors)
+  claim if result is some(ring) {
+    neighbors_within(places, site, ring.outer) >= policy.neighbors
+      and min(2 * policy.min_distance, policy.max_distance) <= ring.outer <= policy.max_distance
+      and ring.inner == max(policy.min_distance, ring.outer / 2)
+  }
+
+  claim if result is some(ring) and ring.outer > 2 * policy.min_distance {
+    neighbors_within(places, site, ring.outer - 1) < policy.neighbors
+  }
+
+  // The reach grows by doubling, so that a large max_distance doesn't have a whole city counted.
+  var too_short = policy.least_outer() - 1, outer = policy.least_outer()
+  while crowd.count_within(site, outer) < policy.neighbors {
+    invariant too_short < policy.least_outer()
+      or neighbors_within(places, site, too_short) < policy.neighbors
+    decreases policy.max_distance - outer
+
+    if outer == policy.max_distance { return none }
+    too_short = outer
+    outer = min(2 * outer, policy.max_distance)
+  }
+
+  while outer - too_short > 1 {
+    invariant too_short < policy.least_outer()
+      or neighbors_within(places, site, too_short) < policy.neighbors
+    invariant neighbors_within(places, site, outer) >= policy.neighbors
+    decreases outer - too_short
+
+    middle = (too_short + outer) / 2
+    if crowd.count_within(site, middle) < policy.neighbors {
+      too_short = middle
+    } else {
+      outer = middle
+    }
+  }
+
+  proof more_reach_finds_no_fewer(places, site, outer, policy.max_distance)
+  Ring { inner: max(policy.min_distance, outer / 2), outer }
+}
+
+pub proof fn more_reach_finds_no_fewer(places: [Point], site: Point, near: Int, far: Int) {
+  require 0 <= near <= far
+  claim neighbors_within(places, site, near) <= neighbors_within(places, site, far)
+
+  prove near * near <= far * far
+}
