@@ -5,6 +5,7 @@ import math { pi }
 import random
 import /geometry/plane { Point }
 import /geometry/polygon { Outline, Polygon, Side }
+import /masking/land { District }
 
 pub fn at(x: Int, y: Int) -> Point { Point { x, y } }
 
@@ -21,6 +22,13 @@ pub fn random_polygons(edit rng: random.Rng, count: Size, size: Int) -> List<Pol
   List.filled_by(count, _ => Polygon {
     outline: random_outline(edit rng, size),
     holes: List.filled_by(rng.below(3), _ => random_outline(edit rng, size / 2)),
+  })
+}
+
+pub fn random_districts(edit rng: random.Rng, size: Int) -> List<District> {
+  List.filled_by(rng.between(1, 3), i => District {
+    name: "district {i}",
+    parts: random_polygons(edit rng, rng.between(1, 2), size),
   })
 }
 
@@ -48,4 +56,14 @@ pub fn model_side(polygons: [Polygon], point: Point) -> Side {
   }
 
   side
+}
+
+pub fn model_district(districts: [District], point: Point) -> Int? {
+  districts.find_where(district => model_side(district.parts, point) != :outside)
+}
+
+pub fn model_permits(districts: [District], excluded: [Polygon], home: Int, point: Point) -> Bool {
+  model_district(districts, point) == home
+    and model_side(districts[home].parts, point) == :inside
+    and model_side(excluded, point) == :outside
 }

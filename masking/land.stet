@@ -1,0 +1,74 @@
+// The districts and the excluded areas, which say where a site may be put.
+
+import /geometry/index { Finder }
+import /geometry/plane { Bounds, Point }
+import /geometry/polygon { Polygon, side_of }
+import /geometry/region { Region }
+
+// A district has several parts if it has islands or exclaves.
+pub data District { name: Text, parts: List<Polygon> }
+
+// A point belongs to the first district that has it, inside or on its border.
+pub spec fn belongs_to(districts: [District], district: Int, point: Point) -> Bool {
+  0 <= district < districts.size
+    and side_of(districts[district].parts, point) != :outside
+    and every earlier in 0..district { side_of(districts[earlier].parts, point) == :outside }
+}
+
+// A border or a shore isn't permitted, since another program could put it on the wrong side.
+pub spec fn is_permitted(
+  districts: [District],
+  excluded: [Polygon],
+  district: Int,
+  point: Point,
+) -> Bool {
+  belongs_to(districts, district, point)
+    and side_of(districts[district].parts, point) == :inside
+    and side_of(excluded, point) == :outside
+}
+
+pub type Land {
+  pub readonly districts: ProofOnly<List<District>>,
+  pub readonly excluded: Region,
+  regions: List<Region>,
+  finder: Finder,
+}
+  claim @regions.size == @districts.size
+    and @finder.boxes.size == @regions.size
+    and every at, region in @regions {
+      region.polygons == @districts[at].parts and @finder.boxes[at] == region.extent()
+    }
+
+pub fn Land.new(districts: [District], excluded: [Polygon]) -> Land {
+  claim result.districts == districts and result.excluded.polygons == excluded
+
+  regions = districts.map(district => Region(district.parts))
+  finder = Finder(regions.map(region => region.extent()))
+  Land { districts: proof_only(districts), excluded: Region(excluded), regions, finder }
+}
+
+// The position, in the list of districts, of the one that a point belongs to.
+pub fn Land.district_of(self, point: Point) -> Size? {
+  claim match result {
+    some(district) => belongs_to(@districts, district, point)
+    none => every district in @districts { side_of(district.parts, point) == :outside }
+  }
+
+  holders = @finder.near(Bounds.at(point)).filter(at => @regions[at].side(point) != :outside)
+  prove every at in 0..@districts.size {
+    holders.has(at) == (side_of(@districts[at].parts, point) != :outside)
+  }
+
+  holders.min()
+}
+
+// Whether a site from this district may be put at this point.
+pub fn Land.permits(self, district: Size, point: Point) -> Bool {
+  require district < @regions.size
+  claim result == is_permitted(@districts, @excluded.polygons, district, point)
+
+  @regions[district].side(point) == :inside
+    and @excluded.side(point) == :outside
+    and @finder.near(Bounds.at(point))
+      .all(at => at >= district or @regions[at].side(point) == :outside)
+}
