@@ -51,6 +51,8 @@ pub fn Loop.side(self, point: Point) -> Side {
   if edges.sum(edge => winding(edge, point)) != 0 { :inside } else { :outside }
 }
 
+pub fn Loop.edges_near(self, window: Bounds) -> List<Edge> { @edges.near(window) }
+
 fn cross(edge: Edge, point: Point) -> Int {
   claim result == leftness(edge, point)
 

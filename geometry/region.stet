@@ -4,7 +4,7 @@
 import ./index { Finder }
 import ./loop { Loop }
 import ./plane { Bounds, Point }
-import ./polygon { Polygon, Side, is_inside, side_of, side_of_outline, touches }
+import ./polygon { Edge, Polygon, Side, is_inside, side_of, side_of_outline, touches }
 
 type Shape { polygon: ProofOnly<Polygon>, outline: Loop, holes: List<Loop>, hole_finder: Finder }
   claim @outline.corners == @polygon.outline
@@ -30,6 +30,11 @@ fn Shape.side(self, point: Point) -> Side {
   if side == :outside { return :outside }
   sides = @hole_finder.near(Bounds.at(point)).map(at => @holes[at].side(point))
   if sides.has(:inside) { :outside } else if sides.has(:border) { :border } else { side }
+}
+
+fn Shape.edges_near(self, window: Bounds) -> List<Edge> {
+  @outline.edges_near(window)
+    + @hole_finder.near(window).flat_map(at => @holes[at].edges_near(window))
 }
 
 pub type Region {
@@ -63,4 +68,9 @@ pub fn Region.side(self, point: Point) -> Side {
 
   sides = @finder.near(Bounds.at(point)).map(at => @shapes[at].side(point))
   if sides.has(:inside) { :inside } else if sides.has(:border) { :border } else { :outside }
+}
+
+// The edges, of outlines and holes, whose bounds overlap `window`.
+pub fn Region.edges_near(self, window: Bounds) -> List<Edge> {
+  @finder.near(window).flat_map(at => @shapes[at].edges_near(window))
 }

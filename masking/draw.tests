@@ -46,3 +46,10 @@ test "nothing is drawn for a site in the middle of a lake" {
   var dice = Dice([1; 32], at(0, 0), ring)
   expect draw(land, 0, at(0, 0), ring, edit dice) is none
 }
+
+test "the last three points of a large ring are found, and are equally likely" {
+  island = [rectangle(79, 9, 83, 11).outline]
+  lake = Polygon { ..rectangle(-500, -500, 500, 500), holes: island }
+  land = one_district(rectangle(-999, -999, 999, 999), [lake])
+  expect_even_draws(land, Ring { inner: 50, outer: 100 }, [at(80, 10), at(81, 10), at(82, 10)])
+}

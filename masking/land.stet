@@ -2,7 +2,7 @@
 
 import /geometry/index { Finder }
 import /geometry/plane { Bounds, Point }
-import /geometry/polygon { Polygon, side_of }
+import /geometry/polygon { Edge, Polygon, side_of }
 import /geometry/region { Region }
 
 // A district has several parts if it has islands or exclaves.
@@ -71,4 +71,11 @@ pub fn Land.permits(self, district: Size, point: Point) -> Bool {
     and @excluded.side(point) == :outside
     and @finder.near(Bounds.at(point))
       .all(at => at >= district or @regions[at].side(point) == :outside)
+}
+
+// The borders and shores near `window`. Inside it, `permits` only changes its answer at one of
+// them.
+pub fn Land.edges_near(self, window: Bounds) -> List<Edge> {
+  @excluded.edges_near(window)
+    + @finder.near(window).flat_map(at => @regions[at].edges_near(window))
 }

@@ -1,0 +1,45 @@
+import random
+import /geometry/plane { max_coordinate }
+import ./land { District }
+import /tests/model { at, model_permits, random_districts, random_polygons, rectangle }
+
+fn Sweep.points(self) -> List<Point> { List.filled_by(@count(), rank => @point_at(rank)) }
+
+test "a sweep lists just the points that the model permits" (seed: Int) {
+  var rng = random.new(seed)
+  districts = random_districts(edit rng, 16)
+  excluded = random_polygons(edit rng, rng.below(3), 16)
+  home = rng.below(districts.size)
+  site = at(rng.below(16), rng.below(16))
+  inner = rng.between(1, 5)
+  outer = inner + rng.below(6)
+
+  var expected = List<Point>()
+  for y in 0..16 {
+    for x in 0..16 {
+      distance = F64((x - site.x).pow(2) + (y - site.y).pow(2)).sqrt()
+      if F64(inner) <= distance <= F64(outer)
+          and model_permits(districts, excluded, home, at(x, y)) {
+        expected.push(at(x, y))
+      }
+    }
+  }
+
+  land = Land(districts, excluded)
+  expect Sweep(land, home, site, Ring { inner, outer }).points() == expected
+}
+
+test "a ring that hangs over the corner of the map is swept" {
+  far = max_coordinate
+  land = Land([District { name: "all", parts: [rectangle(-far, -far, far, far)] }], [])
+  side = each(1, -1)
+  sweep = Sweep(land, 0, at(side * far, side * far), Ring { inner: 1, outer: 2 })
+  expect sweep.points() == [at(side * (far - 1), side * (far - 1))]
+}
+
+test "a ring with no edge near it is all permitted, or not at all" {
+  districts = [District { name: "all", parts: [rectangle(-99, -99, 99, 99)] }]
+  land = Land(districts, [rectangle(10, 10, 90, 90)])
+  expect Sweep(land, 0, at(-50, -50), Ring { inner: 2, outer: 3 }).count() == 20
+  expect Sweep(land, 0, at(50, 50), Ring { inner: 2, outer: 3 }).count() == 0
+}
