@@ -1,0 +1,67 @@
+// Where each site was released before. If a site were drawn afresh for each release, the average of
+// its positions would close in on it.
+
+import clock
+import json { Json }
+import /geometry/plane { Point }
+import ./dice { Dice, Key }
+import ./ring { Distance, Ring }
+
+// A position that was released, and the outer radius of the ring that it was in.
+pub data Placement { position: Point, reach: Distance }
+
+// It holds true places, and the key that the draws come from, so it's as secret as the sites are.
+pub type Memory { key: Key, by_id: Map<Text, Placement>, by_place: Map<Point, Placement> }
+
+// No field has a default, so that a damaged file isn't taken for an empty memory.
+Memory is Json { is_saved = true }
+
+// An empty memory with a new key. Make one for a dataset's first release, and load it for the
+// others.
+pub fn Memory.new() -> Memory {
+  claim every id: Text { result.of_id(id) is none }
+  claim every place: Point { result.of_place(place) is none }
+
+  Memory { key: reveal clock.random_key(), by_id: Map(), by_place: Map() }
+}
+
+// The memory as JSON, for `Memory.decode`.
+pub fn Memory.encode(self) -> Text { json.encode(self) }
+
+pub fn Memory.decode(saved: [u8]) -> Memory fails json.Error { json.decode<Memory>(saved) }
+
+pub proof fn reads_back(memory: Memory) {
+  claim Memory.decode(memory.encode()) returns loaded and loaded == memory
+}
+
+pub spec fn Memory.of_id(self, id: Str) -> Placement? { @by_id.get(id) }
+
+pub spec fn Memory.of_place(self, place: Point) -> Placement? { @by_place.get(place) }
+
+// Nothing has been forgotten or changed since `earlier`.
+pub spec fn Memory.keeps_all_of(self, earlier: Memory) -> Bool {
+  @key == earlier.key
+    and (every id: Text { earlier.of_id(id) is none or @of_id(id) == earlier.of_id(id) })
+    and every place: Point {
+      earlier.of_place(place) is none or @of_place(place) == earlier.of_place(place)
+    }
+}
+
+// A site is known by its id, which outlasts a new survey of its place, or else by its place, which
+// outlasts a change of ids.
+internal fn Memory.recall(self, id: Str, place: Point) -> Placement? {
+  claim result == (@of_id(id) else @of_place(place))
+
+  @by_id.get(id) else @by_place.get(place)
+}
+
+internal fn Memory.remember(edit self, id: Str, place: Point, placement: Placement) {
+  claim @keeps_all_of(old self)
+  claim @of_id(id) == ((old self).of_id(id) else placement)
+  claim @of_place(place) == ((old self).of_place(place) else placement)
+
+  if not @by_id.has(id) { @by_id[id] = placement }
+  if not @by_place.has(place) { @by_place[place] = placement }
+}
+
+internal fn Memory.dice(self, place: Point, ring: Ring) -> Dice { Dice(@key, place, ring) }

@@ -1,0 +1,31 @@
+import /tests/model { at }
+
+const first = Placement { position: at(5, 6), reach: 10 }
+const second = Placement { position: at(70, 80), reach: 20 }
+
+test "a site is recalled by its id, or else by its place" {
+  var memory = Memory()
+  memory.remember("a", at(1, 2), first)
+  memory.remember("b", at(60, 70), second)
+  expect memory.recall("a", each(at(1, 2), at(1, 3), at(60, 70))) == first
+  expect memory.recall("c", at(60, 70)) == second
+  expect memory.recall("c", at(1, 3)) is none
+}
+
+test "what's remembered is never overwritten" {
+  var memory = Memory()
+  memory.remember("a", at(1, 2), first)
+  memory.remember("a", at(1, 2), second)
+  expect memory.recall("a", at(0, 0)) == first and memory.recall("b", at(1, 2)) == first
+}
+
+test "each new memory has its own key" { expect Memory().key != Memory().key }
+
+test "a saved memory is read back, and one that's cut short is refused" {
+  var memory = Memory()
+  memory.remember("nest \"7\"", at(1, -2), first)
+  saved = memory.encode()
+  expect Memory.decode(saved) == memory
+  for size in 0..saved.size { expect Memory.decode(saved[..size]) fails json.Error { .. } }
+  expect Memory.decode(`{}`) fails json.Error { .. }
+}
