@@ -1,0 +1,101 @@
+// Decides what becomes of one site: where it's released, or why it's withheld.
+
+import /geometry/plane { Point, squared_gap }
+import /geometry/polygon { side_of }
+import ./atlas { Atlas }
+import ./crowd { neighbors_within }
+import ./draw { draw }
+import ./land { belongs_to, is_permitted }
+import ./memory { Memory, Placement }
+import ./ring { Policy, Ring, is_in_ring, more_reach_finds_no_fewer, size_ring }
+
+// A sensitive site at its true place. The id is published, and has to name the same site in every
+// release.
+pub data Site { id: Text, place: Point }
+
+pub table Reason                | explanation: Str {
+  outside_districts             | "it's in none of the districts"
+  too_few_neighbors             | "its district has too few background sites within max_distance"
+  no_room                       | "no point of its ring is in its district and outside the excluded areas"
+  remembered_position_ruled_out | "the position that it was released at before is no longer allowed"
+}
+
+pub data Move { district: Size, ring: Ring, position: Point, was_remembered: Bool }
+
+pub type Decision = moved(Move) | withheld(Reason)
+
+// All of the limits on a site's move.
+pub spec fn is_allowed(atlas: Atlas, policy: Policy, place: Point, move: Move) -> Bool {
+  is_in_ring(move.ring, place, move.position)
+    and policy.min_distance <= move.ring.inner
+    and move.ring.outer <= policy.max_distance
+    and belongs_to(atlas.land.districts, move.district, place)
+    and is_permitted(
+      atlas.land.districts, atlas.land.excluded.polygons, move.district, move.position,
+    )
+    and neighbors_within(atlas.crowds[move.district].places(), place, move.ring.outer)
+      >= policy.neighbors
+}
+
+pub fn place_site(atlas: Atlas, policy: Policy, site: Site, edit memory: Memory) -> Decision {
+  spec earlier = (old memory).of_id(site.id) else (old memory).of_place(site.place)
+
+  claim memory.keeps_all_of(old memory)
+  claim if result is :moved(move) {
+    is_allowed(atlas, policy, site.place, move)
+      and memory.of_id(site.id) is some(kept)
+      and kept.position == move.position
+      and memory.of_place(site.place) is not none
+      and move.was_remembered == (earlier is not none)
+  } else {
+    identical(memory, old memory)
+  }
+
+  claim if result is :moved(move) and earlier is some(placement) {
+    move.position == placement.position
+  }
+
+  claim (result == :withheld(:outside_districts))
+    == every district in atlas.land.districts { side_of(district.parts, site.place) == :outside }
+  claim every district in 0..atlas.crowds.size {
+    if belongs_to(atlas.land.districts, district, site.place) {
+      (result == :withheld(:too_few_neighbors))
+        == (neighbors_within(atlas.crowds[district].places(), site.place, policy.max_distance)
+          < policy.neighbors)
+    }
+  }
+
+  district = atlas.land.district_of(site.place) else return :withheld(:outside_districts)
+  sized =
+    size_ring(atlas.crowds[district], site.place, policy) else return :withheld(:too_few_neighbors)
+
+  move = if memory.recall(site.id, site.place) is some(placement) {
+    // If the background has grown denser, the ring keeps its old reach. The site is no worse hidden
+    // for that.
+    ring = Ring { ..sized, outer: max(sized.outer, min(placement.reach, policy.max_distance)) }
+    proof more_reach_finds_no_fewer(
+      atlas.crowds[district].places(),
+      site.place,
+      sized.outer,
+      ring.outer,
+    )
+    if not (ring.has(site.place, placement.position)
+        and atlas.land.permits(district, placement.position)) {
+      return :withheld(:remembered_position_ruled_out)
+    }
+
+    Move { district, ring, position: placement.position, was_remembered: true }
+  } else {
+    var dice = memory.dice(site.place, sized)
+    position =
+      draw(atlas.land, district, site.place, sized, edit dice) else return :withheld(:no_room)
+    Move { district, ring: sized, position, was_remembered: false }
+  }
+
+  memory.remember(site.id, site.place, Placement {
+    position: move.position,
+    reach: move.ring.outer,
+  })
+
+  :moved(move)
+}

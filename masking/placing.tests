@@ -1,0 +1,79 @@
+import /geometry/polygon { Polygon }
+import ./land { District }
+import /tests/model { at, rectangle }
+
+const policy = Policy { neighbors: 8, min_distance: 5, max_distance: 400 }
+const nest = Site { id: "nest", place: Point { x: 500, y: 500 } }
+
+// One district, with background sites on a grid. The nest's ring reaches its diagonal neighbors.
+fn grid_atlas(spacing: Int, excluded: [Polygon] = []) -> Atlas {
+  var background = List<Point>()
+  for x in 0..=1000 / spacing {
+    for y in 0..=1000 / spacing { background.push(at(x * spacing, y * spacing)) }
+  }
+
+  Atlas([District { name: "forest", parts: [rectangle(0, 0, 1000, 1000)] }], excluded, background)
+}
+
+fn moved(atlas: Atlas, site: Site, edit sites_seen: Memory) -> Move {
+  :moved(move) = place_site(atlas, policy, site, edit sites_seen) else panic("it can be placed")
+  move
+}
+
+test "a site is withheld with its reason, and can be placed once that's gone" {
+  var seen = Memory()
+  abroad = Site { ..nest, place: at(1001, 500) }
+  flooded = grid_atlas(100, [rectangle(300, 300, 700, 700)])
+  expect place_site(grid_atlas(100), policy, abroad, edit seen) == :withheld(:outside_districts)
+  expect place_site(grid_atlas(500), policy, nest, edit seen) == :withheld(:too_few_neighbors)
+  expect place_site(flooded, policy, nest, edit seen) == :withheld(:no_room)
+
+  move = moved(grid_atlas(100), nest, edit seen)
+  expect move.ring == Ring { inner: 71, outer: 142 } and not move.was_remembered
+}
+
+test "a site that's in an excluded area is moved out of it" {
+  var seen = Memory()
+  position = moved(grid_atlas(100, [rectangle(0, 0, 630, 1000)]), nest, edit seen).position
+  expect position.x > 630
+}
+
+test "a site keeps its position under a new id, and when the background grows denser" {
+  var seen = Memory()
+  first = moved(grid_atlas(100), nest, edit seen)
+  again = moved(grid_atlas(each(100, 20)), Site { ..nest, id: each("nest", "N-1") }, edit seen)
+  expect again.position == first.position and again.was_remembered
+  expect again.ring.outer == first.ring.outer
+}
+
+test "a site keeps its position when a new survey corrects its place" {
+  var seen = Memory()
+  first = moved(grid_atlas(100), nest, edit seen).position
+  nearer = at(500 + (first.x - 500).sign(), 500 + (first.y - 500).sign())
+  expect moved(grid_atlas(20), Site { ..nest, place: nearer }, edit seen).position == first
+  expect moved(grid_atlas(20), Site { id: "N-1", place: nearer }, edit seen).position == first
+}
+
+test "a position that's ruled out is withheld and not drawn again, until it's allowed once more" {
+  var seen = Memory()
+  first = moved(grid_atlas(100), nest, edit seen).position
+  pond = rectangle(first.x - 1, first.y - 1, first.x + 1, first.y + 1)
+  (atlas, limits, site) = each(
+    (grid_atlas(100, [pond]), policy, nest),
+    (grid_atlas(250), policy, nest),
+    (grid_atlas(100), Policy { ..policy, min_distance: 143 }, nest),
+    (grid_atlas(20), Policy { ..policy, max_distance: 70 }, nest),
+    (grid_atlas(100), policy, Site { ..nest, place: at(100, 100) }),
+  )
+
+  expect place_site(atlas, limits, site, edit seen) == :withheld(:remembered_position_ruled_out)
+  expect moved(grid_atlas(100), nest, edit seen).position == first
+}
+
+test "two copies of a memory draw the same position, and another memory doesn't" {
+  var seen = Memory(), other = Memory()
+  var backup = Memory.decode(seen.encode())
+  first = moved(grid_atlas(100), nest, edit seen)
+  expect moved(grid_atlas(100), nest, edit backup) == first
+  expect moved(grid_atlas(100), nest, edit other) != first
+}
