@@ -6,10 +6,10 @@ import ./crowd { Crowd, has_no_repeats }
 import ./land { District, Land, belongs_to }
 
 pub type Atlas {
-  pub readonly land: Land,
-  pub readonly names: List<Text>,
-  pub readonly background: ProofOnly<List<Point>>,
-  pub readonly crowds: List<Crowd>,
+  internal readonly land: Land,
+  internal readonly names: List<Text>,
+  internal readonly background: ProofOnly<List<Point>>,
+  internal readonly crowds: List<Crowd>,
 }
   claim @names == @land.districts.map(district => district.name)
 
@@ -48,3 +48,5 @@ pub fn Atlas.new(districts: [District], excluded: [Polygon], background: [Point]
     crowds: groups.map(group => Crowd(group)),
   }
 }
+
+pub spec fn Atlas.districts(self) -> [District] { @land.districts }

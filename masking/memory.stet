@@ -16,9 +16,7 @@ pub type Memory { key: Key, by_id: Map<Text, Placement>, by_place: Map<Point, Pl
 // No field has a default, so that a damaged file isn't taken for an empty memory.
 Memory is Json { is_saved = true }
 
-// An empty memory with a new key. Make one for a dataset's first release, and load it for the
-// others.
-pub fn Memory.new() -> Memory {
+pub fn fresh() -> Memory {
   claim every id: Text { result.of_id(id) is none }
   claim every place: Point { result.of_place(place) is none }
 
@@ -34,9 +32,11 @@ pub proof fn reads_back(memory: Memory) {
   claim Memory.decode(memory.encode()) returns loaded and loaded == memory
 }
 
-pub spec fn Memory.of_id(self, id: Str) -> Placement? { @by_id.get(id) }
+internal spec fn Memory.of_id(self, id: Str) -> Placement? { @by_id.get(id) }
 
-pub spec fn Memory.of_place(self, place: Point) -> Placement? { @by_place.get(place) }
+internal spec fn Memory.of_place(self, place: Point) -> Placement? { @by_place.get(place) }
+
+pub spec fn Memory.position_of(self, id: Str) -> Point? { @of_id(id)?.position }
 
 // Nothing has been forgotten or changed since `earlier`.
 pub spec fn Memory.keeps_all_of(self, earlier: Memory) -> Bool {

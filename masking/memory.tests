@@ -4,7 +4,7 @@ const first = Placement { position: at(5, 6), reach: 10 }
 const second = Placement { position: at(70, 80), reach: 20 }
 
 test "a site is recalled by its id, or else by its place" {
-  var memory = Memory()
+  var memory = fresh()
   memory.remember("a", at(1, 2), first)
   memory.remember("b", at(60, 70), second)
   expect memory.recall("a", each(at(1, 2), at(1, 3), at(60, 70))) == first
@@ -13,16 +13,16 @@ test "a site is recalled by its id, or else by its place" {
 }
 
 test "what's remembered is never overwritten" {
-  var memory = Memory()
+  var memory = fresh()
   memory.remember("a", at(1, 2), first)
   memory.remember("a", at(1, 2), second)
   expect memory.recall("a", at(0, 0)) == first and memory.recall("b", at(1, 2)) == first
 }
 
-test "each new memory has its own key" { expect Memory().key != Memory().key }
+test "each new memory has its own key" { expect fresh().key != fresh().key }
 
 test "a saved memory is read back, and one that's cut short is refused" {
-  var memory = Memory()
+  var memory = fresh()
   memory.remember("nest \"7\"", at(1, -2), first)
   saved = memory.encode()
   expect Memory.decode(saved) == memory

@@ -25,16 +25,20 @@ pub data Move { district: Size, ring: Ring, position: Point, was_remembered: Boo
 pub type Decision = moved(Move) | withheld(Reason)
 
 // All of the limits on a site's move.
-pub spec fn is_allowed(atlas: Atlas, policy: Policy, place: Point, move: Move) -> Bool {
-  is_in_ring(move.ring, place, move.position)
-    and policy.min_distance <= move.ring.inner
-    and move.ring.outer <= policy.max_distance
-    and belongs_to(atlas.land.districts, move.district, place)
-    and is_permitted(
-      atlas.land.districts, atlas.land.excluded.polygons, move.district, move.position,
-    )
-    and neighbors_within(atlas.crowds[move.district].places(), place, move.ring.outer)
-      >= policy.neighbors
+pub spec fn is_allowed(
+  atlas: Atlas,
+  policy: Policy,
+  place: Point,
+  district: Int,
+  ring: Ring,
+  position: Point,
+) -> Bool {
+  is_in_ring(ring, place, position)
+    and policy.min_distance <= ring.inner
+    and ring.outer <= policy.max_distance
+    and belongs_to(atlas.land.districts, district, place)
+    and is_permitted(atlas.land.districts, atlas.land.excluded.polygons, district, position)
+    and neighbors_within(atlas.crowds[district].places(), place, ring.outer) >= policy.neighbors
 }
 
 pub fn place_site(atlas: Atlas, policy: Policy, site: Site, edit memory: Memory) -> Decision {
@@ -42,7 +46,7 @@ pub fn place_site(atlas: Atlas, policy: Policy, site: Site, edit memory: Memory)
 
   claim memory.keeps_all_of(old memory)
   claim if result is :moved(move) {
-    is_allowed(atlas, policy, site.place, move)
+    is_allowed(atlas, policy, site.place, move.district, move.ring, move.position)
       and memory.of_id(site.id) is some(kept)
       and kept.position == move.position
       and memory.of_place(site.place) is not none

@@ -1,5 +1,6 @@
 import /geometry/polygon { Polygon }
 import ./land { District }
+import ./memory { fresh }
 import /tests/model { at, rectangle }
 
 const policy = Policy { neighbors: 8, min_distance: 5, max_distance: 400 }
@@ -21,7 +22,7 @@ fn moved(atlas: Atlas, site: Site, edit sites_seen: Memory) -> Move {
 }
 
 test "a site is withheld with its reason, and can be placed once that's gone" {
-  var seen = Memory()
+  var seen = fresh()
   abroad = Site { ..nest, place: at(1001, 500) }
   flooded = grid_atlas(100, [rectangle(300, 300, 700, 700)])
   expect place_site(grid_atlas(100), policy, abroad, edit seen) == :withheld(:outside_districts)
@@ -33,13 +34,13 @@ test "a site is withheld with its reason, and can be placed once that's gone" {
 }
 
 test "a site that's in an excluded area is moved out of it" {
-  var seen = Memory()
+  var seen = fresh()
   position = moved(grid_atlas(100, [rectangle(0, 0, 630, 1000)]), nest, edit seen).position
   expect position.x > 630
 }
 
 test "a site keeps its position under a new id, and when the background grows denser" {
-  var seen = Memory()
+  var seen = fresh()
   first = moved(grid_atlas(100), nest, edit seen)
   again = moved(grid_atlas(each(100, 20)), Site { ..nest, id: each("nest", "N-1") }, edit seen)
   expect again.position == first.position and again.was_remembered
@@ -47,7 +48,7 @@ test "a site keeps its position under a new id, and when the background grows de
 }
 
 test "a site keeps its position when a new survey corrects its place" {
-  var seen = Memory()
+  var seen = fresh()
   first = moved(grid_atlas(100), nest, edit seen).position
   nearer = at(500 + (first.x - 500).sign(), 500 + (first.y - 500).sign())
   expect moved(grid_atlas(20), Site { ..nest, place: nearer }, edit seen).position == first
@@ -55,7 +56,7 @@ test "a site keeps its position when a new survey corrects its place" {
 }
 
 test "a position that's ruled out is withheld and not drawn again, until it's allowed once more" {
-  var seen = Memory()
+  var seen = fresh()
   first = moved(grid_atlas(100), nest, edit seen).position
   pond = rectangle(first.x - 1, first.y - 1, first.x + 1, first.y + 1)
   (atlas, limits, site) = each(
@@ -71,7 +72,7 @@ test "a position that's ruled out is withheld and not drawn again, until it's al
 }
 
 test "two copies of a memory draw the same position, and another memory doesn't" {
-  var seen = Memory(), other = Memory()
+  var seen = fresh(), other = fresh()
   var backup = Memory.decode(seen.encode())
   first = moved(grid_atlas(100), nest, edit seen)
   expect moved(grid_atlas(100), nest, edit backup) == first

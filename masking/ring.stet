@@ -1,12 +1,13 @@
 // How far a site may move: the user's limits, and the ring that they give for one site.
 
+import json { Json }
 import /geometry/plane { Point, max_coordinate, squared_gap }
 import ./crowd { Crowd, neighbors_within }
 
 // A length, in the map's unit.
 pub type Distance = Int where 1 <= it <= max_coordinate
 
-pub data Policy {
+pub data Policy is Json {
   neighbors: Int,          // How many background sites have to lie within a ring's outer radius.
   min_distance: Distance,  // Every site moves at least this far, however crowded its area is.
   max_distance: Distance,  // No site moves farther. One whose ring would have to is withheld.

@@ -1,0 +1,55 @@
+// The private report. Its rings and distances would help to find the sites, so it isn't for
+// publishing.
+
+import json { Json }
+import /geometry/plane { Point }
+import ./atlas { Atlas }
+import ./placing { Decision, Move, Reason, Site }
+import ./ring { Ring }
+
+// What became of one site.
+pub data Entry is Json { id: Text, outcome: Outcome }
+
+pub type Outcome = released(Hiding) | withheld(Reason)
+
+// How well a released site is hidden. The counts are of background places in its district, other
+// than its own.
+pub data Hiding {
+  position: Point,
+  district: Text,
+  ring: Ring,
+  distance: F64,  // How far the site moved.
+  was_remembered: Bool,
+  within_reach: Size,  // Places within the ring's outer radius.
+  as_near: Size,       // Places at least as near to the position as the site is.
+}
+
+pub fn describe(atlas: Atlas, site: Site, decision: Decision) -> Entry {
+  claim result.id == site.id
+  claim match decision {
+    :moved(move) => result.outcome is :released(hiding)
+      and hiding.position == move.position
+      and hiding.ring == move.ring
+    :withheld(reason) => result.outcome is :withheld(given) and given == reason
+  }
+
+  outcome: Outcome = match decision {
+    :moved(move) => :released(measure(atlas, site.place, move))
+    :withheld(reason) => :withheld(reason)
+  }
+
+  Entry { id: site.id, outcome }
+}
+
+fn measure(atlas: Atlas, place: Point, move: Move) -> Hiding {
+  crowd = atlas.crowds[move.district]
+  Hiding {
+    position: move.position,
+    district: atlas.names[move.district],
+    ring: move.ring,
+    distance: F64(place.squared_distance(move.position)).sqrt(),
+    was_remembered: move.was_remembered,
+    within_reach: crowd.count_within(place, move.ring.outer),
+    as_near: crowd.count_as_near(place, move.position),
+  }
+}
