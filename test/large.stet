@@ -1,0 +1,67 @@
+// A release the size of a national survey, in meters: 20,000 sites, a million addresses, 400
+// districts with 2,000 corners each, and 50,000 lakes.
+
+import geomask { Atlas, District, Memory, Point, Policy, Polygon, Site }
+import math { tau }
+import random
+
+const district_width = 20_000
+const districts_across = 20
+const width = district_width * districts_across
+
+fn point_at(x: F64, y: F64) -> Point { Point.nearest(x, y) else panic("it's on the map") }
+
+fn blob(center: Point, radius: F64, corners: Size) -> Polygon {
+  Polygon {
+    outline: List.filled_by(corners, i => {
+      angle = tau * F64(i) / F64(corners)
+      reach = radius * (1.0 + 0.05 * (angle * 37.0).sin())
+      point_at(F64(center.x) + reach * angle.cos(), F64(center.y) + reach * angle.sin())
+    }),
+  }
+}
+
+fn anywhere(edit rng: random.Rng) -> Point { Point { x: rng.below(width), y: rng.below(width) } }
+
+fn near(town: Point, edit rng: random.Rng) -> Point {
+  point_at(F64(town.x) + 500.0 * rng.normal(), F64(town.y) + 500.0 * rng.normal())
+}
+
+fn main() {
+  var rng = random.new(1)
+  districts = List.filled_by(districts_across * districts_across, i => {
+    center = Point {
+      x: i % districts_across * district_width + district_width / 2,
+      y: i / districts_across * district_width + district_width / 2,
+    }
+
+    District { name: "district {i}", parts: [blob(center, 0.6 * F64(district_width), 2000)] }
+  })
+
+  lakes =
+    List.filled_by(50_000, i => blob(anywhere(edit rng), if i < 200 { 4000.0 } else { 200.0 }, 40))
+  towns = List.filled_by(300, _ => anywhere(edit rng))
+  addresses = List.filled_by(1_000_000, i => if i % 4 == 0 {
+    anywhere(edit rng)
+  } else {
+    near(towns[i % 299], edit rng)
+  })
+
+  sites = List.filled_by(20_000, i => Site { id: "{i}", place: addresses[i] })
+  policy = Policy { neighbors: 50, min_distance: 25, max_distance: 10_000 }
+
+  start = Clock.monotonic()
+  atlas = Atlas(districts, lakes, addresses)
+  indexed = Clock.monotonic()
+  var memory = geomask.new_memory()
+  first = geomask.release(atlas, sites, policy, edit memory)
+  released = Clock.monotonic()
+  Console.print(
+    "indexed in {indexed - start}, and released {first.points.size} of {sites.size} in {released - indexed}"
+  )
+
+  var loaded = Memory.decode(memory.encode())
+  second = geomask.release(atlas, sites, policy, edit loaded)
+  if second.points != first.points { panic("the second release differs from the first") }
+  if first.points.size < 18_000 { panic("too many sites were withheld") }
+}
