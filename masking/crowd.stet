@@ -41,6 +41,12 @@ pub fn Crowd.count_as_near(self, site: Point, position: Point) -> Size {
   @count_in_circle(position, site.squared_distance(position), site)
 }
 
+// The places within `reach` of a point.
+pub fn Crowd.places_near(self, center: Point, reach: Size) -> List<Point> {
+  @index.near(Bounds.around(center, reach))
+    .filter(place => place.squared_distance(center) <= reach * reach)
+}
+
 fn Crowd.count_in_circle(self, center: Point, squared_radius: Int, except: Point) -> Size {
   require squared_radius >= 0
   claim result

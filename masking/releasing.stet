@@ -3,6 +3,7 @@
 import json { Json }
 import /geometry/plane { Point }
 import ./atlas { Atlas }
+import ./lookalikes { Lookalikes }
 import ./memory { Memory }
 import ./placing { Site, is_allowed, place_site }
 import ./report { Entry, describe }
@@ -36,7 +37,7 @@ pub fn release(atlas: Atlas, sites: [Site], policy: Policy, edit memory: Memory)
   claim memory.keeps_all_of(old memory)
   claim every entry in result.report { is_remembered(memory, entry) }
 
-  var report = List<Entry>()
+  var report = List<Entry>(), lookalikes = Lookalikes(atlas, policy)
   for done, site in sites {
     invariant report.size == done
     invariant every at in 0..done { is_sound(atlas, policy, sites[at], report[at]) }
@@ -44,7 +45,7 @@ pub fn release(atlas: Atlas, sites: [Site], policy: Policy, edit memory: Memory)
     invariant every entry in report { is_remembered(memory, entry) }
 
     decision = place_site(atlas, policy, site, edit memory)
-    report.push(describe(atlas, site, decision))
+    report.push(describe(atlas, site, decision, edit lookalikes))
   }
 
   var points = report.filter_map(entry => published(entry))

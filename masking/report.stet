@@ -4,6 +4,7 @@
 import json { Json }
 import /geometry/plane { Point }
 import ./atlas { Atlas }
+import ./lookalikes { Lookalikes }
 import ./placing { Decision, Move, Reason, Site }
 import ./ring { Ring }
 
@@ -22,9 +23,15 @@ pub data Hiding {
   was_remembered: Bool,
   within_reach: Size,  // Places within the ring's outer radius.
   as_near: Size,       // Places at least as near to the position as the site is.
+  lookalikes: Size,    // At least this many have the position in their own ring.
 }
 
-pub fn describe(atlas: Atlas, site: Site, decision: Decision) -> Entry {
+pub fn describe(
+  atlas: Atlas,
+  site: Site,
+  decision: Decision,
+  edit lookalikes: Lookalikes,
+) -> Entry {
   claim result.id == site.id
   claim match decision {
     :moved(move) => result.outcome is :released(hiding)
@@ -34,14 +41,14 @@ pub fn describe(atlas: Atlas, site: Site, decision: Decision) -> Entry {
   }
 
   outcome: Outcome = match decision {
-    :moved(move) => :released(measure(atlas, site.place, move))
+    :moved(move) => :released(measure(atlas, site.place, move, edit lookalikes))
     :withheld(reason) => :withheld(reason)
   }
 
   Entry { id: site.id, outcome }
 }
 
-fn measure(atlas: Atlas, place: Point, move: Move) -> Hiding {
+fn measure(atlas: Atlas, place: Point, move: Move, edit lookalikes: Lookalikes) -> Hiding {
   crowd = atlas.crowds[move.district]
   Hiding {
     position: move.position,
@@ -51,5 +58,6 @@ fn measure(atlas: Atlas, place: Point, move: Move) -> Hiding {
     was_remembered: move.was_remembered,
     within_reach: crowd.count_within(place, move.ring.outer),
     as_near: crowd.count_as_near(place, move.position),
+    lookalikes: lookalikes.count(place, move),
   }
 }

@@ -33,10 +33,10 @@ test "the points have only ids and positions, in order of id, and the report has
     == `[{"id":"a","position":{"x":1,"y":1}},{"id":"c","position":{"x":1,"y":1}}]`
   expect result.report.map(entry => json.encode(entry)) == [
     `{"id":"c","outcome":{"released":{"position":{"x":1,"y":1},"district":"field",`
-      + `"ring":{"inner":1,"outer":2},"distance":1,"was_remembered":false,"within_reach":1,"as_near":0}}}`,
+      + `"ring":{"inner":1,"outer":2},"distance":1,"was_remembered":false,"within_reach":1,"as_near":0,"lookalikes":2}}}`,
     `{"id":"b","outcome":{"withheld":"outside_districts"}}`,
     `{"id":"a","outcome":{"released":{"position":{"x":1,"y":1},"district":"field",`
-      + `"ring":{"inner":1,"outer":2},"distance":1,"was_remembered":false,"within_reach":2,"as_near":1}}}`,
+      + `"ring":{"inner":1,"outer":2},"distance":1,"was_remembered":false,"within_reach":2,"as_near":1,"lookalikes":3}}}`,
   ]
 }
 
@@ -122,6 +122,12 @@ fn expect_as_modeled(world: World, policy: Policy, place: Point, outcome: geomas
   expect hiding.within_reach == others.count(other => distance(other, place) <= F64(ring.outer))
   expect hiding.as_near
     == others.count(other => distance(other, hiding.position) <= hiding.distance)
+  expect hiding.lookalikes == others.count(other => {
+    gap = distance(other, hiding.position)
+    gap <= F64(2 * ring.outer)
+      and model_ring(places, other, policy) is some(own)
+      and F64(own.inner) <= gap <= F64(own.outer)
+  })
 }
 
 test "a first release agrees with the model" (seed: Int) {
