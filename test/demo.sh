@@ -1,0 +1,26 @@
+#!/bin/sh
+# Runs the demo as README.md says to, on real files.
+set -e
+work=$(mktemp -d)
+trap 'rm -rf "$work"' EXIT
+stet build demo/main.stet -o "$work/demo" >/dev/null
+cd "$work"
+
+# Of several runs at once, one draws the positions and the others remember them.
+./demo out >a & a=$!
+./demo out >b & b=$!
+./demo out >c
+wait $a
+wait $b
+test "$(grep -l '(new)' a b c | wc -l)" = 1
+test "$(grep -l '(remembered)' a b c | wc -l)" = 2
+grep -q 'R16 is withheld' a
+
+cp out/points.json before.json
+./demo out >/dev/null
+cmp out/points.json before.json
+
+# A damaged memory stops the release.
+printf '{"key":' >out/private/memory.json
+if ./demo out 2>/dev/null; then exit 1; fi
+cmp out/points.json before.json
