@@ -89,4 +89,13 @@ pub fn Bounds.union(self, other: Bounds) -> Bounds {
   }
 }
 
+pub fn Bounds.intersection(self, other: Bounds) -> Bounds {
+  Bounds {
+    west: max(@west, other.west),
+    south: max(@south, other.south),
+    east: min(@east, other.east),
+    north: min(@north, other.north),
+  }
+}
+
 pub fn Bounds.middle(self) -> Point { Point { x: (@west + @east) / 2, y: (@south + @north) / 2 } }

@@ -62,6 +62,9 @@ pub fn Land.district_of(self, point: Point) -> Size? {
   holders.min()
 }
 
+// A rectangle around a district.
+pub fn Land.extent_of(self, district: Size) -> Bounds { @regions[district].extent() }
+
 // Whether a site from this district may be put at this point.
 pub fn Land.permits(self, district: Size, point: Point) -> Bool {
   require district < @regions.size

@@ -12,7 +12,7 @@ pub type Sweep {
   district: Size,
   site: Point,
   ring: Ring,
-  square: Bounds,
+  window: Bounds,
   edges: Index<Edge>,
 }
 
@@ -20,24 +20,24 @@ pub type Sweep {
 data Run { start: Point, size: Int }
 
 pub fn Sweep.new(land: Land, district: Size, site: Point, ring: Ring) -> Sweep {
-  square = Bounds.around(site, ring.outer)
-  Sweep { land, district, site, ring, square, edges: Index(land.edges_near(square)) }
+  window = Bounds.around(site, ring.outer).intersection(land.extent_of(district))
+  Sweep { land, district, site, ring, window, edges: Index(land.edges_near(window)) }
 }
 
 // How many points of the ring are permitted.
 pub fn Sweep.count(self) -> Int {
   // A site that's deep in an excluded area is common, and needs no look at the rows.
-  if @edges.items.is_empty() and not @land.permits(@district, @site) { return 0 }
+  if @edges.items.is_empty() and not @land.permits(@district, @window.middle()) { return 0 }
 
   var count = 0
-  for y in @square.south..=@square.north { count += @runs_in_row(y).sum(run => run.size) }
+  for y in @window.south..=@window.north { count += @runs_in_row(y).sum(run => run.size) }
   count
 }
 
 // The permitted point that has `rank` others before it, going by rows from the south-west.
 pub fn Sweep.point_at(self, rank: Int) -> Point {
   var left = rank
-  for y in @square.south..=@square.north {
+  for y in @window.south..=@window.north {
     for run in @runs_in_row(y) {
       if left < run.size { return Point { x: run.start.x + left, y } }
       left -= run.size
@@ -51,7 +51,7 @@ pub fn Sweep.point_at(self, rank: Int) -> Point {
 // the next are all alike, so the first speaks for them.
 fn Sweep.runs_in_row(self, y: Int) -> List<Run> {
   rise = y - @site.y
-  row = Bounds { ..@square, south: y, north: y }
+  row = Bounds { ..@window, south: y, north: y }
   reach = (@ring.outer * @ring.outer - rise * rise).isqrt()
   var cuts: List<Int> = [row.west, row.east + 1, @site.x - reach, @site.x + reach + 1]
   if rise.abs() < @ring.inner {

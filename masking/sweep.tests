@@ -43,3 +43,8 @@ test "a ring with no edge near it is all permitted, or not at all" {
   expect Sweep(land, 0, at(-50, -50), Ring { inner: 2, outer: 3 }).count() == 20
   expect Sweep(land, 0, at(50, 50), Ring { inner: 2, outer: 3 }).count() == 0
 }
+
+test "the largest ring around a small district only has that district's rows swept" {
+  land = Land([District { name: "plot", parts: [rectangle(0, 0, 9, 9)] }], [])
+  expect Sweep(land, 0, at(5, 5), Ring { inner: 10, outer: max_coordinate }).count() == 0
+}
