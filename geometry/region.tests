@@ -1,6 +1,6 @@
 import random
 import ./plane { max_coordinate }
-import /tests/model { at, model_side, random_polygons, rectangle }
+import ../tests/model { at, model_side, random_polygons, rectangle }
 
 test "a lake has a shore, and an island isn't part of it" {
   lake = Region([Polygon { ..rectangle(0, 0, 10, 10), holes: [rectangle(4, 4, 8, 8).outline] }])

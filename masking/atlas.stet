@@ -1,7 +1,7 @@
 // All that the user knows about the map, indexed once for any number of releases.
 
-import /geometry/plane { Point }
-import /geometry/polygon { Polygon }
+import ../geometry/plane { Point }
+import ../geometry/polygon { Polygon }
 import ./crowd { Crowd, has_no_repeats }
 import ./land { District, Land, belongs_to }
 

@@ -1,7 +1,7 @@
 // The background sites of one district, among which a sensitive site is hidden.
 
-import /geometry/index { Index }
-import /geometry/plane { Bounds, Point, max_coordinate, squared_gap }
+import ../geometry/index { Index }
+import ../geometry/plane { Bounds, Point, max_coordinate, squared_gap }
 
 // Sites at one place count once, since fifty flats in a block still point to a single address.
 pub type Crowd { index: Index<Point> }

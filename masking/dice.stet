@@ -2,7 +2,7 @@
 // few known sites would give away how all the others had moved.
 
 import sha256
-import /geometry/plane { Point }
+import ../geometry/plane { Point }
 import ./ring { Ring }
 
 pub type Key = [u8; 32]

@@ -1,6 +1,6 @@
 // Draws a position from the permitted part of a ring, with each point of it equally likely.
 
-import /geometry/plane { Bounds, Point }
+import ../geometry/plane { Bounds, Point }
 import ./dice { Dice }
 import ./land { Land, is_permitted }
 import ./ring { Ring, is_in_ring }

@@ -1,9 +1,9 @@
 // The districts and the excluded areas, which say where a site may be put.
 
-import /geometry/index { Finder }
-import /geometry/plane { Bounds, Point }
-import /geometry/polygon { Edge, Polygon, side_of }
-import /geometry/region { Region }
+import ../geometry/index { Finder }
+import ../geometry/plane { Bounds, Point }
+import ../geometry/polygon { Edge, Polygon, side_of }
+import ../geometry/region { Region }
 
 // A district has several parts if it has islands or exclaves.
 pub data District { name: Text, parts: List<Polygon> }

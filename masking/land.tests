@@ -1,5 +1,5 @@
 import random
-import /tests/model {
+import ../tests/model {
   at, model_district, model_permits, random_districts, random_polygons, rectangle,
 }
 

@@ -2,7 +2,7 @@
 // policy can rule out the others, however near they are: a village's rings are too small to reach a
 // position that came from a lone farm's.
 
-import /geometry/plane { Point }
+import ../geometry/plane { Point }
 import ./atlas { Atlas }
 import ./placing { Move }
 import ./ring { Policy, Ring, size_ring }

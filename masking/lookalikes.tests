@@ -1,5 +1,5 @@
 import ./land { District }
-import /tests/model { at, rectangle }
+import ../tests/model { at, rectangle }
 
 const policy = Policy { neighbors: 2, min_distance: 5, max_distance: 2000 }
 const farm = Point { x: 0, y: 0 }

@@ -3,7 +3,7 @@
 
 import clock
 import json { Json }
-import /geometry/plane { Point }
+import ../geometry/plane { Point }
 import ./dice { Dice, Key }
 import ./ring { Distance, Ring }
 

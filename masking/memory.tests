@@ -1,4 +1,4 @@
-import /tests/model { at }
+import ../tests/model { at }
 
 const first = Placement { position: at(5, 6), reach: 10 }
 const second = Placement { position: at(70, 80), reach: 20 }

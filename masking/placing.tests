@@ -1,7 +1,7 @@
-import /geometry/polygon { Polygon }
+import ../geometry/polygon { Polygon }
 import ./land { District }
 import ./memory { fresh }
-import /tests/model { at, rectangle }
+import ../tests/model { at, rectangle }
 
 const policy = Policy { neighbors: 8, min_distance: 5, max_distance: 400 }
 const nest = Site { id: "nest", place: Point { x: 500, y: 500 } }

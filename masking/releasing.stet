@@ -1,7 +1,7 @@
 // A release of many sites: the points to publish, and the private report.
 
 import json { Json }
-import /geometry/plane { Point }
+import ../geometry/plane { Point }
 import ./atlas { Atlas }
 import ./lookalikes { Lookalikes }
 import ./memory { Memory }

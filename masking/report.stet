@@ -2,7 +2,7 @@
 // publishing.
 
 import json { Json }
-import /geometry/plane { Point }
+import ../geometry/plane { Point }
 import ./atlas { Atlas }
 import ./lookalikes { Lookalikes }
 import ./placing { Decision, Move, Reason, Site }

@@ -1,7 +1,7 @@
 // How far a site may move: the user's limits, and the ring that they give for one site.
 
 import json { Json }
-import /geometry/plane { Point, max_coordinate, squared_gap }
+import ../geometry/plane { Point, max_coordinate, squared_gap }
 import ./crowd { Crowd, neighbors_within }
 
 // A length, in the map's unit.

@@ -1,9 +1,9 @@
 // Goes through all of the permitted points of a ring, a row at a time. That finds a sliver of land
 // that random throws would miss, and tells it from no land at all.
 
-import /geometry/index { Index }
-import /geometry/plane { Bounds, Point }
-import /geometry/polygon { Edge }
+import ../geometry/index { Index }
+import ../geometry/plane { Bounds, Point }
+import ../geometry/polygon { Edge }
 import ./land { Land }
 import ./ring { Ring }
 

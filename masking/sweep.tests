@@ -1,7 +1,7 @@
 import random
-import /geometry/plane { max_coordinate }
+import ../geometry/plane { max_coordinate }
 import ./land { District }
-import /tests/model { at, model_permits, random_districts, random_polygons, rectangle }
+import ../tests/model { at, model_permits, random_districts, random_polygons, rectangle }
 
 fn Sweep.points(self) -> List<Point> { List.filled_by(@count(), rank => @point_at(rank)) }
 

@@ -3,9 +3,9 @@
 
 import math { pi }
 import random
-import /geometry/plane { Point }
-import /geometry/polygon { Outline, Polygon, Side }
-import /masking/land { District }
+import ../geometry/plane { Point }
+import ../geometry/polygon { Outline, Polygon, Side }
+import ../masking/land { District }
 
 pub fn at(x: Int, y: Int) -> Point { Point { x, y } }
 
