@@ -59,6 +59,10 @@ pub fn place_site(atlas: Atlas, policy: Policy, site: Site, edit memory: Memory)
     move.position == placement.position
   }
 
+  claim if result is :moved(move) and (old memory).of_place(site.place) is none {
+    memory.of_place(site.place)?.position == move.position
+  }
+
   claim (result == :withheld(:outside_districts))
     == every district in atlas.land.districts { side_of(district.parts, site.place) == :outside }
   claim every district in 0..atlas.crowds.size {
