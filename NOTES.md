@@ -12,3 +12,16 @@
 5. A point that can't be placed is withheld, and the report says why. One that can be placed isn't.
 6. The points that I publish carry only their ids and their new positions.
 7. Nobody can predict a draw, and it favors no permitted position over another.
+
+## Other rules
+- A point on a border or a shore is never a released position. A site on a district's border belongs to that district.
+- Where districts touch or overlap, the first in the list has the land. So list a town before the county around it, or give the county a hole.
+- A site in an excluded area is moved out of it like any other. A background site in one still counts.
+- Background sites at one place count once, and one at the site's own place doesn't count.
+- An outline that crosses itself has everything that it winds around. One with fewer than three corners can't be made.
+- Sites at the same place get the same position, which shows that they're together. Separate positions could be averaged.
+- An id that's given twice in a release is one site. Each time, it's released at that site's position or withheld.
+- A remembered site's ring is sized on today's map, but keeps its first outer radius if that's larger, up to `max_distance`. So a denser background withholds nothing. A thinner one can, if the position is now inside the inner radius.
+- A site that really has moved away is withheld under its old id, and needs a new one.
+- A withheld site isn't remembered, and is tried again in the next release.
+- The points are sorted by id, and the report is in the order of the sites.
