@@ -46,11 +46,7 @@ fn build<T: Bounded>(items: [T], start: Size, end: Size) -> Node {
 
   if end - start <= leaf_size {
     var bounds = nowhere
-    for at in start..end {
-      invariant every i in start..at { bounds.encloses(items[i].bounds()) }
-
-      bounds = bounds.union(items[at].bounds())
-    }
+    for at in start..end { bounds = bounds.union(items[at].bounds()) }
 
     return Node { start, end, bounds, below: :leaf }
   }

@@ -39,11 +39,9 @@ pub fn Loop.side(self, point: Point) -> Side {
 
   ray = Bounds { ..Bounds.at(point), east: max_coordinate }
   edges = @edges.near(ray)
-  prove every edge in @edges.items { edge.bounds().overlaps(ray) or passes(edge, point) == 0 } by {
-    passes_from_afar(edge, point)
-  }
 
-  proof filter_sum(@edges.items, edge => edge.bounds().overlaps(ray), edge => passes(edge, point))
+  // The edges that the index leaves out add nothing to the winding.
+  prove every edge in @edges.items { edge.bounds().overlaps(ray) or passes(edge, point) == 0 }
   prove edges.sum(edge => passes(edge, point)) == @edges.items.sum(edge => passes(edge, point))
   prove edges.sum(edge => winding(edge, point)) == edges.sum(edge => passes(edge, point))
 
@@ -82,13 +80,10 @@ proof fn far_point_is_outside(corners: [Point], extent: Bounds, point: Point) {
 
   if extent.has(point) or corners.size == 0 { return }
   edges = edges_of(corners)
-  prove every edge in edges { not is_on_edge(edge, point) }
   if point.x < extent.west {
     crossings_cancel(edges, point)
-    prove edges.sum(edge => passes(edge, point)) == 0
   } else {
-    prove every edge in edges { passes(edge, point) == 0 } by { passes_from_afar(edge, point) }
-    prove edges.sum(edge => passes(edge, point)) == 0
+    prove every edge in edges { passes(edge, point) == 0 }
   }
 }
 

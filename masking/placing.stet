@@ -81,6 +81,8 @@ pub fn place_site(atlas: Atlas, policy: Policy, site: Site, edit memory: Memory)
     // If the background has grown denser, the ring keeps its old reach. The site is no worse hidden
     // for that.
     ring = Ring { ..sized, outer: max(sized.outer, min(placement.reach, policy.max_distance)) }
+
+    // A wider ring still has enough neighbors within reach.
     proof more_reach_finds_no_fewer(
       atlas.crowds[district].places(),
       site.place,

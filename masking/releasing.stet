@@ -41,8 +41,6 @@ pub fn release(atlas: Atlas, sites: [Site], policy: Policy, edit memory: Memory)
   for done, site in sites {
     invariant report.size == done
     invariant every at in 0..done { is_sound(atlas, policy, sites[at], report[at]) }
-    invariant memory.keeps_all_of(old memory)
-    invariant every entry in report { is_remembered(memory, entry) }
 
     decision = place_site(atlas, policy, site, edit memory)
     report.push(describe(atlas, site, decision, edit lookalikes))

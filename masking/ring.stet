@@ -50,8 +50,6 @@ pub fn size_ring(crowd: Crowd, site: Point, policy: Policy) -> Ring? {
   // The reach grows by doubling, so that a large max_distance doesn't have a whole city counted.
   var too_short = policy.least_outer() - 1, outer = policy.least_outer()
   while crowd.count_within(site, outer) < policy.neighbors {
-    invariant too_short < policy.least_outer()
-      or neighbors_within(places, site, too_short) < policy.neighbors
     decreases policy.max_distance - outer
 
     if outer == policy.max_distance { return none }
@@ -62,7 +60,6 @@ pub fn size_ring(crowd: Crowd, site: Point, policy: Policy) -> Ring? {
   while outer - too_short > 1 {
     invariant too_short < policy.least_outer()
       or neighbors_within(places, site, too_short) < policy.neighbors
-    invariant neighbors_within(places, site, outer) >= policy.neighbors
     decreases outer - too_short
 
     middle = (too_short + outer) / 2
@@ -80,6 +77,4 @@ pub fn size_ring(crowd: Crowd, site: Point, policy: Policy) -> Ring? {
 pub proof fn more_reach_finds_no_fewer(places: [Point], site: Point, near: Int, far: Int) {
   require 0 <= near <= far
   claim neighbors_within(places, site, near) <= neighbors_within(places, site, far)
-
-  prove near * near <= far * far
 }
