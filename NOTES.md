@@ -3,6 +3,7 @@
 ## Open questions
 - **What are the coordinates?** SPEC.md doesn't say. They're whole numbers on a flat map, in one unit of the user's choice, which makes every test of a border exact. Latitude and longitude have to be projected first.
 - **What if a remembered position is no longer allowed,** say because a new lake covers it? SPEC.md asks both for the same position and for an allowed one. The site is withheld, since a second position could be averaged with the first.
+- **What if two remembered sites turn out to be at one place?** Each id keeps its position, as SPEC.md asks, so that place is published at two. Someone who knows that they're together could average those. To avoid that, leave one of them out.
 
 ## Rules that must always hold
 1. A released point lies within its ring, so it's never at the true place, nor nearer or farther than I allowed.
@@ -12,6 +13,7 @@
 5. A point that can't be placed is withheld, and the report says why. One that can be placed isn't.
 6. The points that I publish carry only their ids and their new positions.
 7. Nobody can predict a draw, and it favors no permitted position over another.
+8. Sites at one place share a position, unless one of their ids has been given at another place too. A new id at one place never gives that place a second position. It gets the first that was released for the place, where remembered ids go ahead of new ones, or is withheld.
 
 ## Other rules
 - A point on a border or a shore is never a released position. A site on a district's border belongs to that district.
@@ -19,7 +21,7 @@
 - A site in an excluded area is moved out of it like any other. A background site in one still counts.
 - Background sites at one place count once, and one at the site's own place doesn't count.
 - An outline that crosses itself has everything that it winds around. One with fewer than three corners can't be made.
-- Sites at the same place get the same position, which shows that they're together. Separate positions could be averaged.
+- A shared position shows that its sites are together.
 - An id that's given twice in a release is one site. Each time, it's released at that site's position or withheld.
 - A remembered site's ring is sized on today's map, but keeps its first outer radius if that's larger, up to `max_distance`. So a denser background withholds nothing. A thinner one can, if the position is now inside the inner radius.
 - A site that really has moved away is withheld under its old id, and needs a new one.

@@ -55,6 +55,13 @@ internal fn Memory.recall(self, id: Str, place: Point) -> Placement? {
   @by_id.get(id) else @by_place.get(place)
 }
 
+// Whether this is a remembered site at a place that isn't, as when a new survey has corrected it.
+internal fn Memory.is_relocated(self, id: Str, place: Point) -> Bool {
+  claim result == (@of_id(id) is not none and @of_place(place) is none)
+
+  @by_id.has(id) and not @by_place.has(place)
+}
+
 internal fn Memory.remember(edit self, id: Str, place: Point, placement: Placement) {
   claim @keeps_all_of(old self)
   claim @of_id(id) == ((old self).of_id(id) else placement)

@@ -37,6 +37,8 @@ pub fn release(atlas: Atlas, sites: [Site], policy: Policy, edit memory: Memory)
   claim memory.keeps_all_of(old memory)
   claim every entry in result.report { is_remembered(memory, entry) }
 
+  remember_new_places(atlas, sites, policy, edit memory)
+
   var report = List<Entry>(), lookalikes = Lookalikes(atlas, policy)
   for done, site in sites {
     invariant report.size == done
@@ -49,6 +51,16 @@ pub fn release(atlas: Atlas, sites: [Site], policy: Policy, edit memory: Memory)
   var points = report.filter_map(entry => published(entry))
   points.sort_by(point => point.id[..])
   Release { points, report }
+}
+
+// A remembered site brings its position to a new place before anything is drawn. Otherwise a new id
+// that's listed earlier would give that place a second position.
+fn remember_new_places(atlas: Atlas, sites: [Site], policy: Policy, edit memory: Memory) {
+  claim memory.keeps_all_of(old memory)
+
+  for site in sites {
+    if memory.is_relocated(site.id, site.place) { _ = place_site(atlas, policy, site, edit memory) }
+  }
 }
 
 spec fn is_remembered(memory: Memory, entry: Entry) -> Bool {

@@ -1,0 +1,50 @@
+// Which sites share a position. Two positions for one place could be averaged.
+
+import geomask { Atlas, District, Memory, Point, Policy, Site, new_memory, release }
+import ./model { at, rectangle }
+
+const policy = Policy { neighbors: 8, min_distance: 5, max_distance: 400 }
+
+fn site(id: Str, place: Point) -> Site { Site { id, place } }
+
+// Releases the sites in a district with background sites every 100, and returns each one's
+// position.
+fn positions(sites: [Site], edit memory: Memory) -> List<Point?> {
+  forest = District { name: "forest", parts: [rectangle(0, 0, 1000, 1000)] }
+  atlas = Atlas([forest], [], List.filled_by(121, i => at(i % 11 * 100, i / 11 * 100)))
+  points = release(atlas, sites, policy, edit memory).points
+  sites.map(each_site => points.first_where(point => point.id == each_site.id)?.position)
+}
+
+// A memory from a release of "a" at (500, 500) and "b" at (503, 500). It's written out, so that
+// both positions are in the rings of both places.
+const two_apart: [u8] = embed "two_apart.json"
+
+const position_a = Point { x: 500, y: 600 }
+const position_b = Point { x: 503, y: 400 }
+
+test "new ids at one place share a position, in one release and in the next" {
+  var memory = new_memory()
+  first = positions([site("a", at(500, 500)), site("b", at(500, 500))], edit memory)
+  expect first[0] is not none and first[1] == first[0]
+  expect positions([site("c", at(500, 500))], edit memory) == [first[0]]
+}
+
+test "two ids that meet at one place keep their positions, and a new id there gets the place's" {
+  var memory = Memory.decode(two_apart)
+  place = at(503, 500)
+  expect positions([site("a", place), site("b", place)], edit memory) == [position_a, position_b]
+  expect positions([site("a", place), site("c", place)], edit memory) == [position_a, position_b]
+}
+
+test "a new id shares the position of a site whose place was corrected, whichever is listed first" {
+  var memory = Memory.decode(two_apart)
+  sites = [site("a", at(501, 501)), site("c", at(501, 501))]
+  expect positions(each(sites[..], sites.reversed()[..]), edit memory) == [position_a, position_a]
+}
+
+test "a remembered site that's withheld at its new place doesn't keep a new id from being placed" {
+  var memory = Memory.decode(two_apart)
+  found = positions([site("c", at(200, 200)), site("a", at(200, 200))], edit memory)
+  expect found[0] is not none and found[1] is none
+}
