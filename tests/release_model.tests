@@ -1,0 +1,130 @@
+// A slow model of a series of releases, written from README.md and NOTES.md. It can't know what
+// will be drawn, so it's shown each release, and checks it against those that came before.
+
+import geomask {
+  Atlas, District, Hiding, MovedPoint, Outcome, Point, Policy, Polygon, Release, Ring, Site,
+}
+import random
+import ./model { at, model_district, model_permits, random_districts, random_polygons }
+
+pub const size = 16
+
+pub data World { districts: List<District>, excluded: List<Polygon>, background: List<Point> }
+
+pub fn random_point(edit rng: random.Rng) -> Point { at(rng.below(size), rng.below(size)) }
+
+pub fn random_world(edit rng: random.Rng) -> World {
+  World {
+    districts: random_districts(edit rng, size),
+    excluded: random_polygons(edit rng, rng.below(3), size),
+    background: List.filled_by(rng.below(150), _ => random_point(edit rng)),
+  }
+}
+
+pub fn random_policy(edit rng: random.Rng) -> Policy {
+  least = rng.between(1, 3)
+  Policy { neighbors: rng.between(1, 6), min_distance: least, max_distance: least + rng.below(9) }
+}
+
+pub fn World.atlas(self) -> Atlas { Atlas(@districts, @excluded, @background) }
+
+data Sighting { site: Site, hiding: Hiding }
+
+// Every site that has been released, oldest first.
+pub data History { sightings: List<Sighting> = [] }
+
+pub fn History.expect_release(
+  edit self,
+  world: World,
+  sites: [Site],
+  policy: Policy,
+  release: Release,
+) {
+  expect release.report.map(entry => entry.id) == sites.map(site => site.id)
+
+  var points = List<MovedPoint>()
+  remembered_ids_first = List
+    .filled_by(sites.size, i => i)
+    .sorted_by(i => not @sightings.any(seen => seen.site.id == sites[i].id))
+  for i in remembered_ids_first {
+    site = sites[i]
+    outcome = release.report[i].outcome
+    expect_outcome(world, policy, site.place, @earlier(site), outcome)
+    if outcome is :released(hiding) {
+      @sightings.push(Sighting { site, hiding })
+      points.push(MovedPoint { id: site.id, position: hiding.position })
+    }
+  }
+
+  expect release.points == points.sorted_by(point => point.id[..])
+}
+
+// The first release of this id, or else of this place.
+fn History.earlier(self, site: Site) -> Hiding? {
+  @sightings.first_where(seen => seen.site.id == site.id)?.hiding
+    else @sightings.first_where(seen => seen.site.place == site.place)?.hiding
+}
+
+fn expect_outcome(world: World, policy: Policy, place: Point, earlier: Hiding?, outcome: Outcome) {
+  home = model_district(world.districts, place) else {
+    expect outcome is :withheld(:outside_districts)
+    return
+  }
+
+  places =
+    Set.of(world.background).filter(other => model_district(world.districts, other) == home).keys()
+  var ring = model_ring(places, place, policy) else {
+    expect outcome is :withheld(:too_few_neighbors)
+    return
+  }
+
+  var candidates = List.filled_by(size * size, i => at(i % size, i / size))
+  if earlier is some(first) {
+    candidates = [first.position]
+    ring.outer = first.ring.outer.clamp(ring.outer, policy.max_distance)
+  }
+
+  room = candidates.filter(
+    point => F64(ring.inner) <= distance(point, place) <= F64(ring.outer)
+      and model_permits(world.districts, world.excluded, home, point)
+  )
+  :released(hiding) = outcome else {
+    expect room.is_empty()
+    expect outcome
+      == :withheld(if earlier is none { :no_room } else { :remembered_position_ruled_out })
+    return
+  }
+
+  expect room.has(hiding.position) and hiding.ring == ring
+  expect hiding.district == world.districts[home].name
+  expect hiding.was_remembered == (earlier is not none)
+  expect_measures(places, policy, place, hiding)
+}
+
+fn expect_measures(places: [Point], policy: Policy, place: Point, hiding: Hiding) {
+  others = places.filter(other => other != place)
+  outer = F64(hiding.ring.outer)
+  expect hiding.distance == distance(place, hiding.position)
+  expect hiding.within_reach == others.count(other => distance(other, place) <= outer)
+  expect hiding.as_near
+    == others.count(other => distance(other, hiding.position) <= hiding.distance)
+  expect hiding.lookalikes == others.count(other => {
+    gap = distance(other, hiding.position)
+    gap <= 2.0 * outer
+      and model_ring(places, other, policy) is some(own)
+      and F64(own.inner) <= gap <= F64(own.outer)
+  })
+}
+
+// Tries each outer radius in turn, as README.md describes it.
+fn model_ring(places: [Point], place: Point, policy: Policy) -> Ring? {
+  for outer in min(2 * policy.min_distance, policy.max_distance)..=policy.max_distance {
+    if places.count(other => 0.0 < distance(other, place) <= F64(outer)) >= policy.neighbors {
+      return Ring { inner: max(policy.min_distance, outer / 2), outer }
+    }
+  }
+
+  none
+}
+
+fn distance(a: Point, b: Point) -> F64 { F64((a.x - b.x).pow(2) + (a.y - b.y).pow(2)).sqrt() }

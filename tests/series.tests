@@ -1,0 +1,65 @@
+// Series of releases with one memory, against the model.
+
+import geomask { District, Memory, Outcome, Policy, Site, new_memory, release }
+import random
+import ./model { at, random_districts, random_polygons, rectangle }
+import ./release_model { History, World, random_point, random_policy, random_world, size }
+
+// Makes several releases, and returns all that became of their sites. Only one thing changes
+// between two releases, so that a remembered position is often still allowed. The ids and places
+// are few and close together, so that ids meet, move and repeat.
+fn expect_series_as_modeled(seed: Int) -> List<Outcome> {
+  var rng = random.new(seed), saved = new_memory().encode(), history = History {}
+  var world = random_world(edit rng), policy = random_policy(edit rng), outcomes = List<Outcome>()
+  world.districts.push(District { name: "the rest", parts: [rectangle(0, 0, size - 1, size - 1)] })
+  middle = random_point(edit rng)
+  for round in 0..6 {
+    sites = List.filled_by(5, _ => Site {
+      id: "{rng.below(3 + 2 * round)}",
+      place: at(middle.x + rng.below(3), middle.y + rng.below(3)),
+    })
+
+    var memory = Memory.decode(saved)
+    result = release(world.atlas(), sites, policy, edit memory)
+    saved = memory.encode()
+    history.expect_release(world, sites, policy, result)
+    outcomes.extend(result.report.map(entry => entry.outcome))
+    change_one_thing(edit world, edit policy, edit rng)
+  }
+
+  outcomes
+}
+
+fn change_one_thing(edit world: World, edit policy: Policy, edit rng: random.Rng) {
+  match rng.below(7) {
+    0 => world.background.extend(List.filled_by(80, _ => random_point(edit rng)))
+    1 => world.background.truncate(world.background.size / 2)
+    2 => world.excluded = random_polygons(edit rng, rng.below(3), size)
+    3 => world.districts[0] = random_districts(edit rng, size)[0]
+    4 => policy = random_policy(edit rng)
+    5 => policy.max_distance = max(policy.min_distance, policy.max_distance - 2)
+    else => {}
+  }
+}
+
+test "a series of releases agrees with the model" (seed: Int) { _ = expect_series_as_modeled(seed) }
+
+fn kind(outcome: Outcome) -> Text {
+  match outcome {
+    :withheld(reason) => reason.name
+    :released(hiding) if not hiding.was_remembered => "drawn"
+    :released(hiding) if hiding.ring.outer / 2 > hiding.ring.inner =>
+      "remembered, in its first reach"
+    :released(_) => "remembered"
+  }
+}
+
+test "those series meet every kind of outcome" {
+  set_time_limit(120s)
+  var kinds = Map<Text, Int>()
+  for seed in 0..40 {
+    for outcome in expect_series_as_modeled(seed) { kinds.increment(kind(outcome)) }
+  }
+
+  expect kinds.size == 7 and kinds.values().all(count => count >= 5)
+}
