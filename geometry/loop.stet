@@ -1,5 +1,8 @@
 // A closed line with its edges indexed, so that a test of a point looks at only a few of them.
 
+import ./dividing {
+  are_together, is_north, only_near_edges_divide, passes_from_afar, traces_outline,
+}
 import ./index { Index }
 import ./plane { Bounds, Point, max_coordinate }
 import ./polygon { Edge, Side, edge_at, edges_of, is_on_edge, leftness, passes, side_of_outline }
@@ -49,7 +52,22 @@ pub fn Loop.side(self, point: Point) -> Side {
   if edges.sum(edge => winding(edge, point)) != 0 { :inside } else { :outside }
 }
 
-pub fn Loop.edges_near(self, window: Bounds) -> List<Edge> { @edges.near(window) }
+pub fn Loop.edges_near(self, window: Bounds) -> List<Edge> {
+  claim traces_outline(result, window, @corners)
+
+  edges = @edges.near(window)
+  prove every a: Point {
+    every b: Point {
+      if are_together(edges, window, a, b) {
+        side_of_outline(@corners, a) == side_of_outline(@corners, b)
+      }
+    }
+  } by {
+    only_near_edges_divide(@corners, window, a, b)
+  }
+
+  edges
+}
 
 fn cross(edge: Edge, point: Point) -> Int {
   claim result == leftness(edge, point)
@@ -62,16 +80,6 @@ fn winding(edge: Edge, point: Point) -> Int {
 
   direction = Int(edge.to.y > point.y) - Int(edge.from.y > point.y)
   if direction == cross(edge, point).sign() { direction } else { 0 }
-}
-
-spec fn is_north(corner: Point, point: Point) -> Int { Int(corner.y > point.y) }
-
-// For a point that's east or west of a whole edge, the slope of the edge doesn't matter.
-proof fn passes_from_afar(edge: Edge, point: Point) {
-  claim if point.x > max(edge.from.x, edge.to.x) { passes(edge, point) == 0 }
-  claim if point.x < min(edge.from.x, edge.to.x) {
-    passes(edge, point) == is_north(edge.to, point) - is_north(edge.from, point)
-  }
 }
 
 proof fn far_point_is_outside(corners: [Point], extent: Bounds, point: Point) {

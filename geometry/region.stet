@@ -1,6 +1,7 @@
 // A group of polygons, such as a district's parts or all of the excluded areas, indexed for quick
 // tests of a point.
 
+import ./dividing { traces_outline, traces_polygon, traces_polygons }
 import ./index { Finder }
 import ./loop { Loop }
 import ./plane { Bounds, Point }
@@ -33,8 +34,22 @@ fn Shape.side(self, point: Point) -> Side {
 }
 
 fn Shape.edges_near(self, window: Bounds) -> List<Edge> {
-  @outline.edges_near(window)
-    + @hole_finder.near(window).flat_map(at => @holes[at].edges_near(window))
+  claim traces_polygon(result, window, @polygon)
+
+  var edges = @outline.edges_near(window)
+  near = @hole_finder.near(window)
+  for done, at in near {
+    invariant traces_outline(edges, window, @polygon.outline)
+    invariant every hole in near[..done] { traces_outline(edges, window, @polygon.holes[hole]) }
+
+    edges.append(@holes[at].edges_near(window))
+  }
+
+  prove every at, hole in @polygon.holes { traces_outline(edges, window, hole) } by {
+    cases near.has(at)
+  }
+
+  edges
 }
 
 pub type Region {
@@ -72,5 +87,19 @@ pub fn Region.side(self, point: Point) -> Side {
 
 // The edges, of outlines and holes, whose bounds overlap `window`.
 pub fn Region.edges_near(self, window: Bounds) -> List<Edge> {
-  @finder.near(window).flat_map(at => @shapes[at].edges_near(window))
+  claim traces_polygons(result, window, @polygons)
+
+  var edges = List<Edge>()
+  near = @finder.near(window)
+  for done, at in near {
+    invariant every shape in near[..done] { traces_polygon(edges, window, @polygons[shape]) }
+
+    edges.append(@shapes[at].edges_near(window))
+  }
+
+  prove every at, polygon in @polygons { traces_polygon(edges, window, polygon) } by {
+    cases near.has(at)
+  }
+
+  edges
 }

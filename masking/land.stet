@@ -1,5 +1,6 @@
 // The districts and the excluded areas, which say where a site may be put.
 
+import ../geometry/dividing { traces_polygons }
 import ../geometry/index { Finder }
 import ../geometry/plane { Bounds, Point }
 import ../geometry/polygon { Edge, Polygon, side_of }
@@ -79,6 +80,23 @@ pub fn Land.permits(self, district: Size, point: Point) -> Bool {
 // The borders and shores near `window`. Inside it, `permits` only changes its answer at one of
 // them.
 pub fn Land.edges_near(self, window: Bounds) -> List<Edge> {
-  @excluded.edges_near(window)
-    + @finder.near(window).flat_map(at => @regions[at].edges_near(window))
+  claim traces_polygons(result, window, @excluded.polygons)
+  claim every district in @districts { traces_polygons(result, window, district.parts) }
+
+  var edges = @excluded.edges_near(window)
+  near = @finder.near(window)
+  for done, at in near {
+    invariant traces_polygons(edges, window, @excluded.polygons)
+    invariant every district in near[..done] {
+      traces_polygons(edges, window, @districts[district].parts)
+    }
+
+    edges.append(@regions[at].edges_near(window))
+  }
+
+  prove every at, district in @districts { traces_polygons(edges, window, district.parts) } by {
+    cases near.has(at)
+  }
+
+  edges
 }
