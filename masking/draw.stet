@@ -2,18 +2,18 @@
 
 import ../geometry/plane { Bounds, Point }
 import ./dice { Dice }
-import ./land { Land, is_permitted }
-import ./ring { Ring, is_in_ring }
-import ./sweep { Sweep }
+import ./land { Land }
+import ./ring { Ring }
+import ./sweep { Sweep, is_room }
 
 // This only affects speed. If so many throws miss, the ring is swept for whatever room it has.
 const throws = 200
 
 // Returns none only if no point of the ring is permitted.
 pub fn draw(land: Land, district: Size, site: Point, ring: Ring, edit dice: Dice) -> Point? {
-  claim if result is some(position) {
-    is_in_ring(ring, site, position)
-      and is_permitted(land.districts, land.excluded.polygons, district, position)
+  claim match result {
+    some(position) => is_room(land, district, site, ring, position)
+    none => every point: Point { not is_room(land, district, site, ring, point) }
   }
 
   square = Bounds.around(site, ring.outer)
@@ -29,10 +29,5 @@ pub fn draw(land: Land, district: Size, site: Point, ring: Ring, edit dice: Dice
   sweep = Sweep(land, district, site, ring)
   room = sweep.count()
   if room == 0 { return none }
-  position = sweep.point_at(dice.below(room))
-  if not (ring.has(site, position) and land.permits(district, position)) {
-    panic("a sweep only lists permitted points of the ring")
-  }
-
-  position
+  sweep.point_at(dice.below(room))
 }

@@ -64,7 +64,14 @@ pub fn Land.district_of(self, point: Point) -> Size? {
 }
 
 // A rectangle around a district.
-pub fn Land.extent_of(self, district: Size) -> Bounds { @regions[district].extent() }
+pub fn Land.extent_of(self, district: Size) -> Bounds {
+  require district < @regions.size
+  claim every point: Point {
+    result.has(point) or not belongs_to(@districts, district, point)
+  }
+
+  @regions[district].extent()
+}
 
 // Whether a site from this district may be put at this point.
 pub fn Land.permits(self, district: Size, point: Point) -> Bool {

@@ -1,11 +1,12 @@
 // Goes through all of the permitted points of a ring, a row at a time. That finds a sliver of land
 // that random throws would miss, and tells it from no land at all.
 
+import ../geometry/dividing { are_together, far_edge_divides_no_row, may_divide }
 import ../geometry/index { Index }
-import ../geometry/plane { Bounds, Point }
-import ../geometry/polygon { Edge }
-import ./land { Land }
-import ./ring { Ring }
+import ../geometry/plane { Bounds, Point, circle_is_in_square, squared_gap }
+import ../geometry/polygon { Edge, leftness }
+import ./land { Land, is_permitted }
+import ./ring { Ring, is_in_ring }
 
 pub type Sweep {
   land: read Land,
@@ -15,27 +16,83 @@ pub type Sweep {
   window: Bounds,
   edges: Index<Edge>,
 }
+  claim Bounds.around(@site, @ring.outer).encloses(@window)
+  claim every point: Point {
+    @window.has(point) or not is_room(@land, @district, @site, @ring, point)
+  }
+  claim every a: Point {
+    every b: Point {
+      if are_together(@edges.items, @window, a, b) {
+        is_permitted(@land.districts, @land.excluded.polygons, @district, a)
+          == is_permitted(@land.districts, @land.excluded.polygons, @district, b)
+      }
+    }
+  }
+
+// The point is in the permitted part of the site's ring.
+pub spec fn is_room(land: Land, district: Int, site: Point, ring: Ring, point: Point) -> Bool {
+  is_in_ring(ring, site, point)
+    and is_permitted(land.districts, land.excluded.polygons, district, point)
+}
+
+pub spec fn Sweep.has(self, point: Point) -> Bool { is_room(@land, @district, @site, @ring, point) }
 
 // Points side by side in a row, from `start` eastward.
 data Run { start: Point, size: Int }
 
+spec fn Run.has(self, point: Point) -> Bool {
+  point.y == @start.y and @start.x <= point.x < @start.x + @size
+}
+
 pub fn Sweep.new(land: Land, district: Size, site: Point, ring: Ring) -> Sweep {
+  claim every point: Point {
+    result.has(point) == is_room(land, district, site, ring, point)
+  }
+
+  prove every point: Point {
+    if is_in_ring(ring, site, point) { Bounds.around(site, ring.outer).has(point) }
+  } by {
+    circle_is_in_square(site, ring.outer, point)
+  }
+
   window = Bounds.around(site, ring.outer).intersection(land.extent_of(district))
   Sweep { land, district, site, ring, window, edges: Index(land.edges_near(window)) }
 }
 
 // How many points of the ring are permitted.
 pub fn Sweep.count(self) -> Int {
+  claim result >= 0
+  claim if result == 0 {
+    every point: Point { not @has(point) }
+  }
+
   // A site that's deep in an excluded area is common, and needs no look at the rows.
-  if @edges.items.is_empty() and not @land.permits(@district, @window.middle()) { return 0 }
+  if @edges.items.is_empty() and not @land.permits(@district, @window.middle()) {
+    prove every point: Point {
+      not @window.has(point) or are_together(@edges.items, @window, @window.middle(), point)
+    }
+
+    return 0
+  }
 
   var count = 0
-  for y in @window.south..=@window.north { count += @runs_in_row(y).sum(run => run.size) }
+  for y in @window.south..@window.north + 1 {
+    invariant count >= 0
+    invariant if count == 0 {
+      every point: Point { point.y >= y or not @has(point) }
+    }
+
+    count += @runs_in_row(y).sum(run => run.size)
+  }
+
   count
 }
 
 // The permitted point that has `rank` others before it, going by rows from the south-west.
 pub fn Sweep.point_at(self, rank: Int) -> Point {
+  require rank >= 0
+  claim @has(result)
+
   var left = rank
   for y in @window.south..=@window.north {
     for run in @runs_in_row(y) {
@@ -47,26 +104,51 @@ pub fn Sweep.point_at(self, rank: Int) -> Point {
   panic("the rank is less than the count")
 }
 
-// Cuts a row wherever it meets an edge or one of the ring's circles. The points from one cut up to
-// the next are all alike, so the first speaks for them.
+// The points from one cut up to the next are all alike, so the first speaks for them.
 fn Sweep.runs_in_row(self, y: Int) -> List<Run> {
-  rise = y - @site.y
-  row = Bounds { ..@window, south: y, north: y }
-  reach = (@ring.outer * @ring.outer - rise * rise).isqrt()
-  var cuts: List<Int> = [row.west, row.east + 1, @site.x - reach, @site.x + reach + 1]
-  if rise.abs() < @ring.inner {
-    hole = (@ring.inner * @ring.inner - rise * rise - 1).isqrt()
-    cuts.extend([@site.x - hole, @site.x + hole + 1])
+  proved require @window.south <= y <= @window.north
+  claim every run in result {
+    run.start.y == y and 1 <= run.size and run.start.x + run.size <= @window.east + 1
   }
 
-  for edge in @edges.near(row) { cuts.extend(cuts_at(edge, y)) }
-  cuts.retain(x => row.west <= x <= row.east + 1)
-  cuts.sort()
-  cuts.dedup()
+  claim every run in result {
+    every point: Point {
+      if run.has(point) { @has(point) }
+    }
+  }
 
+  claim every point: Point {
+    if point.y == y and @has(point) {
+      any run in result { run.has(point) }
+    }
+  }
+
+  cuts = @cuts_in_row(y)
   var runs = List<Run>()
   for at in 1..cuts.size {
+    invariant every run in runs {
+      run.start.y == y and 1 <= run.size and run.start.x + run.size <= @window.east + 1
+    }
+
+    invariant every run in runs {
+      every point: Point {
+        if run.has(point) { @has(point) }
+      }
+    }
+
+    invariant every point: Point {
+      if point.y == y and @has(point) and point.x < cuts[at - 1] {
+        any run in runs { run.has(point) }
+      }
+    }
+
     start = Point { x: cuts[at - 1], y }
+    prove every point: Point {
+      if point.y == y and start.x <= point.x < cuts[at] {
+        is_uncut(cuts, start, point) and @has(point) == @has(start)
+      }
+    }
+
     if @ring.has(@site, start) and @land.permits(@district, start) {
       runs.push(Run { start, size: cuts[at] - start.x })
     }
@@ -75,10 +157,127 @@ fn Sweep.runs_in_row(self, y: Int) -> List<Run> {
   runs
 }
 
+// The points are in one row, from west to east, and no cut is between them. A cut at x is just west
+// of that x.
+spec fn is_uncut(cuts: [Int], a: Point, b: Point) -> Bool {
+  a.y == b.y and a.x <= b.x and every cut in cuts { cut <= a.x or b.x < cut }
+}
+
+// Cuts a row at its ends, and wherever it meets an edge or one of the ring's circles.
+fn Sweep.cuts_in_row(self, y: Int) -> List<Int> {
+  proved require @window.south <= y <= @window.north
+  claim every cut in result { @window.west <= cut <= @window.east + 1 }
+  claim every i in 0..result.size {
+    every j in i + 1..result.size { result[i] < result[j] }
+  }
+
+  claim if @window.west <= @window.east {
+    result.has(@window.west) and result.has(@window.east + 1)
+  }
+
+  claim every a: Point {
+    every b: Point {
+      if a.y == y and @window.has(a) and @window.has(b) and is_uncut(result, a, b) {
+        @has(a) == @has(b)
+      }
+    }
+  }
+
+  row = Bounds { ..@window, south: y, north: y }
+  var cuts = cuts_of_ring(@ring, @site, y)
+  cuts.extend([row.west, row.east + 1])
+  near = @edges.near(row)
+  for done, edge in near {
+    invariant cuts.has(row.west) and cuts.has(row.east + 1)
+    invariant every a: Point {
+      every b: Point {
+        if a.y == y and is_uncut(cuts, a, b) {
+          is_in_ring(@ring, @site, a) == is_in_ring(@ring, @site, b)
+            and every seen in near[..done] { not may_divide(seen, a, b) }
+        }
+      }
+    }
+
+    cuts.extend(cuts_at(edge, y))
+  }
+
+  spec all = cuts
+  cuts.retain(x => row.west <= x <= row.east + 1)
+  cuts.sort()
+  cuts.dedup()
+  prove every cut in all { cut < row.west or cut > row.east + 1 or cuts.has(cut) }
+  prove every a: Point {
+    every b: Point {
+      if a.y == y and @window.has(a) and @window.has(b) and is_uncut(cuts, a, b) {
+        @has(a) == @has(b)
+      }
+    }
+  } by {
+    prove is_uncut(all, a, b)
+    prove every edge in @edges.items { not may_divide(edge, a, b) } by {
+      if not edge.bounds().overlaps(row) {
+        far_edge_divides_no_row(edge, row, a, b)
+      } else {
+        prove near.has(edge)
+      }
+    }
+
+    prove are_together(@edges.items, @window, a, b)
+  }
+
+  cuts
+}
+
+// The cuts where a row enters and leaves the ring.
+fn cuts_of_ring(ring: Ring, site: Point, y: Int) -> List<Int> {
+  proved require site.y - ring.outer <= y <= site.y + ring.outer
+  claim every a: Point {
+    every b: Point {
+      if a.y == y and is_uncut(result, a, b) {
+        is_in_ring(ring, site, a) == is_in_ring(ring, site, b)
+      }
+    }
+  }
+
+  rise = y - site.y
+  reach = (ring.outer * ring.outer - rise * rise).isqrt()
+  prove every point: Point {
+    if point.y == y {
+      (squared_gap(site, point) <= ring.outer * ring.outer)
+        == (site.x - reach <= point.x <= site.x + reach)
+    }
+  }
+
+  if rise.abs() >= ring.inner { return [site.x - reach, site.x + reach + 1] }
+  hole = (ring.inner * ring.inner - rise * rise - 1).isqrt()
+  prove every point: Point {
+    if point.y == y {
+      (squared_gap(site, point) < ring.inner * ring.inner)
+        == (site.x - hole <= point.x <= site.x + hole)
+    }
+  }
+
+  [site.x - reach, site.x - hole, site.x + hole + 1, site.x + reach + 1]
+}
+
 // The cuts on either side of where an edge meets a row.
 fn cuts_at(edge: Edge, y: Int) -> [Int; 2] {
+  proved require edge.bounds().south <= y <= edge.bounds().north
+  claim every a: Point {
+    every b: Point {
+      if a.y == y and is_uncut(result, a, b) { not may_divide(edge, a, b) }
+    }
+  }
+
   Edge { from, to } = edge
   if from.y == to.y { return [min(from.x, to.x), max(from.x, to.x) + 1] }
   x = from.x + ((to.x - from.x) * (y - from.y)).floor_div(to.y - from.y)
+  prove every point: Point {
+    if point.y == y and point.x != x {
+      leftness(edge, point) != 0
+        and (leftness(edge, point) > 0) == ((point.x < x) == (from.y < to.y))
+    }
+  }
+
   [x, x + 1]
 }
