@@ -16,6 +16,15 @@ pub spec fn belongs_to(districts: [District], district: Int, point: Point) -> Bo
     and every earlier in 0..district { side_of(districts[earlier].parts, point) == :outside }
 }
 
+// The district that a point belongs to, if there is one.
+pub spec fn home_of(districts: [District], point: Point) -> Int? {
+  claim every district in 0..districts.size {
+    (result == district) == belongs_to(districts, district, point)
+  }
+
+  districts.find_where(district => side_of(district.parts, point) != :outside)
+}
+
 // A border or a shore isn't permitted, since another program could put it on the wrong side.
 pub spec fn is_permitted(
   districts: [District],

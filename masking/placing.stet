@@ -5,9 +5,10 @@ import ../geometry/polygon { side_of }
 import ./atlas { Atlas }
 import ./crowd { neighbors_within }
 import ./draw { draw }
-import ./land { belongs_to, is_permitted }
+import ./land { belongs_to, home_of, is_permitted }
 import ./memory { Memory, Placement }
-import ./ring { Policy, Ring, is_in_ring, more_reach_finds_no_fewer, size_ring }
+import ./ring { Policy, Ring, is_in_ring, more_reach_finds_no_fewer, size_ring, usual_ring }
+import ./sweep { is_room }
 
 // A sensitive site at its true place. The id is published, and has to name the same site in every
 // release.
@@ -41,8 +42,46 @@ pub spec fn is_allowed(
     and neighbors_within(atlas.crowds[district].places(), place, ring.outer) >= policy.neighbors
 }
 
+// The ring of a site in this district, given the placement that's remembered for it, if any.
+pub spec fn ring_of(
+  atlas: Atlas,
+  policy: Policy,
+  place: Point,
+  district: Int,
+  earlier: Placement?,
+) -> Ring? {
+  usual = try usual_ring((try atlas.crowds.get(district)).places(), place, policy)
+  placement = earlier else return usual
+  Ring { ..usual, outer: placement.reach.clamp(usual.outer, policy.max_distance) }
+}
+
+// Why a site can't be released, or none if it can.
+pub spec fn obstacle(atlas: Atlas, policy: Policy, place: Point, earlier: Placement?) -> Reason? {
+  district = home_of(atlas.land.districts, place) else return :outside_districts
+  ring = ring_of(atlas, policy, place, district, earlier) else return :too_few_neighbors
+  if earlier is some(placement) {
+    if is_room(atlas.land, district, place, ring, placement.position) {
+      none
+    } else {
+      :remembered_position_ruled_out
+    }
+  } else {
+    if any point: Point { is_room(atlas.land, district, place, ring, point) } {
+      none
+    } else {
+      :no_room
+    }
+  }
+}
+
 pub fn place_site(atlas: Atlas, policy: Policy, site: Site, edit memory: Memory) -> Decision {
   spec earlier = (old memory).of_id(site.id) else (old memory).of_place(site.place)
+
+  claim match result {
+    :moved(move) => obstacle(atlas, policy, site.place, earlier) is none
+      and ring_of(atlas, policy, site.place, move.district, earlier) == move.ring
+    :withheld(reason) => obstacle(atlas, policy, site.place, earlier) == reason
+  }
 
   claim memory.keeps_all_of(old memory)
   claim if result is :moved(move) {

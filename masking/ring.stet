@@ -31,11 +31,37 @@ pub fn Ring.has(self, site: Point, position: Point) -> Bool {
 // position.
 fn Policy.least_outer(self) -> Distance { min(2 * @min_distance, @max_distance) }
 
+// The least outer radius, from `shortest` up, that has enough neighbors within reach. If even
+// `max_distance` has too few, it's one more than that.
+spec fn first_reach(places: [Point], site: Point, policy: Policy, shortest: Int) -> Int {
+  require shortest <= policy.max_distance + 1
+  claim shortest <= result <= policy.max_distance + 1
+  claim result > policy.max_distance or neighbors_within(places, site, result) >= policy.neighbors
+  claim every reach in shortest..result { neighbors_within(places, site, reach) < policy.neighbors }
+  decreases policy.max_distance + 1 - shortest
+
+  if shortest > policy.max_distance
+      or neighbors_within(places, site, shortest) >= policy.neighbors {
+    return shortest
+  }
+
+  first_reach(places, site, policy, shortest + 1)
+}
+
+// A site's ring among these places, as README.md describes it.
+pub spec fn usual_ring(places: [Point], site: Point, policy: Policy) -> Ring? {
+  outer = first_reach(places, site, policy, min(2 * policy.min_distance, policy.max_distance))
+  if outer > policy.max_distance { return none }
+  Ring { inner: max(policy.min_distance, outer / 2), outer }
+}
+
 // Returns the smallest ring that has enough neighbors within reach, or none if even the largest has
 // too few.
 pub fn size_ring(crowd: Crowd, site: Point, policy: Policy) -> Ring? {
   spec places = crowd.places()
+  spec first = first_reach(places, site, policy, policy.least_outer())
 
+  claim result == usual_ring(places, site, policy)
   claim (result is none) == (neighbors_within(places, site, policy.max_distance) < policy.neighbors)
   claim if result is some(ring) {
     neighbors_within(places, site, ring.outer) >= policy.neighbors
@@ -52,7 +78,14 @@ pub fn size_ring(crowd: Crowd, site: Point, policy: Policy) -> Ring? {
   while crowd.count_within(site, outer) < policy.neighbors {
     decreases policy.max_distance - outer
 
-    if outer == policy.max_distance { return none }
+    if outer == policy.max_distance {
+      prove first > outer by {
+        if first <= outer { more_reach_finds_no_fewer(places, site, first, outer) }
+      }
+
+      return none
+    }
+
     too_short = outer
     outer = min(2 * outer, policy.max_distance)
   }
@@ -71,6 +104,10 @@ pub fn size_ring(crowd: Crowd, site: Point, policy: Policy) -> Ring? {
   }
 
   proof more_reach_finds_no_fewer(places, site, outer, policy.max_distance)
+  prove first == outer by {
+    if first < outer { more_reach_finds_no_fewer(places, site, first, too_short) }
+  }
+
   Ring { inner: max(policy.min_distance, outer / 2), outer }
 }
 
