@@ -6,7 +6,9 @@ import ./geomask {
 }
 import ./geometry/plane { squared_gap }
 import ./geometry/polygon { is_inside, touches }
-import ./masking/releasing { is_sound }
+import ./masking/memory { placement_for }
+import ./masking/placing { obstacle }
+import ./masking/rules { is_sound }
 
 // No point is published at its true place, too near or too far, in another district or in a lake.
 pub fn publish(
@@ -68,6 +70,35 @@ proof fn limits_prevent_harm(atlas: Atlas, policy: Policy, site: Site, entry: En
 }
 
 pub data Job { atlas: Atlas, sites: List<Site>, policy: Policy }
+
+// A site that has no obstacle is published, so the other claims aren't kept by withholding it.
+pub fn publish_all_that_fit(job: Job, edit memory: Memory) -> List<MovedPoint> {
+  claim every site in job.sites {
+    if obstacle(job.atlas, job.policy, site.place, placement_for(old memory, site.id, site.place))
+        is none {
+      any point in result { point.id == site.id }
+    }
+  }
+
+  release(job.atlas, job.sites, job.policy, edit memory).points
+}
+
+// No point drops out when a release is made again.
+pub fn publish_twice(job: Job, edit memory: Memory) -> (List<MovedPoint>, List<MovedPoint>) {
+  claim every point in result.0 { result.1.has(point) }
+
+  first = release(job.atlas, job.sites, job.policy, edit memory)
+  second = release(job.atlas, job.sites, job.policy, edit memory)
+  prove every at in 0..job.sites.size {
+    if first.report[at].outcome is :released(hiding) {
+      second.report[at].outcome is :released(again)
+        and again.position == hiding.position
+        and second.points.has(MovedPoint { id: job.sites[at].id, position: hiding.position })
+    }
+  }
+
+  (first.points, second.points)
+}
 
 // However the map, the sites and the policy change, someone who collects every release sees one
 // position for each id.

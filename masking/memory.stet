@@ -38,6 +38,12 @@ internal spec fn Memory.of_place(self, place: Point) -> Placement? { @by_place.g
 
 pub spec fn Memory.position_of(self, id: Str) -> Point? { @of_id(id)?.position }
 
+// A site is known by its id, which outlasts a new survey of its place, or else by its place, which
+// outlasts a change of ids.
+pub spec fn placement_for(memory: Memory, id: Str, place: Point) -> Placement? {
+  memory.of_id(id) else memory.of_place(place)
+}
+
 // Nothing has been forgotten or changed since `earlier`.
 pub spec fn Memory.keeps_all_of(self, earlier: Memory) -> Bool {
   @key == earlier.key
@@ -47,10 +53,8 @@ pub spec fn Memory.keeps_all_of(self, earlier: Memory) -> Bool {
     }
 }
 
-// A site is known by its id, which outlasts a new survey of its place, or else by its place, which
-// outlasts a change of ids.
 internal fn Memory.recall(self, id: Str, place: Point) -> Placement? {
-  claim result == (@of_id(id) else @of_place(place))
+  claim result == placement_for(self, id, place)
 
   @by_id.get(id) else @by_place.get(place)
 }
@@ -66,6 +70,10 @@ internal fn Memory.remember(edit self, id: Str, place: Point, placement: Placeme
   claim @keeps_all_of(old self)
   claim @of_id(id) == ((old self).of_id(id) else placement)
   claim @of_place(place) == ((old self).of_place(place) else placement)
+  claim every other: Text { other == id or @of_id(other) == (old self).of_id(other) }
+  claim every other: Point {
+    other == place or @of_place(other) == (old self).of_place(other)
+  }
 
   if not @by_id.has(id) { @by_id[id] = placement }
   if not @by_place.has(place) { @by_place[place] = placement }

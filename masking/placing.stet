@@ -6,7 +6,7 @@ import ./atlas { Atlas }
 import ./crowd { neighbors_within }
 import ./draw { draw }
 import ./land { belongs_to, home_of, is_permitted }
-import ./memory { Memory, Placement }
+import ./memory { Memory, Placement, placement_for }
 import ./ring { Policy, Ring, is_in_ring, more_reach_finds_no_fewer, size_ring, usual_ring }
 import ./sweep { is_room }
 
@@ -22,6 +22,8 @@ pub table Reason                | explanation: Str {
 }
 
 pub data Move { district: Size, ring: Ring, position: Point, was_remembered: Bool }
+
+fn Move.placement(self) -> Placement { Placement { position: @position, reach: @ring.outer } }
 
 pub type Decision = moved(Move) | withheld(Reason)
 
@@ -57,6 +59,8 @@ pub spec fn ring_of(
 
 // Why a site can't be released, or none if it can.
 pub spec fn obstacle(atlas: Atlas, policy: Policy, place: Point, earlier: Placement?) -> Reason? {
+  opaque
+
   district = home_of(atlas.land.districts, place) else return :outside_districts
   ring = ring_of(atlas, policy, place, district, earlier) else return :too_few_neighbors
   if earlier is some(placement) {
@@ -75,7 +79,7 @@ pub spec fn obstacle(atlas: Atlas, policy: Policy, place: Point, earlier: Placem
 }
 
 pub fn place_site(atlas: Atlas, policy: Policy, site: Site, edit memory: Memory) -> Decision {
-  spec earlier = (old memory).of_id(site.id) else (old memory).of_place(site.place)
+  spec earlier = placement_for(old memory, site.id, site.place)
 
   claim match result {
     :moved(move) => obstacle(atlas, policy, site.place, earlier) is none
@@ -100,6 +104,18 @@ pub fn place_site(atlas: Atlas, policy: Policy, site: Site, edit memory: Memory)
 
   claim if result is :moved(move) and (old memory).of_place(site.place) is none {
     memory.of_place(site.place)?.position == move.position
+  }
+
+  // Nothing else is remembered, and what's remembered lets the site be released again.
+  claim every id: Text { id == site.id or memory.of_id(id) == (old memory).of_id(id) }
+  claim every place: Point {
+    place == site.place or memory.of_place(place) == (old memory).of_place(place)
+  }
+
+  claim if result is :moved(move) {
+    memory.of_id(site.id) == ((old memory).of_id(site.id) else move.placement())
+      and memory.of_place(site.place) == ((old memory).of_place(site.place) else move.placement())
+      and obstacle(atlas, policy, site.place, move.placement()) is none
   }
 
   claim (result == :withheld(:outside_districts))
@@ -141,10 +157,6 @@ pub fn place_site(atlas: Atlas, policy: Policy, site: Site, edit memory: Memory)
     Move { district, ring: sized, position, was_remembered: false }
   }
 
-  memory.remember(site.id, site.place, Placement {
-    position: move.position,
-    reach: move.ring.outer,
-  })
-
+  memory.remember(site.id, site.place, move.placement())
   :moved(move)
 }

@@ -5,9 +5,12 @@ import ../geometry/plane { Point }
 import ./atlas { Atlas }
 import ./lookalikes { Lookalikes }
 import ./memory { Memory }
-import ./placing { Site, is_allowed, place_site }
+import ./placing { Site, place_site }
 import ./report { Entry, describe }
 import ./ring { Policy }
+import ./rules {
+  is_remembered, is_sound, is_withheld_rightly, new_places_are_allowed, remembers_only_released_ids,
+}
 
 // A site as the public sees it.
 pub data MovedPoint is Json { id: Text, position: Point }
@@ -20,22 +23,20 @@ pub data Release {
   report: List<Entry>,  // Private. It has an entry for each site, in the sites' order.
 }
 
-// The entry is about this site, and if it's released, then it's within all of the limits.
-pub spec fn is_sound(atlas: Atlas, policy: Policy, site: Site, entry: Entry) -> Bool {
-  entry.id == site.id
-    and if entry.outcome is :released(hiding) {
-      any district in 0..atlas.names.size {
-        is_allowed(atlas, policy, site.place, district, hiding.ring, hiding.position)
-      }
-    }
-}
-
 pub fn release(atlas: Atlas, sites: [Site], policy: Policy, edit memory: Memory) -> Release {
   claim result.report.size == sites.size
     and every at, site in sites { is_sound(atlas, policy, site, result.report[at]) }
   claim is_permutation(result.points, result.report.filter_map(entry => published(entry)))
   claim memory.keeps_all_of(old memory)
-  claim every entry in result.report { is_remembered(memory, entry) }
+  claim every at, site in sites {
+    is_remembered(atlas, policy, site, result.report[at], memory)
+  }
+
+  claim every at, site in sites {
+    is_withheld_rightly(atlas, policy, site, result.report[at], old memory, memory)
+  }
+
+  claim remembers_only_released_ids(result.report, old memory, memory)
 
   remember_new_places(atlas, sites, policy, edit memory)
 
@@ -43,6 +44,14 @@ pub fn release(atlas: Atlas, sites: [Site], policy: Policy, edit memory: Memory)
   for done, site in sites {
     invariant report.size == done
     invariant every at in 0..done { is_sound(atlas, policy, sites[at], report[at]) }
+    invariant memory.keeps_all_of(old memory)
+    invariant every at in 0..done { is_remembered(atlas, policy, sites[at], report[at], memory) }
+    invariant every at in 0..done {
+      is_withheld_rightly(atlas, policy, sites[at], report[at], old memory, memory)
+    }
+
+    invariant remembers_only_released_ids(report, old memory, memory)
+    invariant new_places_are_allowed(atlas, policy, old memory, memory)
 
     decision = place_site(atlas, policy, site, edit memory)
     report.push(describe(atlas, site, decision, edit lookalikes))
@@ -57,14 +66,12 @@ pub fn release(atlas: Atlas, sites: [Site], policy: Policy, edit memory: Memory)
 // that's listed earlier would give that place a second position.
 fn remember_new_places(atlas: Atlas, sites: [Site], policy: Policy, edit memory: Memory) {
   claim memory.keeps_all_of(old memory)
+  claim every id: Text { memory.of_id(id) == (old memory).of_id(id) }
+  claim new_places_are_allowed(atlas, policy, old memory, memory)
 
   for site in sites {
     if memory.is_relocated(site.id, site.place) { _ = place_site(atlas, policy, site, edit memory) }
   }
-}
-
-spec fn is_remembered(memory: Memory, entry: Entry) -> Bool {
-  if entry.outcome is :released(hiding) { memory.position_of(entry.id) == hiding.position }
 }
 
 fn published(entry: Entry) -> MovedPoint? {
