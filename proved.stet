@@ -6,9 +6,9 @@ import ./geomask {
 }
 import ./geometry/plane { squared_gap }
 import ./geometry/polygon { is_inside, touches }
-import ./masking/memory { placement_for }
+import ./masking/memory { placement_for, position_at }
 import ./masking/placing { obstacle }
-import ./masking/rules { is_sound }
+import ./masking/rules { is_sound, stays_at }
 
 // No point is published at its true place, too near or too far, in another district or in a lake.
 pub fn publish(
@@ -107,12 +107,51 @@ pub fn publish_many(jobs: [Job], edit memory: Memory) -> List<MovedPoint> {
     every b in result { a.id != b.id or a.position == b.position }
   }
 
+  // So it is for each place, however many new ids it's given under. An id that has been at another
+  // place may have brought a position of its own.
+  claim every place: Point {
+    every a in result {
+      every b in result {
+        if is_only_at(jobs, a.id, place, old memory) and is_only_at(jobs, b.id, place, old memory) {
+          a.position == b.position
+        }
+      }
+    }
+  }
+
+  // If the place was remembered before the series, that's the position that it had.
+  claim every place: Point {
+    every point in result {
+      if is_only_at(jobs, point.id, place, old memory)
+          and position_at(old memory, place) is some(earlier) {
+        point.position == earlier
+      }
+    }
+  }
+
   var seen = List<MovedPoint>()
   for job in jobs {
     invariant every point in seen { memory.position_of(point.id) == point.position }
+    invariant memory.keeps_all_of(old memory)
+    invariant every id: Text {
+      memory.position_of(id) == (old memory).position_of(id) or any point in seen { point.id == id }
+    }
+
+    invariant every place: Point {
+      every point in seen {
+        if is_only_at(jobs, point.id, place, old memory) {
+          position_at(memory, place) == point.position
+        }
+      }
+    }
 
     seen.append(release(job.atlas, job.sites, job.policy, edit memory).points)
   }
 
   seen
+}
+
+// The id is new in this series, and is never given at another place.
+spec fn is_only_at(jobs: [Job], id: Str, place: Point, before: Memory) -> Bool {
+  before.position_of(id) is none and every job in jobs { stays_at(job.sites, id, place) }
 }

@@ -38,6 +38,8 @@ internal spec fn Memory.of_place(self, place: Point) -> Placement? { @by_place.g
 
 pub spec fn Memory.position_of(self, id: Str) -> Point? { @of_id(id)?.position }
 
+pub spec fn position_at(memory: Memory, place: Point) -> Point? { memory.of_place(place)?.position }
+
 // A site is known by its id, which outlasts a new survey of its place, or else by its place, which
 // outlasts a change of ids.
 pub spec fn placement_for(memory: Memory, id: Str, place: Point) -> Placement? {

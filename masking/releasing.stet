@@ -4,12 +4,14 @@ import json { Json }
 import ../geometry/plane { Point }
 import ./atlas { Atlas }
 import ./lookalikes { Lookalikes }
-import ./memory { Memory }
+import ./memory { Memory, position_at }
 import ./placing { Site, place_site }
 import ./report { Entry, describe }
 import ./ring { Policy }
 import ./rules {
-  is_remembered, is_sound, is_withheld_rightly, new_places_are_allowed, remembers_only_released_ids,
+  brings_position, has_no_new_position, is_remembered, is_sound, is_withheld_rightly,
+  new_places_are_allowed, remembers_only_released_ids, remembers_only_released_places,
+  shares_its_place, stays_at,
 }
 
 // A site as the public sees it.
@@ -37,8 +39,19 @@ pub fn release(atlas: Atlas, sites: [Site], policy: Policy, edit memory: Memory)
   }
 
   claim remembers_only_released_ids(result.report, old memory, memory)
+  claim remembers_only_released_places(sites, result.report, old memory, memory)
+  claim every at, site in sites {
+    shares_its_place(sites, site, result.report[at], old memory, memory)
+  }
+
+  claim every site in sites {
+    if brings_position(atlas, policy, site, old memory) {
+      has_no_new_position(atlas, policy, sites, site.place, old memory, memory)
+    }
+  }
 
   remember_new_places(atlas, sites, policy, edit memory)
+  spec relocated = memory
 
   var report = List<Entry>(), lookalikes = Lookalikes(atlas, policy)
   for done, site in sites {
@@ -51,6 +64,12 @@ pub fn release(atlas: Atlas, sites: [Site], policy: Policy, edit memory: Memory)
     }
 
     invariant remembers_only_released_ids(report, old memory, memory)
+    invariant memory.keeps_all_of(relocated)
+    invariant remembers_only_released_places(sites, report, relocated, memory)
+    invariant every at in 0..done {
+      shares_its_place(sites, sites[at], report[at], old memory, memory)
+    }
+
     invariant new_places_are_allowed(atlas, policy, old memory, memory)
 
     decision = place_site(atlas, policy, site, edit memory)
@@ -68,6 +87,13 @@ fn remember_new_places(atlas: Atlas, sites: [Site], policy: Policy, edit memory:
   claim memory.keeps_all_of(old memory)
   claim every id: Text { memory.of_id(id) == (old memory).of_id(id) }
   claim new_places_are_allowed(atlas, policy, old memory, memory)
+  claim every place: Point {
+    has_no_new_position(atlas, policy, sites, place, old memory, memory)
+  }
+
+  claim every site in sites {
+    if brings_position(atlas, policy, site, old memory) { memory.of_place(site.place) is not none }
+  }
 
   for site in sites {
     if memory.is_relocated(site.id, site.place) { _ = place_site(atlas, policy, site, edit memory) }

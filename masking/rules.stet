@@ -4,7 +4,7 @@
 import ../geometry/plane { Point }
 import ./atlas { Atlas }
 import ./land { home_of }
-import ./memory { Memory, placement_for }
+import ./memory { Memory, placement_for, position_at }
 import ./placing { Site, is_allowed, obstacle, ring_of }
 import ./report { Entry }
 import ./ring { Policy }
@@ -72,5 +72,65 @@ pub spec fn new_places_are_allowed(
     after.of_place(place) == before.of_place(place)
       or (after.of_place(place) is some(placement)
         and obstacle(atlas, policy, place, placement) is none)
+  }
+}
+
+// The id isn't given at any other place.
+pub spec fn stays_at(sites: [Site], id: Str, place: Point) -> Bool {
+  every site in sites { site.id != id or site.place == place }
+}
+
+// If the site is released, then its place has a position. A new id that's given at no other place
+// is released at that one.
+pub spec fn shares_its_place(
+  sites: [Site],
+  site: Site,
+  entry: Entry,
+  before: Memory,
+  after: Memory,
+) -> Bool {
+  if entry.outcome is :released(hiding) {
+    position_at(after, site.place) is some(shared)
+      and if before.of_id(site.id) is none and stays_at(sites, site.id, site.place) {
+        hiding.position == shared
+      }
+  }
+}
+
+// A place is only remembered with a position at which one of its sites has been released.
+pub spec fn remembers_only_released_places(
+  sites: [Site],
+  report: [Entry],
+  before: Memory,
+  after: Memory,
+) -> Bool {
+  every place: Point {
+    after.of_place(place) == before.of_place(place) or any at in 0..min(sites.size, report.size) {
+      sites[at].place == place
+        and report[at].outcome is :released(hiding)
+        and position_at(after, place) == hiding.position
+    }
+  }
+}
+
+// The site's id has a position already, which is allowed at the site's place.
+pub spec fn brings_position(atlas: Atlas, policy: Policy, site: Site, before: Memory) -> Bool {
+  before.of_id(site.id) is some(placement)
+    and obstacle(atlas, policy, site.place, placement) is none
+}
+
+// The place has the position that it had before, or else one that a site has brought to it.
+pub spec fn has_no_new_position(
+  atlas: Atlas,
+  policy: Policy,
+  sites: [Site],
+  place: Point,
+  before: Memory,
+  after: Memory,
+) -> Bool {
+  after.of_place(place) == before.of_place(place) or any site in sites {
+    site.place == place
+      and brings_position(atlas, policy, site, before)
+      and position_at(after, place) == before.position_of(site.id)
   }
 }
