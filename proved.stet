@@ -1,14 +1,21 @@
 // This file is only here for its proofs. They say what must never happen to the people who publish,
-// in terms of what they pass in and what they publish, without the report or the rings.
+// in terms of what they pass in and what they get back.
+
+part proofs/harm
 
 import ./geomask {
-  Atlas, District, Entry, Memory, MovedPoint, Point, Policy, Polygon, Release, Site, release,
+  Atlas, District, Entry, Hiding, Ring, Memory, MovedPoint, Point, Policy, Polygon, Release, Site,
+  release,
 }
 import ./geometry/plane { squared_gap }
 import ./geometry/polygon { is_inside, touches }
+import ./masking/land { home_of }
 import ./masking/memory { placement_for, position_at }
 import ./masking/placing { obstacle }
-import ./masking/rules { is_sound, stays_at }
+import ./masking/rules { is_remembered, is_sound, stays_at }
+import ./masking/ring { more_reach_finds_no_fewer, usual_ring }
+import ./masking/atlas { background_of, crowd_of }
+import ./masking/crowd { neighbors_within }
 
 // No point is published at its true place, too near or too far, in another district or in a lake.
 pub fn publish(
@@ -58,14 +65,76 @@ spec fn share_a_district(districts: [District], place: Point, position: Point) -
   }
 }
 
-proof fn limits_prevent_harm(atlas: Atlas, policy: Policy, site: Site, entry: Entry) {
-  require is_sound(atlas, policy, site, entry)
-  claim if entry.outcome is :released(hiding) {
-    moved_as_allowed(policy, site.place, hiding.position)
+// A released site's ring has enough of the user's background sites within reach. And the ring isn't
+// just made wide to take them in: the site moves at least half as far as that many of them lie.
+pub fn publish_among_neighbors(
+  districts: [District],
+  excluded: [Polygon],
+  background: [Point],
+  sites: [Site],
+  policy: Policy,
+  edit memory: Memory,
+) -> Release {
+  claim result.report.size == sites.size and every at, site in sites {
+    if result.report[at].outcome is :released(hiding) {
+      is_hidden(districts, background, policy, site.place, hiding)
+    }
   }
 
-  claim if entry.outcome is :released(hiding) {
-    share_a_district(atlas.districts(), site.place, hiding.position)
+  atlas = Atlas(districts, excluded, background)
+  released = release(atlas, sites, policy, edit memory)
+  prove every at, site in sites {
+    if released.report[at].outcome is :released(hiding) {
+      is_hidden(districts, background, policy, site.place, hiding)
+    }
+  } by {
+    ring_hides_site(atlas, policy, site, released.report[at], memory)
+  }
+
+  released
+}
+
+spec fn is_hidden(
+  districts: [District],
+  background: [Point],
+  policy: Policy,
+  place: Point,
+  hiding: Hiding,
+) -> Bool {
+  Ring { inner, outer } = hiding.ring
+  inner * inner <= squared_gap(place, hiding.position) <= outer * outer
+    and home_of(districts, hiding.position) == home_of(districts, place)
+    and has_neighbors(districts, background, place, policy.neighbors, outer)
+    and has_neighbors(districts, background, place, policy.neighbors, 2 * inner + 1)
+}
+
+// The background has this many different places, other than the site's own, in its district and
+// within reach.
+spec fn has_neighbors(
+  districts: [District],
+  background: [Point],
+  place: Point,
+  count: Int,
+  reach: Int,
+) -> Bool {
+  any others: List<Point> {
+    others.size >= count and are_neighbors(districts, background, place, others, reach)
+  }
+}
+
+spec fn are_neighbors(
+  districts: [District],
+  background: [Point],
+  place: Point,
+  others: [Point],
+  reach: Int,
+) -> Bool {
+  every other in others {
+    others.count_of(other) == 1
+      and background.has(other)
+      and other != place
+      and home_of(districts, other) == home_of(districts, place)
+      and squared_gap(other, place) <= reach * reach
   }
 }
 

@@ -50,3 +50,10 @@ pub fn Atlas.new(districts: [District], excluded: [Polygon], background: [Point]
 }
 
 pub spec fn Atlas.districts(self) -> [District] { @land.districts }
+
+pub spec fn background_of(atlas: Atlas) -> [Point] { atlas.background }
+
+// The different background places in a district.
+pub spec fn crowd_of(atlas: Atlas, district: Int) -> [Point] {
+  if atlas.crowds.get(district) is some(crowd) { crowd.places() } else { [] }
+}

@@ -1,0 +1,41 @@
+// The lemmas that get from a release's claims to those in proved.stet.
+
+part of proved
+
+proof fn limits_prevent_harm(atlas: Atlas, policy: Policy, site: Site, entry: Entry) {
+  require is_sound(atlas, policy, site, entry)
+  claim if entry.outcome is :released(hiding) {
+    moved_as_allowed(policy, site.place, hiding.position)
+  }
+
+  claim if entry.outcome is :released(hiding) {
+    share_a_district(atlas.districts(), site.place, hiding.position)
+  }
+}
+
+proof fn ring_hides_site(atlas: Atlas, policy: Policy, site: Site, entry: Entry, memory: Memory) {
+  require is_sound(atlas, policy, site, entry), is_remembered(atlas, policy, site, entry, memory)
+  claim if entry.outcome is :released(hiding) {
+    is_hidden(atlas.districts(), background_of(atlas), policy, site.place, hiding)
+  }
+
+  :released(hiding) = entry.outcome else return
+  district = home_of(atlas.districts(), site.place) else return
+  places = crowd_of(atlas, district)
+  usual = usual_ring(places, site.place, policy) else return
+  more_reach_finds_no_fewer(places, site.place, usual.outer, 2 * hiding.ring.inner + 1)
+  crowd_is_background(atlas, district, site.place, policy.neighbors, hiding.ring.outer)
+  crowd_is_background(atlas, district, site.place, policy.neighbors, 2 * hiding.ring.inner + 1)
+}
+
+proof fn crowd_is_background(atlas: Atlas, district: Int, place: Point, count: Int, reach: Int) {
+  require home_of(atlas.districts(), place) == district
+  require neighbors_within(crowd_of(atlas, district), place, reach) >= count
+  claim has_neighbors(atlas.districts(), background_of(atlas), place, count, reach)
+
+  others = crowd_of(atlas, district)
+    .filter(other => other != place and squared_gap(other, place) <= reach * reach)
+  prove others.size >= count
+  prove every other in others { others.count_of(other) == 1 }
+  prove are_neighbors(atlas.districts(), background_of(atlas), place, others, reach)
+}
