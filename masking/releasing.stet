@@ -29,6 +29,7 @@ pub fn release(atlas: Atlas, sites: [Site], policy: Policy, edit memory: Memory)
   claim result.report.size == sites.size
     and every at, site in sites { is_sound(atlas, policy, site, result.report[at]) }
   claim is_permutation(result.points, result.report.filter_map(entry => published(entry)))
+  claim every at in 1..result.points.size { result.points[at - 1].id <= result.points[at].id }
   claim memory.keeps_all_of(old memory)
   claim every at, site in sites {
     is_remembered(atlas, policy, site, result.report[at], memory)
@@ -101,6 +102,12 @@ fn remember_new_places(atlas: Atlas, sites: [Site], policy: Policy, edit memory:
 }
 
 fn published(entry: Entry) -> MovedPoint? {
+  claim match entry.outcome {
+    :released(hiding) =>
+      result is some(point) and point.id == entry.id and point.position == hiding.position
+    :withheld(_) => result is none
+  }
+
   :released(hiding) = entry.outcome else return none
   MovedPoint { id: entry.id, position: hiding.position }
 }

@@ -2,8 +2,9 @@
 // publishing.
 
 import json { Json }
-import ../geometry/plane { Point }
-import ./atlas { Atlas }
+import ../geometry/plane { Point, squared_gap }
+import ./atlas { Atlas, crowd_of }
+import ./crowd { neighbors_within }
 import ./lookalikes { Lookalikes }
 import ./placing { Decision, Move, Reason, Site }
 import ./ring { Ring }
@@ -26,6 +27,16 @@ pub data Hiding {
   lookalikes: Size,    // At least this many have the position in their own ring.
 }
 
+// The report names this district, and its counts are of that district's background.
+pub spec fn is_measured(atlas: Atlas, district: Int, place: Point, hiding: Hiding) -> Bool {
+  places = crowd_of(atlas, district)
+  moved = squared_gap(place, hiding.position)
+  atlas.districts().get(district)?.name == hiding.district
+    and hiding.within_reach == neighbors_within(places, place, hiding.ring.outer)
+    and hiding.as_near
+      == places.count(other => other != place and squared_gap(other, hiding.position) <= moved)
+}
+
 pub fn describe(
   atlas: Atlas,
   site: Site,
@@ -37,6 +48,8 @@ pub fn describe(
     :moved(move) => result.outcome is :released(hiding)
       and hiding.position == move.position
       and hiding.ring == move.ring
+      and hiding.was_remembered == move.was_remembered
+      and is_measured(atlas, move.district, site.place, hiding)
     :withheld(reason) => result.outcome is :withheld(given) and given == reason
   }
 

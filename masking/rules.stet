@@ -6,15 +6,17 @@ import ./atlas { Atlas }
 import ./land { home_of }
 import ./memory { Memory, placement_for, position_at }
 import ./placing { Site, is_allowed, obstacle, ring_of }
-import ./report { Entry }
+import ./report { Entry, is_measured }
 import ./ring { Policy }
 
-// The entry is about this site, and if it's released, then it's within all of the limits.
+// The entry is about this site, and if it's released, then it's within all of the limits and is
+// measured rightly.
 pub spec fn is_sound(atlas: Atlas, policy: Policy, site: Site, entry: Entry) -> Bool {
   entry.id == site.id
     and if entry.outcome is :released(hiding) {
       any district in 0..atlas.names.size {
         is_allowed(atlas, policy, site.place, district, hiding.ring, hiding.position)
+          and is_measured(atlas, district, site.place, hiding)
       }
     }
 }
