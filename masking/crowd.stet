@@ -1,7 +1,7 @@
 // The background sites of one district, among which a sensitive site is hidden.
 
-import ../geometry/index { Index }
-import ../geometry/plane { Bounds, Point, max_coordinate, squared_gap }
+import ../geometry/index { Bounded, Index }
+import ../geometry/plane { Bounds, Point, circle_is_in_square, max_coordinate, squared_gap }
 
 // Sites at one place count once, since fifty flats in a block still point to a single address.
 pub type Crowd { index: Index<Point> }
@@ -43,8 +43,36 @@ pub fn Crowd.count_as_near(self, site: Point, position: Point) -> Size {
 
 // The places within `reach` of a point.
 pub fn Crowd.places_near(self, center: Point, reach: Size) -> List<Point> {
-  @index.near(Bounds.around(center, reach))
-    .filter(place => place.squared_distance(center) <= reach * reach)
+  claim result == @places().filter(place => squared_gap(place, center) <= reach * reach)
+
+  window = Bounds.around(center, reach)
+  prove every place in @places() {
+    if squared_gap(place, center) <= reach * reach { window.has(place) }
+  } by {
+    circle_is_in_square(center, reach, place)
+  }
+
+  near = @index.near(window)
+  prove near.filter(place => squared_gap(place, center) <= reach * reach)
+      == @places().filter(place => squared_gap(place, center) <= reach * reach) by {
+    filter_twice(
+      @places(),
+      place => place.bounds().overlaps(window),
+      place => squared_gap(place, center) <= reach * reach,
+    )
+  }
+
+  proof filter_same(
+    near,
+    place => place.squared_distance(center) <= reach * reach,
+    place => squared_gap(place, center) <= reach * reach,
+  )
+  near.filter(place => place.squared_distance(center) <= reach * reach)
+}
+
+proof fn filter_twice(places: [Point], wide: fn(Point) -> Bool, narrow: fn(Point) -> Bool) {
+  require every place in places { wide(place) or not narrow(place) }
+  claim places.filter(wide).filter(narrow) == places.filter(narrow)
 }
 
 fn Crowd.count_in_circle(self, center: Point, squared_radius: Int, except: Point) -> Size {

@@ -5,9 +5,9 @@ import json { Json }
 import ../geometry/plane { Point, squared_gap }
 import ./atlas { Atlas, crowd_of }
 import ./crowd { neighbors_within }
-import ./lookalikes { Lookalikes }
+import ./lookalikes { Lookalikes, lookalikes_among }
 import ./placing { Decision, Move, Reason, Site }
-import ./ring { Ring }
+import ./ring { Policy, Ring }
 
 // What became of one site.
 pub data Entry is Json { id: Text, outcome: Outcome }
@@ -28,13 +28,20 @@ pub data Hiding {
 }
 
 // The report names this district, and its counts are of that district's background.
-pub spec fn is_measured(atlas: Atlas, district: Int, place: Point, hiding: Hiding) -> Bool {
+pub spec fn is_measured(
+  atlas: Atlas,
+  policy: Policy,
+  district: Int,
+  place: Point,
+  hiding: Hiding,
+) -> Bool {
   places = crowd_of(atlas, district)
   moved = squared_gap(place, hiding.position)
   atlas.districts().get(district)?.name == hiding.district
     and hiding.within_reach == neighbors_within(places, place, hiding.ring.outer)
     and hiding.as_near
       == places.count(other => other != place and squared_gap(other, hiding.position) <= moved)
+    and hiding.lookalikes == lookalikes_among(places, policy, place, hiding.ring, hiding.position)
 }
 
 pub fn describe(
@@ -43,13 +50,15 @@ pub fn describe(
   decision: Decision,
   edit lookalikes: Lookalikes,
 ) -> Entry {
+  proved require identical(lookalikes.atlas, atlas)
+  claim identical(lookalikes.atlas, atlas) and lookalikes.policy == old lookalikes.policy
   claim result.id == site.id
   claim match decision {
     :moved(move) => result.outcome is :released(hiding)
       and hiding.position == move.position
       and hiding.ring == move.ring
       and hiding.was_remembered == move.was_remembered
-      and is_measured(atlas, move.district, site.place, hiding)
+      and is_measured(atlas, lookalikes.policy, move.district, site.place, hiding)
     :withheld(reason) => result.outcome is :withheld(given) and given == reason
   }
 

@@ -16,7 +16,7 @@ pub spec fn is_sound(atlas: Atlas, policy: Policy, site: Site, entry: Entry) -> 
     and if entry.outcome is :released(hiding) {
       any district in 0..atlas.names.size {
         is_allowed(atlas, policy, site.place, district, hiding.ring, hiding.position)
-          and is_measured(atlas, district, site.place, hiding)
+          and is_measured(atlas, policy, district, site.place, hiding)
       }
     }
 }
