@@ -6,6 +6,9 @@
 
 pub module
 
+// No map, site or policy can overflow a sum or put an index out of range.
+must only panic explicitly
+
 import ./geometry/plane
 import ./geometry/polygon
 import ./masking/atlas as atlases

@@ -43,6 +43,7 @@ pub fn Crowd.count_as_near(self, site: Point, position: Point) -> Size {
 
 // The places within `reach` of a point.
 pub fn Crowd.places_near(self, center: Point, reach: Size) -> List<Point> {
+  require reach <= max_coordinate
   claim result == @places().filter(place => squared_gap(place, center) <= reach * reach)
 
   window = Bounds.around(center, reach)

@@ -11,6 +11,7 @@ const throws = 200
 
 // Returns none only if no point of the ring is permitted.
 pub fn draw(land: Land, district: Size, site: Point, ring: Ring, edit dice: Dice) -> Point? {
+  proved require district < land.districts.size
   claim match result {
     some(position) => is_room(land, district, site, ring, position)
     none => every point: Point { not is_room(land, district, site, ring, point) }

@@ -47,6 +47,7 @@ spec fn could_be_at(places: [Point], policy: Policy, place: Point, position: Poi
 pub fn Lookalikes.count(edit self, site: Point, move: Move) -> Size {
   spec places = crowd_of(old @atlas, move.district)
 
+  proved require move.district < @atlas.crowds.size
   claim identical(@atlas, old @atlas) and @policy == old @policy
   claim result == lookalikes_among(places, @policy, site, move.ring, move.position)
 

@@ -51,6 +51,7 @@ pub fn describe(
   edit lookalikes: Lookalikes,
 ) -> Entry {
   proved require identical(lookalikes.atlas, atlas)
+  proved require if decision is :moved(move) { move.district < atlas.crowds.size }
   claim identical(lookalikes.atlas, atlas) and lookalikes.policy == old lookalikes.policy
   claim result.id == site.id
   claim match decision {
@@ -71,6 +72,8 @@ pub fn describe(
 }
 
 fn measure(atlas: Atlas, place: Point, move: Move, edit lookalikes: Lookalikes) -> Hiding {
+  proved require identical(lookalikes.atlas, atlas) and move.district < atlas.crowds.size
+
   crowd = atlas.crowds[move.district]
   Hiding {
     position: move.position,

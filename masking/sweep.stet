@@ -3,10 +3,12 @@
 
 import ../geometry/dividing { are_together, far_edge_divides_no_row, may_divide }
 import ../geometry/index { Index }
-import ../geometry/plane { Bounds, Point, circle_is_in_square, squared_gap }
+import ../geometry/plane { Bounds, Point, circle_is_in_square, max_coordinate, squared_gap }
 import ../geometry/polygon { Edge, leftness }
 import ./land { Land, is_permitted }
 import ./ring { Ring, is_in_ring }
+
+const widest_row = 2 * max_coordinate + 1
 
 pub type Sweep {
   land: read Land,
@@ -16,6 +18,7 @@ pub type Sweep {
   window: Bounds,
   edges: Index<Edge>,
 }
+  claim @district < @land.districts.size
   claim Bounds.around(@site, @ring.outer).encloses(@window)
   claim every point: Point {
     @window.has(point) or not is_room(@land, @district, @site, @ring, point)
@@ -45,6 +48,7 @@ spec fn Run.has(self, point: Point) -> Bool {
 }
 
 pub fn Sweep.new(land: Land, district: Size, site: Point, ring: Ring) -> Sweep {
+  proved require district < land.districts.size
   claim every point: Point {
     result.has(point) == is_room(land, district, site, ring, point)
   }
@@ -77,7 +81,7 @@ pub fn Sweep.count(self) -> Int {
 
   var count = 0
   for y in @window.south..@window.north + 1 {
-    invariant count >= 0
+    invariant 0 <= count <= (y - @window.south) * widest_row
     invariant if count == 0 {
       every point: Point { point.y >= y or not @has(point) }
     }
@@ -107,6 +111,7 @@ pub fn Sweep.point_at(self, rank: Int) -> Point {
 // The points from one cut up to the next are all alike, so the first speaks for them.
 fn Sweep.runs_in_row(self, y: Int) -> List<Run> {
   proved require @window.south <= y <= @window.north
+  claim result.sum(run => run.size) <= widest_row
   claim every run in result {
     run.start.y == y and 1 <= run.size and run.start.x + run.size <= @window.east + 1
   }
@@ -126,6 +131,8 @@ fn Sweep.runs_in_row(self, y: Int) -> List<Run> {
   cuts = @cuts_in_row(y)
   var runs = List<Run>()
   for at in 1..cuts.size {
+    invariant runs.sum(run => run.size)
+      <= if cuts.is_empty() { 0 } else { cuts[at - 1] + max_coordinate }
     invariant every run in runs {
       run.start.y == y and 1 <= run.size and run.start.x + run.size <= @window.east + 1
     }
