@@ -1,0 +1,57 @@
+// A release's draws, as someone who tries to predict them sees them.
+
+import geomask { Atlas, District, Memory, Point, Policy, Site, new_memory, release }
+import random
+import ./model { at, rectangle }
+import ./release_model { random_point, random_policy, random_world }
+
+// Every ring has radii of 1 and 2, and so has twelve points.
+const small_rings = Policy { neighbors: 1, min_distance: 1, max_distance: 2 }
+
+// Releases a site at each place, with a background site beside it, and returns how each one moved.
+fn offsets(places: [Point], policy: Policy, take memory: Memory) -> List<Point> {
+  plain = District { name: "plain", parts: [rectangle(-9999, -9999, 9999, 9999)] }
+  atlas = Atlas([plain], [], places.map(place => at(place.x + 1, place.y)))
+  sites = List.filled_by(places.size, i => Site { id: i.zero_pad(4), place: places[i] })
+  points = release(atlas, sites, policy, edit memory).points
+  List.filled_by(
+    places.size,
+    i => at(points[i].position.x - places[i].x, points[i].position.y - places[i].y),
+  )
+}
+
+// Of 1200 moves, each of the twelve should have about 100. The limits are over four standard
+// deviations from that.
+fn expect_even(moves: [Point]) {
+  var hits = Map<Point, Int>()
+  for move in moves { hits.increment(move) }
+  expect hits.size == 12 and hits.all((_, count) => 60 < count < 140)
+}
+
+test "how some sites moved doesn't tell how the others of that release did" {
+  places = List.filled_by(1200, i => at(i % 40 * 10, i / 40 * 10))
+  expect_even(offsets(places, small_rings, new_memory()))
+}
+
+test "how a site moved under one memory doesn't tell how it will under another" {
+  expect_even(List.filled_by(1200, _ => offsets([at(0, 0)], small_rings, new_memory())[0]))
+}
+
+const saved_memory: [u8] = embed "two_apart.json"
+
+// The move is from Python's hmac module, with the saved key, the place and the radii 50 and 100.
+test "a draw comes from the saved key, the site's place and its ring" {
+  policy = Policy { neighbors: 1, min_distance: 50, max_distance: 400 }
+  expect offsets([at(300, 700)], policy, Memory.decode(saved_memory)) == [at(71, 42)]
+}
+
+test "a first release's points don't show what order its sites came in" (seed: Int) {
+  var rng = random.new(seed), memory = new_memory()
+  var twin = Memory.decode(memory.encode())
+  atlas = random_world(edit rng).atlas()
+  policy = random_policy(edit rng)
+  var sites = List.filled_by(12, i => Site { id: "{i}", place: random_point(edit rng) })
+  points = release(atlas, sites, policy, edit memory).points
+  rng.shuffle(edit sites)
+  expect release(atlas, sites, policy, edit twin).points == points
+}
