@@ -23,7 +23,7 @@
 - An outline that crosses itself has everything that it winds around. One with fewer than three corners can't be made.
 - A shared position shows that its sites are together.
 - An id that's given twice in a release is one site. Each time, it's released at that site's position or withheld.
-- A remembered site's ring is sized on today's map, but keeps its first outer radius if that's larger, up to `max_distance`. So a denser background withholds nothing. A thinner one can, if the position is now inside the inner radius.
+- A remembered site's ring is sized on today's map, but keeps its first outer radius if that's larger, up to `max_distance`. So a denser background withholds nothing, unless a corrected place has put the position beyond that first radius. A thinner one can, if the position is now inside the inner radius.
 - A site that really has moved away is withheld under its old id, and needs a new one.
 - A withheld site isn't remembered, and is tried again in the next release.
 - The points are sorted by id, and the report is in the order of the sites.

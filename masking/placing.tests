@@ -55,6 +55,15 @@ test "a site keeps its position when a new survey corrects its place" {
   expect moved(grid_atlas(20), Site { id: "N-1", place: nearer }, edit seen).position == first
 }
 
+test "a denser background withholds a site whose corrected place is beyond its first reach" {
+  var seen = fresh()
+  seen.remember(nest.id, nest.place, Placement { position: at(500, 600), reach: 142 })
+  corrected = Site { ..nest, place: at(500, 450) }
+  expect moved(grid_atlas(100), corrected, edit seen).ring.outer == 150
+  expect place_site(grid_atlas(20), policy, corrected, edit seen)
+    == :withheld(:remembered_position_ruled_out)
+}
+
 test "a position that's ruled out is withheld and not drawn again, until it's allowed once more" {
   var seen = fresh()
   first = moved(grid_atlas(100), nest, edit seen).position
