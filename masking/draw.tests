@@ -53,3 +53,15 @@ test "the last three points of a large ring are found, and are equally likely" {
   land = one_district(rectangle(-999, -999, 999, 999), [lake])
   expect_even_draws(land, Ring { inner: 50, outer: 100 }, [at(80, 10), at(81, 10), at(82, 10)])
 }
+
+test "a long strip that throws never hit is drawn from evenly, along it and across it" {
+  land = one_district(rectangle(0, -1, 4001, 2), [])
+  ring = Ring { inner: 1, outer: 1_000_000 }
+  var dice = Dice([1; 32], at(0, 0), ring), hits = Map<Point, Int>()
+  for _ in 0..400 {
+    position = draw(land, 0, at(0, 0), ring, edit dice) else panic("there's room")
+    hits.increment(at((position.x - 1) / 2000, position.y))
+  }
+
+  expect hits.size == 4 and hits.all((_, count) => 65 < count < 135)
+}

@@ -1,6 +1,8 @@
 // Goes through all of the permitted points of a ring, a row at a time. That finds a sliver of land
 // that random throws would miss, and tells it from no land at all.
 
+part proofs/ranks
+
 import ../geometry/dividing { are_together, far_edge_divides_no_row, may_divide }
 import ../geometry/index { Index }
 import ../geometry/plane { Bounds, Point, circle_is_in_square, max_coordinate, squared_gap }
@@ -40,6 +42,37 @@ pub spec fn is_room(land: Land, district: Int, site: Point, ring: Ring, point: P
 
 pub spec fn Sweep.has(self, point: Point) -> Bool { is_room(@land, @district, @site, @ring, point) }
 
+spec fn Sweep.has_at(self, x: Int, y: Int) -> Bool {
+  x.abs() <= max_coordinate and y.abs() <= max_coordinate and @has(Point { x, y })
+}
+
+// How many permitted points a row has to the west of `x`.
+spec fn Sweep.count_west_of(self, x: Int, y: Int) -> Int {
+  claim 0 <= result <= max(x - @window.west, 0)
+  decreases max(x - @window.west, 0)
+
+  if x <= @window.west { 0 } else { @count_west_of(x - 1, y) + Int(@has_at(x - 1, y)) }
+}
+
+// How many permitted points are in the rows to the south of `y`.
+spec fn Sweep.count_south_of(self, y: Int) -> Int {
+  claim 0 <= result <= max(y - @window.south, 0) * widest_row
+  decreases max(y - @window.south, 0)
+
+  if y <= @window.south {
+    0
+  } else {
+    @count_south_of(y - 1) + @count_west_of(@window.east + 1, y - 1)
+  }
+}
+
+// How many permitted points come before this one, going by rows from the south-west.
+pub spec fn Sweep.rank_of(self, point: Point) -> Int {
+  @count_south_of(point.y) + @count_west_of(point.x, point.y)
+}
+
+pub spec fn Sweep.total(self) -> Int { @count_south_of(@window.north + 1) }
+
 // Points side by side in a row, from `start` eastward.
 data Run { start: Point, size: Int }
 
@@ -65,9 +98,15 @@ pub fn Sweep.new(land: Land, district: Size, site: Point, ring: Ring) -> Sweep {
 
 // How many points of the ring are permitted.
 pub fn Sweep.count(self) -> Int {
-  claim result >= 0
-  claim if result == 0 {
-    every point: Point { not @has(point) }
+  claim result == @total()
+  claim every point: Point {
+    if @has(point) { 0 <= @rank_of(point) < result }
+  }
+
+  prove every point: Point {
+    if @has(point) { 0 <= @rank_of(point) < @total() }
+  } by {
+    rank_is_in_range(self, point)
   }
 
   // A site that's deep in an excluded area is common, and needs no look at the rows.
@@ -76,15 +115,13 @@ pub fn Sweep.count(self) -> Int {
       not @window.has(point) or are_together(@edges.items, @window, @window.middle(), point)
     }
 
+    proof no_room_counts_none(self, @window.north + 1)
     return 0
   }
 
   var count = 0
   for y in @window.south..@window.north + 1 {
-    invariant 0 <= count <= (y - @window.south) * widest_row
-    invariant if count == 0 {
-      every point: Point { point.y >= y or not @has(point) }
-    }
+    invariant count == @count_south_of(y)
 
     count += @runs_in_row(y).sum(run => run.size)
   }
@@ -92,28 +129,56 @@ pub fn Sweep.count(self) -> Int {
   count
 }
 
-// The permitted point that has `rank` others before it, going by rows from the south-west.
+// Each permitted point has one rank, so a rank that's drawn evenly favors none of them.
 pub fn Sweep.point_at(self, rank: Int) -> Point {
-  require rank >= 0
-  claim @has(result)
+  proved require 0 <= rank < @total()
+  claim @has(result) and @rank_of(result) == rank
+  claim every point: Point {
+    if @has(point) and @rank_of(point) == rank { point == result }
+  }
 
   var left = rank
-  for y in @window.south..=@window.north {
-    for run in @runs_in_row(y) {
-      if left < run.size { return Point { x: run.start.x + left, y } }
+  for y in @window.south..@window.north + 1 {
+    invariant 0 <= left == rank - @count_south_of(y)
+
+    runs = @runs_in_row(y)
+    for done, run in runs {
+      invariant 0 <= left == rank - @count_south_of(y) - runs[..done].sum(passed => passed.size)
+
+      if left < run.size {
+        found = Point { x: run.start.x + left, y }
+        prove every x in run.start.x..found.x { run.has(Point { x, y }) and @has_at(x, y) }
+        proof count_along(self, run.start.x, found.x, y, true)
+        prove run.has(found)
+        prove every point: Point {
+          if @has(point) and point != found { @rank_of(point) != @rank_of(found) }
+        } by {
+          ranks_differ(self, point, found)
+        }
+
+        return found
+      }
+
       left -= run.size
     }
   }
 
-  panic("the rank is less than the count")
+  never
 }
 
 // The points from one cut up to the next are all alike, so the first speaks for them.
 fn Sweep.runs_in_row(self, y: Int) -> List<Run> {
   proved require @window.south <= y <= @window.north
-  claim result.sum(run => run.size) <= widest_row
+  claim result.sum(run => run.size) == @count_west_of(@window.east + 1, y)
+  claim every at, run in result {
+    result[..at].sum(passed => passed.size) == @count_west_of(run.start.x, y)
+  }
+
   claim every run in result {
-    run.start.y == y and 1 <= run.size and run.start.x + run.size <= @window.east + 1
+    run.start.y == y
+      and 1 <= run.size
+      and @window.west <= run.start.x
+      and run.start.x + run.size <= @window.east + 1
   }
 
   claim every run in result {
@@ -122,30 +187,25 @@ fn Sweep.runs_in_row(self, y: Int) -> List<Run> {
     }
   }
 
-  claim every point: Point {
-    if point.y == y and @has(point) {
-      any run in result { run.has(point) }
-    }
-  }
-
   cuts = @cuts_in_row(y)
   var runs = List<Run>()
   for at in 1..cuts.size {
     invariant runs.sum(run => run.size)
-      <= if cuts.is_empty() { 0 } else { cuts[at - 1] + max_coordinate }
+      == if cuts.is_empty() { 0 } else { @count_west_of(cuts[at - 1], y) }
+    invariant every i, run in runs {
+      runs[..i].sum(passed => passed.size) == @count_west_of(run.start.x, y)
+    }
+
     invariant every run in runs {
-      run.start.y == y and 1 <= run.size and run.start.x + run.size <= @window.east + 1
+      run.start.y == y
+        and 1 <= run.size
+        and @window.west <= run.start.x
+        and run.start.x + run.size <= @window.east + 1
     }
 
     invariant every run in runs {
       every point: Point {
         if run.has(point) { @has(point) }
-      }
-    }
-
-    invariant every point: Point {
-      if point.y == y and @has(point) and point.x < cuts[at - 1] {
-        any run in runs { run.has(point) }
       }
     }
 
@@ -156,6 +216,8 @@ fn Sweep.runs_in_row(self, y: Int) -> List<Run> {
       }
     }
 
+    prove every x in start.x..cuts[at] { @has_at(x, y) == @has(start) }
+    proof count_along(self, start.x, cuts[at], y, @has(start))
     if @ring.has(@site, start) and @land.permits(@district, start) {
       runs.push(Run { start, size: cuts[at] - start.x })
     }

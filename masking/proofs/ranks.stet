@@ -1,0 +1,62 @@
+// The lemmas about how a sweep numbers its points.
+
+part of sweep
+
+proof fn rank_is_in_range(sweep: Sweep, point: Point) {
+  require sweep.has(point)
+  claim 0 <= sweep.rank_of(point) < sweep.count_south_of(point.y + 1) <= sweep.total()
+
+  row_count_grows(sweep, point.x + 1, sweep.window.east + 1, point.y)
+  total_grows(sweep, point.y + 1, sweep.window.north + 1)
+}
+
+proof fn ranks_differ(sweep: Sweep, a: Point, b: Point) {
+  require sweep.has(a), sweep.has(b), a != b
+  claim sweep.rank_of(a) != sweep.rank_of(b)
+
+  (first, second) = if (a.y, a.x) < (b.y, b.x) { (a, b) } else { (b, a) }
+  rank_is_in_range(sweep, first)
+  if first.y < second.y {
+    total_grows(sweep, first.y + 1, second.y)
+  } else {
+    row_count_grows(sweep, first.x + 1, second.x, first.y)
+  }
+}
+
+// A stretch of points that are all alike adds all of them to the count, or none.
+proof fn count_along(sweep: Sweep, from: Int, to: Int, y: Int, is_open: Bool) {
+  require sweep.window.west <= from <= to, every x in from..to { sweep.has_at(x, y) == is_open }
+  claim sweep.count_west_of(to, y)
+    == sweep.count_west_of(from, y) + if is_open { to - from } else { 0 }
+  decreases to - from
+
+  if from < to { count_along(sweep, from, to - 1, y, is_open) }
+}
+
+proof fn no_room_counts_none(sweep: Sweep, y: Int) {
+  require every point: Point { not sweep.has(point) }
+  claim sweep.count_south_of(y) == 0
+  decreases max(y - sweep.window.south, 0)
+
+  if y <= sweep.window.south { return }
+  no_room_counts_none(sweep, y - 1)
+  if sweep.window.west <= sweep.window.east {
+    count_along(sweep, sweep.window.west, sweep.window.east + 1, y - 1, false)
+  }
+}
+
+proof fn row_count_grows(sweep: Sweep, from: Int, to: Int, y: Int) {
+  require from <= to
+  claim sweep.count_west_of(from, y) <= sweep.count_west_of(to, y)
+  decreases to - from
+
+  if from < to { row_count_grows(sweep, from, to - 1, y) }
+}
+
+proof fn total_grows(sweep: Sweep, from: Int, to: Int) {
+  require from <= to
+  claim sweep.count_south_of(from) <= sweep.count_south_of(to)
+  decreases to - from
+
+  if from < to { total_grows(sweep, from, to - 1) }
+}
