@@ -1,6 +1,6 @@
 // Decides what becomes of one site: where it's released, or why it's withheld.
 
-import ../geometry/plane { Point, squared_gap }
+import ../geometry/plane { Point }
 import ../geometry/polygon { side_of }
 import ./atlas { Atlas }
 import ./crowd { neighbors_within }

@@ -4,14 +4,14 @@ import json { Json }
 import ../geometry/plane { Point }
 import ./atlas { Atlas }
 import ./lookalikes { Lookalikes }
-import ./memory { Memory, position_at }
+import ./memory { Memory }
 import ./placing { Site, place_site }
 import ./report { Entry, describe }
 import ./ring { Policy }
 import ./rules {
   brings_position, has_no_new_position, is_remembered, is_sound, is_withheld_rightly,
   new_places_are_allowed, remembers_only_released_ids, remembers_only_released_places,
-  shares_its_place, stays_at,
+  shares_its_place,
 }
 
 // A site as the public sees it.
@@ -30,17 +30,21 @@ pub fn release(atlas: Atlas, sites: [Site], policy: Policy, edit memory: Memory)
     and every at, site in sites { is_sound(atlas, policy, site, result.report[at]) }
   claim is_permutation(result.points, result.report.filter_map(entry => published(entry)))
   claim every at in 1..result.points.size { result.points[at - 1].id <= result.points[at].id }
+
+  // The memory keeps what it had, and gains just what's released.
   claim memory.keeps_all_of(old memory)
+  claim remembers_only_released_ids(result.report, old memory, memory)
+  claim remembers_only_released_places(sites, result.report, old memory, memory)
   claim every at, site in sites {
     is_remembered(atlas, policy, site, result.report[at], memory)
   }
 
+  // A site that can be placed isn't withheld.
   claim every at, site in sites {
     is_withheld_rightly(atlas, policy, site, result.report[at], old memory, memory)
   }
 
-  claim remembers_only_released_ids(result.report, old memory, memory)
-  claim remembers_only_released_places(sites, result.report, old memory, memory)
+  // A new id gets its place's position, and none is drawn for a place that a site brings one to.
   claim every at, site in sites {
     shares_its_place(sites, site, result.report[at], old memory, memory)
   }

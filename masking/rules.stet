@@ -16,6 +16,8 @@ pub spec fn is_sound(atlas: Atlas, policy: Policy, site: Site, entry: Entry) -> 
     and if entry.outcome is :released(hiding) {
       any district in 0..atlas.names.size {
         is_allowed(atlas, policy, site.place, district, hiding.ring, hiding.position)
+          and (hiding.was_remembered
+            or ring_of(atlas, policy, site.place, district, none) == hiding.ring)
           and is_measured(atlas, policy, district, site.place, hiding)
       }
     }
