@@ -59,7 +59,6 @@ pub spec fn usual_ring(places: [Point], site: Point, policy: Policy) -> Ring? {
 // too few.
 pub fn size_ring(crowd: Crowd, site: Point, policy: Policy) -> Ring? {
   spec places = crowd.places()
-  spec first = first_reach(places, site, policy, policy.least_outer())
 
   claim result == usual_ring(places, site, policy)
   claim (result is none) == (neighbors_within(places, site, policy.max_distance) < policy.neighbors)
@@ -79,10 +78,7 @@ pub fn size_ring(crowd: Crowd, site: Point, policy: Policy) -> Ring? {
     decreases policy.max_distance - outer
 
     if outer == policy.max_distance {
-      prove first > outer by {
-        if first <= outer { more_reach_finds_no_fewer(places, site, first, outer) }
-      }
-
+      proof first_reach_is_beyond(places, site, policy, outer)
       return none
     }
 
@@ -93,6 +89,8 @@ pub fn size_ring(crowd: Crowd, site: Point, policy: Policy) -> Ring? {
   while outer - too_short > 1 {
     invariant too_short < policy.least_outer()
       or neighbors_within(places, site, too_short) < policy.neighbors
+    invariant neighbors_within(places, site, outer) >= policy.neighbors
+    invariant policy.least_outer() - 1 <= too_short < outer <= policy.max_distance
     decreases outer - too_short
 
     middle = (too_short + outer) / 2
@@ -104,14 +102,35 @@ pub fn size_ring(crowd: Crowd, site: Point, policy: Policy) -> Ring? {
   }
 
   proof more_reach_finds_no_fewer(places, site, outer, policy.max_distance)
-  prove first == outer by {
-    if first < outer { more_reach_finds_no_fewer(places, site, first, too_short) }
-  }
-
+  proof first_reach_is_at(places, site, policy, outer)
   Ring { inner: max(policy.min_distance, outer / 2), outer }
 }
 
 pub proof fn more_reach_finds_no_fewer(places: [Point], site: Point, near: Int, far: Int) {
   require 0 <= near <= far
   claim neighbors_within(places, site, near) <= neighbors_within(places, site, far)
+}
+
+proof fn first_reach_is_beyond(places: [Point], site: Point, policy: Policy, reach: Int) {
+  spec least = min(2 * policy.min_distance, policy.max_distance)
+  spec first = first_reach(places, site, policy, least)
+
+  require reach <= policy.max_distance
+  require reach < least or neighbors_within(places, site, reach) < policy.neighbors
+
+  claim first > reach
+
+  if first <= reach { more_reach_finds_no_fewer(places, site, first, reach) }
+}
+
+proof fn first_reach_is_at(places: [Point], site: Point, policy: Policy, reach: Int) {
+  spec least = min(2 * policy.min_distance, policy.max_distance)
+
+  require least <= reach <= policy.max_distance
+  require neighbors_within(places, site, reach) >= policy.neighbors
+  require reach == least or neighbors_within(places, site, reach - 1) < policy.neighbors
+
+  claim first_reach(places, site, policy, least) == reach
+
+  first_reach_is_beyond(places, site, policy, reach - 1)
 }
