@@ -201,7 +201,6 @@ pub fn publish_many(jobs: [Job], edit memory: Memory) -> List<MovedPoint> {
   var seen = List<MovedPoint>()
   for job in jobs {
     invariant every point in seen { memory.position_of(point.id) == point.position }
-    invariant memory.keeps_all_of(old memory)
     invariant every id: Text {
       memory.position_of(id) == (old memory).position_of(id) or any point in seen { point.id == id }
     }

@@ -79,8 +79,6 @@ pub proof fn only_near_edges_divide(corners: [Point], window: Bounds, a: Point, 
     prove every edge in edges { not may_divide(edge, a, b) } by {
       if not edge.bounds().overlaps(window) { far_edge_divides_no_row(edge, window, a, b) }
     }
-
-    sum_same(edges, edge => passes(edge, a), edge => passes(edge, b))
   } else if corners.size > 0 {
     far_passes_cancel(edges, window, a, b)
     prove every edge in edges { not is_on_edge(edge, a) and not is_on_edge(edge, b) }
@@ -103,7 +101,5 @@ proof fn far_passes_cancel(chain: [Edge], window: Bounds, a: Point, b: Point) {
   last = chain[chain.size - 1]
   passes_from_afar(last, a)
   passes_from_afar(last, b)
-  prove passes(last, a) - passes(last, b)
-    == is_between_rows(last.to, window, a, b) - is_between_rows(last.from, window, a, b)
   if chain.size > 1 { far_passes_cancel(chain[..chain.size - 1], window, a, b) }
 }

@@ -71,11 +71,6 @@ pub fn Bounds.around(center: Point, reach: Size) -> Bounds {
 pub proof fn circle_is_in_square(center: Point, reach: Size, point: Point) {
   require squared_gap(center, point) <= reach * reach
   claim Bounds.around(center, reach).has(point)
-
-  prove (center.x - point.x) * (center.x - point.x) <= reach * reach
-  prove (center.y - point.y) * (center.y - point.y) <= reach * reach
-  prove -reach <= center.x - point.x <= reach
-  prove -reach <= center.y - point.y <= reach
 }
 
 pub fn Bounds.has(self, point: Point) -> Bool {

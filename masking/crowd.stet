@@ -63,11 +63,6 @@ pub fn Crowd.places_near(self, center: Point, reach: Size) -> List<Point> {
     )
   }
 
-  proof filter_same(
-    near,
-    place => place.squared_distance(center) <= reach * reach,
-    place => squared_gap(place, center) <= reach * reach,
-  )
   near.filter(place => place.squared_distance(center) <= reach * reach)
 }
 

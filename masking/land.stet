@@ -102,7 +102,6 @@ pub fn Land.edges_near(self, window: Bounds) -> List<Edge> {
   var edges = @excluded.edges_near(window)
   near = @finder.near(window)
   for done, at in near {
-    invariant traces_polygons(edges, window, @excluded.polygons)
     invariant every district in near[..done] {
       traces_polygons(edges, window, @districts[district].parts)
     }

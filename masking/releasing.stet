@@ -69,7 +69,6 @@ pub fn release(atlas: Atlas, sites: [Site], policy: Policy, edit memory: Memory)
     }
 
     invariant remembers_only_released_ids(report, old memory, memory)
-    invariant memory.keeps_all_of(relocated)
     invariant remembers_only_released_places(sites, report, relocated, memory)
     invariant every at in 0..done {
       shares_its_place(sites, sites[at], report[at], old memory, memory)

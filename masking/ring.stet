@@ -89,7 +89,6 @@ pub fn size_ring(crowd: Crowd, site: Point, policy: Policy) -> Ring? {
   while outer - too_short > 1 {
     invariant too_short < policy.least_outer()
       or neighbors_within(places, site, too_short) < policy.neighbors
-    invariant neighbors_within(places, site, outer) >= policy.neighbors
     invariant policy.least_outer() - 1 <= too_short < outer <= policy.max_distance
     decreases outer - too_short
 
@@ -101,7 +100,6 @@ pub fn size_ring(crowd: Crowd, site: Point, policy: Policy) -> Ring? {
     }
   }
 
-  proof more_reach_finds_no_fewer(places, site, outer, policy.max_distance)
   proof first_reach_is_at(places, site, policy, outer)
   Ring { inner: max(policy.min_distance, outer / 2), outer }
 }
@@ -119,8 +117,6 @@ proof fn first_reach_is_beyond(places: [Point], site: Point, policy: Policy, rea
   require reach < least or neighbors_within(places, site, reach) < policy.neighbors
 
   claim first > reach
-
-  if first <= reach { more_reach_finds_no_fewer(places, site, first, reach) }
 }
 
 proof fn first_reach_is_at(places: [Point], site: Point, policy: Policy, reach: Int) {
@@ -131,6 +127,4 @@ proof fn first_reach_is_at(places: [Point], site: Point, policy: Policy, reach: 
   require reach == least or neighbors_within(places, site, reach - 1) < policy.neighbors
 
   claim first_reach(places, site, policy, least) == reach
-
-  first_reach_is_beyond(places, site, policy, reach - 1)
 }

@@ -111,6 +111,7 @@ pub fn Sweep.count(self) -> Int {
 
   // A site that's deep in an excluded area is common, and needs no look at the rows.
   if @edges.items.is_empty() and not @land.permits(@district, @window.middle()) {
+    // With no edge in the window, its middle speaks for all of it.
     prove every point: Point {
       not @window.has(point) or are_together(@edges.items, @window, @window.middle(), point)
     }
@@ -120,11 +121,7 @@ pub fn Sweep.count(self) -> Int {
   }
 
   var count = 0
-  for y in @window.south..@window.north + 1 {
-    invariant count == @count_south_of(y)
-
-    count += @runs_in_row(y).sum(run => run.size)
-  }
+  for y in @window.south..@window.north + 1 { count += @runs_in_row(y).sum(run => run.size) }
 
   count
 }
@@ -147,7 +144,6 @@ pub fn Sweep.point_at(self, rank: Int) -> Point {
 
       if left < run.size {
         found = Point { x: run.start.x + left, y }
-        prove every x in run.start.x..found.x { run.has(Point { x, y }) and @has_at(x, y) }
         proof count_along(self, run.start.x, found.x, y, true)
         prove run.has(found)
         prove every point: Point {
@@ -192,31 +188,17 @@ fn Sweep.runs_in_row(self, y: Int) -> List<Run> {
   for at in 1..cuts.size {
     invariant runs.sum(run => run.size)
       == if cuts.is_empty() { 0 } else { @count_west_of(cuts[at - 1], y) }
-    invariant every i, run in runs {
-      runs[..i].sum(passed => passed.size) == @count_west_of(run.start.x, y)
-    }
-
-    invariant every run in runs {
-      run.start.y == y
-        and 1 <= run.size
-        and @window.west <= run.start.x
-        and run.start.x + run.size <= @window.east + 1
-    }
-
-    invariant every run in runs {
-      every point: Point {
-        if run.has(point) { @has(point) }
-      }
-    }
 
     start = Point { x: cuts[at - 1], y }
+
+    // No cut is inside the stretch, so all of its points are permitted if the first is, or else
+    // none.
     prove every point: Point {
       if point.y == y and start.x <= point.x < cuts[at] {
         is_uncut(cuts, start, point) and @has(point) == @has(start)
       }
     }
 
-    prove every x in start.x..cuts[at] { @has_at(x, y) == @has(start) }
     proof count_along(self, start.x, cuts[at], y, @has(start))
     if @ring.has(@site, start) and @land.permits(@district, start) {
       runs.push(Run { start, size: cuts[at] - start.x })
@@ -257,7 +239,6 @@ fn Sweep.cuts_in_row(self, y: Int) -> List<Int> {
   cuts.extend([row.west, row.east + 1])
   near = @edges.near(row)
   for done, edge in near {
-    invariant cuts.has(row.west) and cuts.has(row.east + 1)
     invariant every a: Point {
       every b: Point {
         if a.y == y and is_uncut(cuts, a, b) {
@@ -284,14 +265,8 @@ fn Sweep.cuts_in_row(self, y: Int) -> List<Int> {
   } by {
     prove is_uncut(all, a, b)
     prove every edge in @edges.items { not may_divide(edge, a, b) } by {
-      if not edge.bounds().overlaps(row) {
-        far_edge_divides_no_row(edge, row, a, b)
-      } else {
-        prove near.has(edge)
-      }
+      if not edge.bounds().overlaps(row) { far_edge_divides_no_row(edge, row, a, b) }
     }
-
-    prove are_together(@edges.items, @window, a, b)
   }
 
   cuts

@@ -7,7 +7,6 @@ proof fn rank_is_in_range(sweep: Sweep, point: Point) {
   claim 0 <= sweep.rank_of(point) < sweep.count_south_of(point.y + 1) <= sweep.total()
 
   row_count_grows(sweep, point.x + 1, sweep.window.east + 1, point.y)
-  total_grows(sweep, point.y + 1, sweep.window.north + 1)
 }
 
 proof fn ranks_differ(sweep: Sweep, a: Point, b: Point) {
@@ -40,9 +39,6 @@ proof fn no_room_counts_none(sweep: Sweep, y: Int) {
 
   if y <= sweep.window.south { return }
   no_room_counts_none(sweep, y - 1)
-  if sweep.window.west <= sweep.window.east {
-    count_along(sweep, sweep.window.west, sweep.window.east + 1, y - 1, false)
-  }
 }
 
 proof fn row_count_grows(sweep: Sweep, from: Int, to: Int, y: Int) {
