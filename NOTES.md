@@ -13,7 +13,7 @@
 5. A point that can't be placed is withheld, and the report says why. One that can be placed isn't.
 6. The points that I publish carry only their ids and their new positions.
 7. Nobody can predict a draw, and it favors no permitted position over another.
-8. Sites at one place share a position, unless one of their ids has been given at another place too. A new id at one place never gives that place a second position. It gets the first that was released for the place, where remembered ids go ahead of new ones, or is withheld.
+8. Sites at one place share a position, unless one of their ids has been given at another place too. A new id that's given at just one place gets the first position released for that place, or is withheld. In a release, remembered ids count as coming first, wherever they're listed.
 
 ## Other rules
 - A point on a border or a shore is never a released position. A site on a district's border belongs to that district.

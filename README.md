@@ -39,7 +39,7 @@ For a larger example, build the demo with `stet build demo/main.stet -o tmp/demo
 
 - **Coordinates** are whole numbers from -1,000,000,000 to 1,000,000,000 on a flat map. Meters suit most uses. Project latitude and longitude first, as to UTM or a national grid, and round with `Point.nearest(x, y)`.
 - **A ring's** outer radius is the least that has `neighbors` background sites of the same district within it. It's at least twice `min_distance`, if `max_distance` allows. The inner radius is half of that, and at least `min_distance`.
-- **A site is remembered** by its id, and otherwise by its exact place. If its remembered position no longer meets the limits, it's withheld and not drawn again. A site whose id and place have both changed is a new one.
+- **A site is remembered** by its id, and otherwise by its exact place. If its remembered position no longer meets the limits, it's withheld and not drawn again. A site whose id and place have both changed is a new one. A new id shares its place's position, but two remembered ids that meet at one place each keep their own.
 
 NOTES.md has the rules for borders, overlaps and repeats.
 
@@ -55,18 +55,25 @@ Each site has an entry. A withheld one gives the reason: `outside_districts`, `t
 The last two can be 0, as for a lone farm near a village. Such a site is still released, so read the report before you publish.
 
 ## What's proved, and what's tested
-Proved, for every call that returns:
-- A released point lies within its ring, is from `min_distance` to `max_distance` from its true place, is inside its original district, and touches no excluded area. When a ring has so little room that it's searched row by row, the position found is checked against those limits on every call.
-- A released point's ring has at least `neighbors` different background places of its district within reach.
+Proved of `release`, for every call that returns. proved.stet and masking/releasing.stet have the claims.
+- A released point lies within its ring, is from `min_distance` to `max_distance` from its true place, is inside its original district, and touches no excluded area.
+- A released point's ring has within reach at least `neighbors` different places of the background that you passed in, in its district and other than its own. A newly drawn site's ring is the one described above.
+- A site is withheld only when it has to be, and the reason is true. `no_room` means that no point of its ring is permitted, and `remembered_position_ruled_out` that the position is now outside its ring or isn't permitted. A withheld site adds nothing to the memory, and no point drops out when the same release is made again.
 - Through any series of releases with one memory, whatever else changes, an id is released at only one position. A saved memory reads back the same.
-- The step that places one site gives a new id at a remembered place that place's position, or withholds it.
+- A new id that's given at just one place gets that place's position, or is withheld. That's the one that the place had before, or else one that a remembered id brings to it, if there is any. So through any series of releases, ids that are only ever given at one place share one position.
+- The points are the report's released entries, with only their ids and positions, in order of id. The report's district and its three counts are right.
 
-Only tested, mostly against a slow model on small random maps:
-- A site is withheld only when it has to be, and the report's reasons and measures are right.
-- The points are the report's released entries, with only their ids and positions.
-- Each permitted position is equally likely. The draws come from HMAC-SHA-256 under the memory's key, and that nobody can predict them rests on that.
+It's also proved that in this package's own code no index is out of range and no arithmetic overflows, apart from a 64-bit count of one site's rolls.
+
+Only tested:
+- Each permitted position is equally likely. It's proved that the row-by-row search, for a ring with little room, numbers each permitted point once. That its number and the ordinary throws are drawn evenly is tested.
+- A draw comes from HMAC-SHA-256 of the site's place and ring, under the memory's key. That nobody can predict it rests on that, and on your keeping the memory secret.
+- The report's `distance` and `was_remembered`, which of several remembered ids gives a new place its position, and the outer radius of a new id at a remembered place. These are tested against a slow model, through series of releases on small random maps.
+- The JSON of the points and the report, and that a damaged memory is refused.
 - The definition of "inside a polygon" that the proofs use, in geometry/polygon.stet, agrees with a different one.
-- No input makes it panic.
+- A release ends, and has enough stack and memory, up to the size given below.
+
+The proofs stop at the package's edge. Saving the memory before you publish, and using it for one release at a time, are up to you, as in the example.
 
 ## Speed
 bench/survey.stet has 20,000 sites, a million background sites, 800,000 corners of districts and 50,000 lakes. On one core, its atlas takes 3 s and a release 12 s, most of it to count lookalikes, in 300 MB. A site with almost no room also takes about 1.5 µs for each unit of its ring's radius, so don't use a finer unit than you need.
