@@ -1,6 +1,6 @@
 // Which sites share a position. Two positions for one place could be averaged.
 
-import geomask { Atlas, District, Memory, Point, Policy, Site, new_memory, release }
+import geomask { Atlas, District, Memory, Point, Policy, Polygon, Site, new_memory, release }
 import ./model { at, rectangle }
 
 const policy = Policy { neighbors: 8, min_distance: 5, max_distance: 400 }
@@ -9,9 +9,9 @@ fn site(id: Str, place: Point) -> Site { Site { id, place } }
 
 // Releases the sites in a district with background sites every 100, and returns each one's
 // position.
-fn positions(sites: [Site], edit memory: Memory) -> List<Point?> {
+fn positions(sites: [Site], edit memory: Memory, lakes: [Polygon] = []) -> List<Point?> {
   forest = District { name: "forest", parts: [rectangle(0, 0, 1000, 1000)] }
-  atlas = Atlas([forest], [], List.filled_by(121, i => at(i % 11 * 100, i / 11 * 100)))
+  atlas = Atlas([forest], lakes, List.filled_by(121, i => at(i % 11 * 100, i / 11 * 100)))
   points = release(atlas, sites, policy, edit memory).points
   sites.map(each_site => points.first_where(point => point.id == each_site.id)?.position)
 }
@@ -47,4 +47,18 @@ test "a remembered site that's withheld at its new place doesn't keep a new id f
   var memory = Memory.decode(two_apart)
   found = positions([site("c", at(200, 200)), site("a", at(200, 200))], edit memory)
   expect found[0] is not none and found[1] is none
+}
+
+test "a renamed site that's given at a second place too keeps its position, in either order" {
+  var memory = Memory.decode(two_apart)
+  sites = [site("c", at(500, 500)), site("c", at(501, 501))]
+  expect positions(each(sites[..], sites.reversed()[..]), edit memory) == [position_a, position_a]
+}
+
+test "a site that's renamed while it's withheld isn't drawn again when its place is corrected" {
+  var memory = Memory.decode(two_apart)
+  pond = [rectangle(499, 599, 501, 601)]
+  expect positions([site("c", at(500, 500))], edit memory, pond) == [none]
+  expect positions([site("c", at(501, 501))], edit memory, pond) == [none]
+  expect positions([site("c", at(501, 501))], edit memory) == [position_a]
 }
