@@ -10,7 +10,7 @@ import ./geomask {
 import ./geometry/plane { squared_gap }
 import ./geometry/polygon { is_inside, touches }
 import ./masking/land { home_of }
-import ./masking/memory { placement_for, position_at }
+import ./masking/memory { has_position, placement_for, position_at }
 import ./masking/placing { obstacle }
 import ./masking/rules { is_remembered, is_sound, stays_at }
 import ./masking/ring { more_reach_finds_no_fewer, usual_ring }
@@ -217,6 +217,21 @@ pub fn publish_many(jobs: [Job], edit memory: Memory) -> List<MovedPoint> {
   }
 
   seen
+}
+
+// A site that's given at a remembered place has been published already. Whatever its id is, and
+// wherever else that id is given, then or later, it's only ever seen where a site was seen before.
+pub fn publish_renamed(job: Job, later: [Job], edit memory: Memory) -> List<MovedPoint> {
+  claim every site in job.sites {
+    if position_at(old memory, site.place) is not none {
+      every point in result {
+        point.id != site.id or has_position(old memory, point.position)
+      }
+    }
+  }
+
+  first = release(job.atlas, job.sites, job.policy, edit memory).points
+  first + publish_many(later, edit memory)
 }
 
 // The id is new in this series, and is never given at another place.

@@ -40,6 +40,12 @@ pub spec fn Memory.position_of(self, id: Str) -> Point? { @of_id(id)?.position }
 
 pub spec fn position_at(memory: Memory, place: Point) -> Point? { memory.of_place(place)?.position }
 
+// Some id or place is remembered with this position.
+pub spec fn has_position(memory: Memory, position: Point) -> Bool {
+  (any id: Text { memory.position_of(id) == position })
+    or any place: Point { position_at(memory, place) == position }
+}
+
 // A site is known by its id, which outlasts a new survey of its place, or else by its place, which
 // outlasts a change of ids.
 pub spec fn placement_for(memory: Memory, id: Str, place: Point) -> Placement? {

@@ -30,7 +30,7 @@ pub fn World.atlas(self) -> Atlas { Atlas(@districts, @excluded, @background) }
 
 data Sighting { site: Site, hiding: Hiding }
 
-// Every site that has been released, oldest first.
+// Every site that has been released or renamed, oldest first.
 pub data History { sightings: List<Sighting> = [] }
 
 pub fn History.expect_release(
@@ -42,22 +42,38 @@ pub fn History.expect_release(
 ) {
   expect release.report.map(entry => entry.id) == sites.map(site => site.id)
 
-  var points = List<MovedPoint>()
-  remembered_ids_first = List
-    .filled_by(sites.size, i => i)
-    .sorted_by(i => not @sightings.any(seen => seen.site.id == sites[i].id))
-  for i in remembered_ids_first {
-    site = sites[i]
-    outcome = release.report[i].outcome
-    expect_outcome(world, policy, site.place, @earlier(site), outcome)
-    if outcome is :released(hiding) {
+  has_new_id = sites.map(site => not @has_id(site.id))
+  for i, site in sites {
+    if not has_new_id[i] { @expect_site(world, policy, site, release.report[i].outcome) }
+  }
+
+  // A new id at a place that has been released is that site renamed, even if it's now withheld.
+  for site in sites {
+    if not @has_id(site.id) and @earlier(site) is some(hiding) {
       @sightings.push(Sighting { site, hiding })
-      points.push(MovedPoint { id: site.id, position: hiding.position })
+    }
+  }
+
+  for i, site in sites {
+    if has_new_id[i] { @expect_site(world, policy, site, release.report[i].outcome) }
+  }
+
+  var points = List<MovedPoint>()
+  for entry in release.report {
+    if entry.outcome is :released(hiding) {
+      points.push(MovedPoint { id: entry.id, position: hiding.position })
     }
   }
 
   expect release.points == points.sorted_by(point => point.id[..])
 }
+
+fn History.expect_site(edit self, world: World, policy: Policy, site: Site, outcome: Outcome) {
+  expect_outcome(world, policy, site.place, @earlier(site), outcome)
+  if outcome is :released(hiding) { @sightings.push(Sighting { site, hiding }) }
+}
+
+fn History.has_id(self, id: Str) -> Bool { @sightings.any(seen => seen.site.id == id) }
 
 // The first release of this id, or else of this place.
 fn History.earlier(self, site: Site) -> Hiding? {
