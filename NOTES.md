@@ -9,7 +9,7 @@
 1. A released point lies within its ring, so it's never at the true place, nor nearer or farther than I allowed.
 2. A released point lies in its original district, and outside every excluded area.
 3. A released point's ring has as many background sites within reach as I asked for.
-4. A remembered site is never released at a second position.
+4. A remembered site is never released at a second position. Nor is a position ever drawn for an id that has been given at a remembered place.
 5. A point that can't be placed is withheld, and the report says why. One that can be placed isn't.
 6. The points that I publish carry only their ids and their new positions.
 7. Nobody can predict a draw, and it favors no permitted position over another.
@@ -23,7 +23,8 @@
 - An outline that crosses itself has everything that it winds around. One with fewer than three corners can't be made.
 - A shared position shows that its sites are together.
 - An id that's given twice in a release is one site. Each time, it's released at that site's position or withheld.
+- A new id at a remembered place is that site from then on, with its position and first outer radius, even if it's withheld. If it's given at several, the first that's listed counts.
 - A remembered site's ring is sized on today's map, but keeps its first outer radius if that's larger, up to `max_distance`. So a denser background withholds nothing, unless a corrected place has put the position beyond that first radius. A thinner one can, if the position is now inside the inner radius.
 - A site that really has moved away is withheld under its old id, and needs a new one.
-- A withheld site isn't remembered, and is tried again in the next release.
+- A withheld site is tried again in the next release. Its place isn't added to the memory.
 - The points are sorted by id, and the report is in the order of the sites.

@@ -58,8 +58,9 @@ The last two can be 0, as for a lone farm near a village. Such a site is still r
 Proved of `release`, for every call that returns. proved.stet and masking/releasing.stet have the claims.
 - A released point lies within its ring, is from `min_distance` to `max_distance` from its true place, is inside its original district, and touches no excluded area.
 - A released point's ring has within reach at least `neighbors` different places of the background that you passed in, in its district and other than its own. A newly drawn site's ring is the one described above.
-- A site is withheld only when it has to be, and the reason is true. `no_room` means that no point of its ring is permitted, and `remembered_position_ruled_out` that the position is now outside its ring or isn't permitted. A withheld site adds nothing to the memory, and no point drops out when the same release is made again.
+- A site is withheld only when it has to be, and the reason is true. `no_room` means that no point of its ring is permitted, and `remembered_position_ruled_out` that the position is now outside its ring or isn't permitted. A withheld site adds no position to the memory, and no point drops out when the same release is made again.
 - Through any series of releases with one memory, whatever else changes, an id is released at only one position. A saved memory reads back the same.
+- An id that's given at a remembered place never gets a new position, even if it's withheld there or is given at other places too.
 - A new id that's given at just one place gets that place's position, or is withheld. That's the one that the place had before, or else one that a remembered id brings to it, if there is any. So through any series of releases, ids that are only ever given at one place share one position.
 - The points are the report's released entries, with only their ids and positions, in order of id. The report's district and its three counts are right.
 
@@ -68,7 +69,7 @@ It's also proved that in this package's own code no index is out of range and no
 Only tested:
 - Each permitted position is equally likely. It's proved that the row-by-row search, for a ring with little room, numbers each permitted point once. That its number and the ordinary throws are drawn evenly is tested.
 - A draw comes from HMAC-SHA-256 of the site's place and ring, under the memory's key. That nobody can predict it rests on that, and on your keeping the memory secret.
-- The report's `distance` and `was_remembered`, which of several remembered ids gives a new place its position, and the outer radius of a new id at a remembered place. These are tested against a slow model, through series of releases on small random maps.
+- The report's `distance` and `was_remembered`, which of several remembered ids gives a new place its position, which of several remembered places gives a new id its position, and the outer radius of a new id at a remembered place. These are tested against a slow model, through series of releases on small random maps.
 - The JSON of the points and the report, and that a damaged memory is refused.
 - The definition of "inside a polygon" that the proofs use, in geometry/polygon.stet, agrees with a different one.
 - A release ends, and has enough stack and memory, up to the size given below.

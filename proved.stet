@@ -12,7 +12,7 @@ import ./geometry/polygon { is_inside, touches }
 import ./masking/land { home_of }
 import ./masking/memory { has_position, placement_for, position_at }
 import ./masking/placing { obstacle }
-import ./masking/rules { is_remembered, is_sound, stays_at }
+import ./masking/rules { is_remembered, is_renamed, is_sound, stays_at }
 import ./masking/ring { more_reach_finds_no_fewer, usual_ring }
 import ./masking/atlas { background_of, crowd_of }
 import ./masking/crowd { neighbors_within }
@@ -145,11 +145,20 @@ pub fn publish_all_that_fit(job: Job, edit memory: Memory) -> List<MovedPoint> {
   claim every site in job.sites {
     if obstacle(job.atlas, job.policy, site.place, placement_for(old memory, site.id, site.place))
         is none {
-      any point in result { point.id == site.id }
+      (any point in result { point.id == site.id })
+        or is_renamed_elsewhere(job.sites, site, old memory, memory)
     }
   }
 
   release(job.atlas, job.sites, job.policy, edit memory).points
+}
+
+// A new id that's given at two places takes the position that either has, even one that's ruled
+// out.
+spec fn is_renamed_elsewhere(sites: [Site], site: Site, before: Memory, after: Memory) -> Bool {
+  before.position_of(site.id) is none
+    and not stays_at(sites, site.id, site.place)
+    and is_renamed(sites, site.id, after)
 }
 
 // No point drops out when a release is made again.
@@ -174,6 +183,11 @@ pub fn publish_twice(job: Job, edit memory: Memory) -> (List<MovedPoint>, List<M
 pub fn publish_many(jobs: [Job], edit memory: Memory) -> List<MovedPoint> {
   claim every a in result {
     every b in result { a.id != b.id or a.position == b.position }
+  }
+
+  // If the id was remembered before the series, that's the position that it had.
+  claim every point in result {
+    if (old memory).position_of(point.id) is some(earlier) { point.position == earlier }
   }
 
   // So it is for each place, however many new ids it's given under. An id that has been at another
@@ -201,8 +215,13 @@ pub fn publish_many(jobs: [Job], edit memory: Memory) -> List<MovedPoint> {
   var seen = List<MovedPoint>()
   for job in jobs {
     invariant every point in seen { memory.position_of(point.id) == point.position }
+    invariant memory.keeps_all_of(old memory)
     invariant every id: Text {
-      memory.position_of(id) == (old memory).position_of(id) or any point in seen { point.id == id }
+      every place: Point {
+        if is_only_at(jobs, id, place, old memory) and memory.position_of(id) is some(position) {
+          position_at(memory, place) == position
+        }
+      }
     }
 
     invariant every place: Point {

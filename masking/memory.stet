@@ -87,4 +87,14 @@ internal fn Memory.remember(edit self, id: Str, place: Point, placement: Placeme
   if not @by_place.has(place) { @by_place[place] = placement }
 }
 
+// Gives a new id what its place is remembered with, if anything.
+internal fn Memory.recognize(edit self, id: Str, place: Point) {
+  claim @keeps_all_of(old self)
+  claim @of_id(id) == placement_for(old self, id, place)
+  claim every other: Text { other == id or @of_id(other) == (old self).of_id(other) }
+  claim every other: Point { @of_place(other) == (old self).of_place(other) }
+
+  if @recall(id, place) is some(placement) { @by_id[id] = placement }
+}
+
 internal fn Memory.dice(self, place: Point, ring: Ring) -> Dice { Dice(@key, place, ring) }

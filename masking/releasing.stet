@@ -4,12 +4,12 @@ import json { Json }
 import ../geometry/plane { Point }
 import ./atlas { Atlas }
 import ./lookalikes { Lookalikes }
-import ./memory { Memory }
+import ./memory { Memory, has_position, position_at }
 import ./placing { Site, place_site }
 import ./report { Entry, describe }
 import ./ring { Policy }
 import ./rules {
-  brings_position, has_no_new_position, is_remembered, is_sound, is_withheld_rightly,
+  brings_position, has_no_new_position, is_remembered, is_renamed, is_sound, is_withheld_rightly,
   new_places_are_allowed, remembers_only_released_ids, remembers_only_released_places,
   shares_its_place,
 }
@@ -31,15 +31,23 @@ pub fn release(atlas: Atlas, sites: [Site], policy: Policy, edit memory: Memory)
   claim is_permutation(result.points, result.report.filter_map(entry => published(entry)))
   claim every at in 1..result.points.size { result.points[at - 1].id <= result.points[at].id }
 
-  // The memory keeps what it had, and gains just what's released.
+  // The memory keeps what it had, and gains just what's released or renamed.
   claim memory.keeps_all_of(old memory)
-  claim remembers_only_released_ids(result.report, old memory, memory)
+  claim remembers_only_released_ids(sites, result.report, old memory, memory)
   claim remembers_only_released_places(sites, result.report, old memory, memory)
   claim every at, site in sites {
     is_remembered(atlas, policy, site, result.report[at], memory)
   }
 
+  // An id at a remembered place isn't drawn, in this release or any other.
+  claim every site in sites {
+    if position_at(old memory, site.place) is not none {
+      memory.position_of(site.id) is some(position) and has_position(old memory, position)
+    }
+  }
+
   // A site that can be placed isn't withheld.
+  claim new_places_are_allowed(atlas, policy, old memory, memory)
   claim every at, site in sites {
     is_withheld_rightly(atlas, policy, site, result.report[at], old memory, memory)
   }
@@ -56,7 +64,8 @@ pub fn release(atlas: Atlas, sites: [Site], policy: Policy, edit memory: Memory)
   }
 
   remember_new_places(atlas, sites, policy, edit memory)
-  spec relocated = memory
+  remember_new_ids(sites, edit memory)
+  spec recognized = memory
 
   var report = List<Entry>(), lookalikes = Lookalikes(atlas, policy)
   for done, site in sites {
@@ -68,8 +77,8 @@ pub fn release(atlas: Atlas, sites: [Site], policy: Policy, edit memory: Memory)
       is_withheld_rightly(atlas, policy, sites[at], report[at], old memory, memory)
     }
 
-    invariant remembers_only_released_ids(report, old memory, memory)
-    invariant remembers_only_released_places(sites, report, relocated, memory)
+    invariant remembers_only_released_ids(sites, report, old memory, memory)
+    invariant remembers_only_released_places(sites, report, recognized, memory)
     invariant every at in 0..done {
       shares_its_place(sites, sites[at], report[at], old memory, memory)
     }
@@ -102,6 +111,23 @@ fn remember_new_places(atlas: Atlas, sites: [Site], policy: Policy, edit memory:
   for site in sites {
     if memory.is_relocated(site.id, site.place) { _ = place_site(atlas, policy, site, edit memory) }
   }
+}
+
+// A new id at a remembered place is that site, renamed. It takes the position before anything is
+// drawn, and even if it's then withheld. Otherwise it would be drawn afresh at any other place that
+// it's given at, in this release or a later one.
+fn remember_new_ids(sites: [Site], edit memory: Memory) {
+  claim memory.keeps_all_of(old memory)
+  claim every place: Point { memory.of_place(place) == (old memory).of_place(place) }
+  claim every id: Text {
+    memory.of_id(id) == (old memory).of_id(id) or is_renamed(sites, id, memory)
+  }
+
+  claim every site in sites {
+    if memory.of_place(site.place) is not none { memory.of_id(site.id) is not none }
+  }
+
+  for site in sites { memory.recognize(site.id, site.place) }
 }
 
 fn published(entry: Entry) -> MovedPoint? {

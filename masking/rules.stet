@@ -57,10 +57,25 @@ pub spec fn is_withheld_rightly(
   }
 }
 
-// An id is only remembered if it has been released.
-pub spec fn remembers_only_released_ids(report: [Entry], before: Memory, after: Memory) -> Bool {
+// The id is remembered just as one of the places that it's given at is.
+pub spec fn is_renamed(sites: [Site], id: Str, memory: Memory) -> Bool {
+  any site in sites {
+    site.id == id
+      and memory.of_place(site.place) is some(placement)
+      and memory.of_id(id) == placement
+  }
+}
+
+// An id is only remembered if it has been released, itself or under an earlier name.
+pub spec fn remembers_only_released_ids(
+  sites: [Site],
+  report: [Entry],
+  before: Memory,
+  after: Memory,
+) -> Bool {
   every id: Text {
     after.of_id(id) == before.of_id(id)
+      or is_renamed(sites, id, after)
       or any entry in report { entry.id == id and entry.outcome is :released(_) }
   }
 }
