@@ -77,4 +77,4 @@ Only tested:
 The proofs stop at the package's edge. Saving the memory before you publish, and using it for one release at a time, are up to you, as in the example.
 
 ## Speed
-bench/survey.stet has 20,000 sites, a million background sites, 800,000 corners of districts and 50,000 lakes. On one core, its atlas takes 3 s and a release 12 s, most of it to count lookalikes, in 300 MB. A site with almost no room also takes about 1.5 µs for each unit of its ring's radius, so don't use a finer unit than you need.
+bench/survey.stet has 20,000 sites, a million background sites, 800,000 corners of districts and 50,000 lakes. On one core, its atlas takes 3 s and a release 6 s, most of it to count lookalikes, in 300 MB. A site with almost no room also takes about 1.5 µs for each unit of its ring's radius, so don't use a finer unit than you need.

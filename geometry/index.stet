@@ -1,6 +1,6 @@
 // Finds the items that are near a place, without looking at all of them.
 
-import ./plane { Bounds, Point, nowhere }
+import ./plane { Bounds, Point, nowhere, squared_gap }
 
 const leaf_size = 8
 
@@ -88,6 +88,42 @@ fn collect<T: Bounded>(node: Node, items: [T], window: Bounds, edit found: List<
     :halves(first, second) => {
       collect(first, items, window, edit found)
       collect(second, items, window, edit found)
+    }
+  }
+}
+
+// The points at most a distance from `center`, but for one that's left out.
+pub data Disk { center: Point, squared_radius: Int, except: Point }
+
+pub spec fn count_in(points: [Point], disk: Disk) -> Int {
+  points.count(
+    point => point != disk.except and squared_gap(point, disk.center) <= disk.squared_radius
+  )
+}
+
+// How many of the points are in the disk. It stops looking once it has found `limit` of them.
+pub fn count_up_to(index: Index<Point>, disk: Disk, limit: Int) -> Size {
+  require limit >= 0
+  claim result == min(count_in(index.items, disk), limit)
+
+  count_below(index.root, index.items, disk, limit)
+}
+
+fn count_below(node: Node, points: [Point], disk: Disk, limit: Int) -> Size {
+  proved require is_sound(node, points) and limit >= 0
+  claim result == min(count_in(points[node.start..node.end], disk), limit)
+
+  if limit == 0 or node.bounds.squared_distance(disk.center) > disk.squared_radius { return 0 }
+  match node.below {
+    :leaf => min(
+      limit,
+      points[node.start..node.end].count(
+        point => point != disk.except and point.squared_distance(disk.center) <= disk.squared_radius
+      ),
+    )
+    :halves(first, second) => {
+      found = count_below(first, points, disk, limit)
+      found + count_below(second, points, disk, limit - found)
     }
   }
 }

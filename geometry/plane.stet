@@ -81,6 +81,16 @@ pub fn Bounds.overlaps(self, other: Bounds) -> Bool {
   @west <= other.east and other.west <= @east and @south <= other.north and other.south <= @north
 }
 
+// The square of the distance to the rectangle's nearest point.
+pub fn Bounds.squared_distance(self, center: Point) -> Int {
+  claim every point: Point {
+    if @has(point) { result <= squared_gap(point, center) }
+  }
+
+  nearest = Point { x: max(@west, min(center.x, @east)), y: max(@south, min(center.y, @north)) }
+  nearest.squared_distance(center)
+}
+
 pub spec fn Bounds.encloses(self, other: Bounds) -> Bool {
   @west <= other.west and other.east <= @east and @south <= other.south and other.north <= @north
 }

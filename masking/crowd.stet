@@ -1,6 +1,6 @@
 // The background sites of one district, among which a sensitive site is hidden.
 
-import ../geometry/index { Bounded, Index }
+import ../geometry/index { Bounded, Disk, Index, count_up_to }
 import ../geometry/plane { Bounds, Point, circle_is_in_square, max_coordinate, squared_gap }
 
 // Sites at one place count once, since fifty flats in a block still point to a single address.
@@ -30,7 +30,17 @@ pub fn Crowd.count_within(self, site: Point, reach: Int) -> Size {
   require 0 <= reach <= max_coordinate
   claim result == neighbors_within(@places(), site, reach)
 
-  @count_in_circle(site, reach * reach, site)
+  disk = Disk { center: site, squared_radius: reach * reach, except: site }
+  count_up_to(@index, disk, Int.max_value())
+}
+
+// This stops at `wanted`, so that it takes no longer where a whole city is within reach.
+pub fn Crowd.has_within(self, site: Point, reach: Int, wanted: Int) -> Bool {
+  require 0 <= reach <= max_coordinate and wanted >= 0
+  claim result == (neighbors_within(@places(), site, reach) >= wanted)
+
+  disk = Disk { center: site, squared_radius: reach * reach, except: site }
+  count_up_to(@index, disk, wanted) == wanted
 }
 
 // How many other places are at least as near to a site's new position as the site itself is.
@@ -38,7 +48,8 @@ pub fn Crowd.count_as_near(self, site: Point, position: Point) -> Size {
   claim result == @places()
     .count(place => place != site and squared_gap(place, position) <= squared_gap(site, position))
 
-  @count_in_circle(position, site.squared_distance(position), site)
+  disk = Disk { center: position, squared_radius: site.squared_distance(position), except: site }
+  count_up_to(@index, disk, Int.max_value())
 }
 
 // The places within `reach` of a point.
@@ -69,18 +80,4 @@ pub fn Crowd.places_near(self, center: Point, reach: Size) -> List<Point> {
 proof fn filter_twice(places: [Point], wide: fn(Point) -> Bool, narrow: fn(Point) -> Bool) {
   require every place in places { wide(place) or not narrow(place) }
   claim places.filter(wide).filter(narrow) == places.filter(narrow)
-}
-
-fn Crowd.count_in_circle(self, center: Point, squared_radius: Int, except: Point) -> Size {
-  require squared_radius >= 0
-  claim result
-    == @places().count(place => place != except and squared_gap(place, center) <= squared_radius)
-
-  window = Bounds.around(center, squared_radius.isqrt())
-  prove every place in @places() {
-    if squared_gap(place, center) <= squared_radius { window.has(place) }
-  }
-
-  @index.near(window)
-    .count(place => place != except and place.squared_distance(center) <= squared_radius)
 }

@@ -72,9 +72,10 @@ pub fn size_ring(crowd: Crowd, site: Point, policy: Policy) -> Ring? {
     neighbors_within(places, site, ring.outer - 1) < policy.neighbors
   }
 
-  // The reach grows by doubling, so that a large max_distance doesn't have a whole city counted.
+  // The reach grows by doubling, so that a small ring is found in a few steps, whatever
+  // max_distance is.
   var too_short = policy.least_outer() - 1, outer = policy.least_outer()
-  while crowd.count_within(site, outer) < policy.neighbors {
+  while not crowd.has_within(site, outer, policy.neighbors) {
     decreases policy.max_distance - outer
 
     if outer == policy.max_distance {
@@ -93,10 +94,10 @@ pub fn size_ring(crowd: Crowd, site: Point, policy: Policy) -> Ring? {
     decreases outer - too_short
 
     middle = (too_short + outer) / 2
-    if crowd.count_within(site, middle) < policy.neighbors {
-      too_short = middle
-    } else {
+    if crowd.has_within(site, middle, policy.neighbors) {
       outer = middle
+    } else {
+      too_short = middle
     }
   }
 
