@@ -29,3 +29,11 @@ test "a saved memory is read back, and one that's cut short is refused" {
   for size in 0..saved.size { expect Memory.decode(saved[..size]) fails json.Error { .. } }
   expect Memory.decode(`{}`) fails json.Error { .. }
 }
+
+test "a memory with a field that this version doesn't know is refused, and not saved without it" {
+  var memory = fresh()
+  memory.remember("a", at(1, 2), first)
+  field = each(`"key"`, `"reach"`)
+  newer = memory.encode().replace(field, `"aliases":["b"],` + field)
+  expect Memory.decode(newer) fails json.Error { .. }
+}
