@@ -27,4 +27,5 @@
 - A remembered site's ring is sized on today's map, but keeps its first outer radius if that's larger, up to `max_distance`. So a denser background withholds nothing, unless a corrected place has put the position beyond that first radius. A thinner one can, if the position is now inside the inner radius.
 - A site that really has moved away is withheld under its old id, and needs a new one.
 - A withheld site is tried again in the next release. Its place isn't added to the memory.
+- A saved memory with a field that this version doesn't know is refused.
 - The points are sorted by id, and the report is in the order of the sites.

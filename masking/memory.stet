@@ -26,7 +26,8 @@ pub fn fresh() -> Memory {
 // The memory as JSON, for `Memory.decode`.
 pub fn Memory.encode(self) -> Text { json.encode(self) }
 
-pub fn Memory.decode(saved: [u8]) -> Memory fails json.Error { json.decode<Memory>(saved) }
+// It refuses a field that it doesn't know, which a later version may have saved.
+pub fn Memory.decode(saved: [u8]) -> Memory fails json.Error { json.decode_saved<Memory>(saved) }
 
 pub proof fn reads_back(memory: Memory) {
   claim Memory.decode(memory.encode()) returns loaded and loaded == memory
