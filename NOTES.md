@@ -3,7 +3,11 @@
 ## Open questions
 - **What are the coordinates?** SPEC.md doesn't say. They're whole numbers on a flat map, in one unit of the user's choice, which makes every test of a border exact. Latitude and longitude have to be projected first.
 - **What if a remembered position is no longer allowed,** say because a new lake covers it? SPEC.md asks both for the same position and for an allowed one. The site is withheld, since a second position could be averaged with the first.
-- **What if two remembered sites turn out to be at one place?** Each id keeps its position, as SPEC.md asks, so that place is published at two. Someone who knows that they're together could average those. To avoid that, leave one of them out.
+- **What if two remembered sites turn out to be at one place?** Each id keeps its position, as SPEC.md asks, so that place is published at two. Someone who knows that they're together could average those. To avoid that, leave one of them out. The report doesn't flag it. The same can happen in a first release, if a new id is given at two places and another id is listed earlier at the second. The alternative is to withhold the later of the two.
+- **What if a site's place is corrected while it's withheld, and it's renamed before it's released again?** It's drawn afresh, so it gets a second position. The memory can't tell it from a site that really has moved away, whose new id has to be drawn. To avoid that, give the new id at the old place too. The alternative is to remember the corrected place whenever it's within the position's first outer radius. Then a site that moved only a little could stay withheld under any id.
+- **How wide is a remembered site's ring?** It's today's, or its first if that's larger. So a denser background can withhold a site whose place was corrected, though a new id at that place is released at the same position. The alternative is to let the ring reach as far as the position, up to `max_distance`.
+- **Should a ring with no width be refused?** `min_distance` may equal `max_distance`, which makes the distance known, and leaves few whole points. At 103 there are four, so a published point has only four possible true places. The alternative is to require some width of a policy.
+- **Should a saved memory have a checksum?** It has none, so a changed digit is believed, and that site is released at the changed position. A checksum would change the saved layout, and rule out mending a memory by hand.
 
 ## Rules that must always hold
 1. A released point lies within its ring, so it's never at the true place, nor nearer or farther than I allowed.

@@ -38,8 +38,8 @@ Publish `release.points` and nothing else. **Keep the memory, and keep it secret
 For a larger example, build the demo with `stet build demo/main.stet -o tmp/demo`, and run `tmp/demo tmp/valley`. It releases a made-up survey, and draws it in tmp/valley/private/map.svg.
 
 - **Coordinates** are whole numbers from -1,000,000,000 to 1,000,000,000 on a flat map. Meters suit most uses. Project latitude and longitude first, as to UTM or a national grid, and round with `Point.nearest(x, y)`.
-- **A ring's** outer radius is the least that has `neighbors` background sites of the same district within it. It's at least twice `min_distance`, if `max_distance` allows. The inner radius is half of that, and at least `min_distance`.
-- **A site is remembered** by its id, and otherwise by its exact place. If its remembered position no longer meets the limits, it's withheld and not drawn again. A site whose id and place have both changed is a new one. A new id shares its place's position, but two remembered ids that meet at one place each keep their own.
+- **A ring's** outer radius is the least that has `neighbors` background sites of the same district within it. It's at least twice `min_distance`, if `max_distance` allows. The inner radius is half of that, and at least `min_distance`. Keep `max_distance` at twice `min_distance` or more, since a narrower ring gives away how far a site moved.
+- **A site is remembered** by its id, and otherwise by its exact place. If its remembered position no longer meets the limits, it's withheld and not drawn again. A site whose id and place have both changed since it was last released is a new one, unless the new id is given at the old place too. A new id shares its place's position, but two remembered ids that meet at one place each keep their own.
 
 NOTES.md has the rules for borders, overlaps and repeats.
 
@@ -57,7 +57,7 @@ The last two can be 0, as for a lone farm near a village. Such a site is still r
 ## What's proved, and what's tested
 Proved of `release`, for every call that returns. proved.stet and masking/releasing.stet have the claims.
 - A released point lies within its ring, is from `min_distance` to `max_distance` from its true place, is inside its original district, and touches no excluded area.
-- A released point's ring has within reach at least `neighbors` different places of the background that you passed in, in its district and other than its own. A newly drawn site's ring is the one described above.
+- A released point's ring has within reach at least `neighbors` different places of the background that you passed in, in its district and other than its own. A site that's reported as newly drawn has the ring described above.
 - A site is withheld only when it has to be, and the reason is true. `no_room` means that no point of its ring is permitted, and `remembered_position_ruled_out` that the position is now outside its ring or isn't permitted. A withheld site adds no position to the memory, and no point drops out when the same release is made again.
 - Through any series of releases with one memory, whatever else changes, an id is released at only one position. A saved memory reads back the same.
 - An id that's given at a remembered place never gets a new position, even if it's withheld there or is given at other places too.
@@ -70,11 +70,16 @@ Only tested:
 - Each permitted position is equally likely. It's proved that the row-by-row search, for a ring with little room, numbers each permitted point once. That its number and the ordinary throws are drawn evenly is tested.
 - A draw comes from HMAC-SHA-256 of the site's place and ring, under the memory's key. That nobody can predict it rests on that, and on your keeping the memory secret.
 - The report's `distance` and `was_remembered`, which of several remembered ids gives a new place its position, which of several remembered places gives a new id its position, and the outer radius of a new id at a remembered place. These are tested against a slow model, through series of releases on small random maps.
-- The JSON of the points and the report, and that a damaged memory is refused.
+- The JSON of the points and the report, and that a memory is refused if it's cut short or has an unknown field. A changed digit isn't noticed.
 - The definition of "inside a polygon" that the proofs use, in geometry/polygon.stet, agrees with a different one.
 - A release ends, and has enough stack and memory, up to the size given below.
 
 The proofs stop at the package's edge. Saving the memory before you publish, and using it for one release at a time, are up to you, as in the example.
 
 ## Speed
-bench/survey.stet has 20,000 sites, a million background sites, 800,000 corners of districts and 50,000 lakes. On one core, its atlas takes 3 s and a release 6 s, most of it to count lookalikes, in 300 MB. A site with almost no room also takes about 1.5 µs for each unit of its ring's radius, so don't use a finer unit than you need.
+bench/survey.stet has 20,000 sites, a million background sites, 800,000 corners of districts and 50,000 lakes. On one core, its atlas takes 3 s and a release 6 s, most of it to count lookalikes, in 300 MB.
+
+Three things take longer:
+- Counting a site's lookalikes visits every background site within twice its outer radius. That's about 30 ms for each site with half a million of them so near, as in a city with a `min_distance` of 1 km.
+- That count grows with the square of `neighbors`. One site takes 0.15 s at 1,000, and 4 s at 5,000.
+- A site with almost no room takes about 1.5 µs for each unit of its ring's radius, so don't use a finer unit than you need. It takes more where the ring has many outlines in it: 0.2 s with 10,000 excluded areas over 100 km², and 2 s with 100,000.

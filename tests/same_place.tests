@@ -62,3 +62,12 @@ test "a site that's renamed while it's withheld isn't drawn again when its place
   expect positions([site("c", at(501, 501))], edit memory, pond) == [none]
   expect positions([site("c", at(501, 501))], edit memory) == [position_a]
 }
+
+test "a site that's corrected and renamed keeps its position if its old place is given too" {
+  var memory = Memory.decode(two_apart)
+  pond = [rectangle(499, 599, 501, 601)]
+  corrected = site("c", at(501, 501))
+  expect positions([site("a", corrected.place)], edit memory, pond) == [none]
+  expect positions([corrected, site("c", at(500, 500))], edit memory, pond) == [none, none]
+  expect positions([corrected], edit memory) == [position_a]
+}
