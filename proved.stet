@@ -216,18 +216,12 @@ pub fn publish_many(jobs: [Job], edit memory: Memory) -> List<MovedPoint> {
   for job in jobs {
     invariant every point in seen { memory.position_of(point.id) == point.position }
     invariant memory.keeps_all_of(old memory)
+
+    // An id that stays at one place is only ever remembered with that place's position.
     invariant every id: Text {
       every place: Point {
         if is_only_at(jobs, id, place, old memory) and memory.position_of(id) is some(position) {
           position_at(memory, place) == position
-        }
-      }
-    }
-
-    invariant every place: Point {
-      every point in seen {
-        if is_only_at(jobs, point.id, place, old memory) {
-          position_at(memory, place) == point.position
         }
       }
     }

@@ -71,7 +71,6 @@ pub fn release(atlas: Atlas, sites: [Site], policy: Policy, edit memory: Memory)
   for done, site in sites {
     invariant report.size == done
     invariant every at in 0..done { is_sound(atlas, policy, sites[at], report[at]) }
-    invariant memory.keeps_all_of(old memory)
     invariant every at in 0..done { is_remembered(atlas, policy, sites[at], report[at], memory) }
     invariant every at in 0..done {
       is_withheld_rightly(atlas, policy, sites[at], report[at], old memory, memory)

@@ -79,6 +79,7 @@ pub fn size_ring(crowd: Crowd, site: Point, policy: Policy) -> Ring? {
     decreases policy.max_distance - outer
 
     if outer == policy.max_distance {
+      // If the longest reach has too few neighbors, then so has every shorter one.
       proof first_reach_is_beyond(places, site, policy, outer)
       return none
     }
