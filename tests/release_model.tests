@@ -5,7 +5,7 @@ import geomask {
   Atlas, District, Hiding, MovedPoint, Outcome, Point, Policy, Polygon, Release, Ring, Site,
 }
 import random
-import ./model { at, model_district, model_permits, random_districts, random_polygons }
+import ./model { at, model_district, model_permits, random_districts, random_polygons, rectangle }
 
 pub const size = 16
 
@@ -27,6 +27,12 @@ pub fn random_policy(edit rng: random.Rng) -> Policy {
 }
 
 pub fn World.atlas(self) -> Atlas { Atlas(@districts, @excluded, @background) }
+
+// One square district, with background sites every 100.
+pub fn forest_atlas(lakes: [Polygon] = []) -> Atlas {
+  forest = District { name: "forest", parts: [rectangle(0, 0, 1000, 1000)] }
+  Atlas([forest], lakes, List.filled_by(121, i => at(i % 11 * 100, i / 11 * 100)))
+}
 
 data Sighting { site: Site, hiding: Hiding }
 

@@ -1,18 +1,16 @@
 // Which sites share a position. Two positions for one place could be averaged.
 
-import geomask { Atlas, District, Memory, Point, Policy, Polygon, Site, new_memory, release }
+import geomask { Memory, Point, Policy, Polygon, Site, new_memory, release }
 import ./model { at, rectangle }
+import ./release_model { forest_atlas }
 
 const policy = Policy { neighbors: 8, min_distance: 5, max_distance: 400 }
 
 fn site(id: Str, place: Point) -> Site { Site { id, place } }
 
-// Releases the sites in a district with background sites every 100, and returns each one's
-// position.
+// Releases the sites in the forest, and returns each one's position.
 fn positions(sites: [Site], edit memory: Memory, lakes: [Polygon] = []) -> List<Point?> {
-  forest = District { name: "forest", parts: [rectangle(0, 0, 1000, 1000)] }
-  atlas = Atlas([forest], lakes, List.filled_by(121, i => at(i % 11 * 100, i / 11 * 100)))
-  points = release(atlas, sites, policy, edit memory).points
+  points = release(forest_atlas(lakes), sites, policy, edit memory).points
   sites.map(each_site => points.first_where(point => point.id == each_site.id)?.position)
 }
 
