@@ -66,7 +66,8 @@ spec fn share_a_district(districts: [District], place: Point, position: Point) -
 }
 
 // A released site's ring has enough of the user's background sites within reach. And the ring isn't
-// just made wide to take them in: the site moves at least half as far as that many of them lie.
+// just made wide to take them in: the site moves at least half as far as that many of them lie. Nor
+// is it so narrow that it tells how far the site moved.
 pub fn publish_among_neighbors(
   districts: [District],
   excluded: [Polygon],
@@ -103,6 +104,7 @@ spec fn is_hidden(
 ) -> Bool {
   Ring { inner, outer } = hiding.ring
   inner * inner <= squared_gap(place, hiding.position) <= outer * outer
+    and outer >= 2 * inner
     and home_of(districts, hiding.position) == home_of(districts, place)
     and has_neighbors(districts, background, place, policy.neighbors, outer)
     and has_neighbors(districts, background, place, policy.neighbors, 2 * inner + 1)

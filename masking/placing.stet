@@ -38,7 +38,7 @@ pub spec fn is_allowed(
 ) -> Bool {
   is_in_ring(ring, place, position)
     and policy.min_distance <= ring.inner
-    and ring.outer <= policy.max_distance
+    and 2 * ring.inner <= ring.outer <= policy.max_distance
     and belongs_to(atlas.land.districts, district, place)
     and is_permitted(atlas.land.districts, atlas.land.excluded.polygons, district, position)
     and neighbors_within(atlas.crowds[district].places(), place, ring.outer) >= policy.neighbors

@@ -118,6 +118,7 @@ fn expect_outcome(world: World, policy: Policy, place: Point, earlier: Hiding?, 
   }
 
   expect room.has(hiding.position) and hiding.ring == ring
+  expect hiding.ring.outer >= 2 * hiding.ring.inner
   expect hiding.district == world.districts[home].name
   expect hiding.was_remembered == (earlier is not none)
   expect_measures(places, policy, place, hiding)
