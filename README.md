@@ -38,7 +38,7 @@ Publish `release.points` and nothing else. **Keep the memory, and keep it secret
 For a larger example, build the demo with `stet build demo/main.stet -o tmp/demo`, and run `tmp/demo tmp/valley`. It releases a made-up survey, and draws it in tmp/valley/private/map.svg.
 
 - **Coordinates** are whole numbers from -1,000,000,000 to 1,000,000,000 on a flat map. Meters suit most uses. Project latitude and longitude first, as to UTM or a national grid, and round with `Point.nearest(x, y)`.
-- **A ring's** outer radius is the least that has `neighbors` background sites of the same district within it. It's at least twice `min_distance`, if `max_distance` allows. The inner radius is half of that, and at least `min_distance`. Keep `max_distance` at twice `min_distance` or more, since a narrower ring gives away how far a site moved.
+- **A ring's** outer radius is the least that has `neighbors` background sites of the same district within it. It's at least twice `min_distance`, and the inner radius is half of it, rounded down. A narrower ring would give away how far a site moved, so a policy whose `max_distance` is less than twice its `min_distance` is refused: reading it from JSON fails, and making it in code doesn't compile or panics.
 - **A site is remembered** by its id, and otherwise by its exact place. If its remembered position no longer meets the limits, it's withheld and not drawn again. A site whose id and place have both changed since it was last released is a new one, unless the new id is given at the old place too. A new id shares its place's position, but two remembered ids that meet at one place each keep their own.
 
 NOTES.md has the rules for borders, overlaps and repeats.
@@ -56,7 +56,7 @@ The last two can be 0, as for a lone farm near a village. Such a site is still r
 
 ## What's proved, and what's tested
 Proved of `release`, for every call that returns. proved.stet and masking/releasing.stet have the claims.
-- A released point lies within its ring, is from `min_distance` to `max_distance` from its true place, is inside its original district, and touches no excluded area.
+- A released point lies within its ring, is from `min_distance` to `max_distance` from its true place, is inside its original district, and touches no excluded area. That ring's outer radius is at least twice its inner one.
 - A released point's ring has within reach at least `neighbors` different places of the background that you passed in, in its district and other than its own. A site that's reported as newly drawn has the ring described above.
 - A site is withheld only when it has to be, and the reason is true. `no_room` means that no point of its ring is permitted, and `remembered_position_ruled_out` that the position is now outside its ring or isn't permitted. A withheld site adds no position to the memory, and no point drops out when the same release is made again.
 - Through any series of releases with one memory, whatever else changes, an id is released at only one position. A saved memory reads back the same.

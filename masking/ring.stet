@@ -7,11 +7,13 @@ import ./crowd { Crowd, neighbors_within }
 // A length, in the map's unit.
 pub type Distance = Int where 1 <= it <= max_coordinate
 
+// The distances have to leave a ring some width. In a narrower one, a site would be a known
+// distance from its new position, and few other places could have been moved there.
 pub data Policy is Json {
   neighbors: Int,          // How many background sites have to lie within a ring's outer radius.
   min_distance: Distance,  // Every site moves at least this far, however crowded its area is.
   max_distance: Distance,  // No site moves farther. One whose ring would have to is withheld.
-} where neighbors >= 1 and min_distance <= max_distance
+} where neighbors >= 1 and 2 * min_distance <= max_distance
 
 // The points whose distance from a site is from `inner` to `outer`, including both.
 pub data Ring { inner: Distance, outer: Distance } where inner <= outer
@@ -27,9 +29,8 @@ pub fn Ring.has(self, site: Point, position: Point) -> Bool {
   squared >= @inner * @inner and squared <= @outer * @outer
 }
 
-// Even in a crowd, a ring has some width. With none, a site would be a known distance from its new
-// position.
-fn Policy.least_outer(self) -> Distance { min(2 * @min_distance, @max_distance) }
+// A ring keeps its width even in a crowd.
+fn Policy.least_outer(self) -> Distance { 2 * @min_distance }
 
 // The least outer radius, from `shortest` up, that has enough neighbors within reach. If even
 // `max_distance` has too few, it's one more than that.
@@ -50,7 +51,7 @@ spec fn first_reach(places: [Point], site: Point, policy: Policy, shortest: Int)
 
 // A site's ring among these places, as README.md describes it.
 pub spec fn usual_ring(places: [Point], site: Point, policy: Policy) -> Ring? {
-  outer = first_reach(places, site, policy, min(2 * policy.min_distance, policy.max_distance))
+  outer = first_reach(places, site, policy, 2 * policy.min_distance)
   if outer > policy.max_distance { return none }
   Ring { inner: max(policy.min_distance, outer / 2), outer }
 }
@@ -64,7 +65,7 @@ pub fn size_ring(crowd: Crowd, site: Point, policy: Policy) -> Ring? {
   claim (result is none) == (neighbors_within(places, site, policy.max_distance) < policy.neighbors)
   claim if result is some(ring) {
     neighbors_within(places, site, ring.outer) >= policy.neighbors
-      and min(2 * policy.min_distance, policy.max_distance) <= ring.outer <= policy.max_distance
+      and 2 * policy.min_distance <= ring.outer <= policy.max_distance
       and ring.inner == max(policy.min_distance, ring.outer / 2)
   }
 
@@ -112,7 +113,7 @@ pub proof fn more_reach_finds_no_fewer(places: [Point], site: Point, near: Int, 
 }
 
 proof fn first_reach_is_beyond(places: [Point], site: Point, policy: Policy, reach: Int) {
-  spec least = min(2 * policy.min_distance, policy.max_distance)
+  spec least = 2 * policy.min_distance
   spec first = first_reach(places, site, policy, least)
 
   require reach <= policy.max_distance
@@ -122,7 +123,7 @@ proof fn first_reach_is_beyond(places: [Point], site: Point, policy: Policy, rea
 }
 
 proof fn first_reach_is_at(places: [Point], site: Point, policy: Policy, reach: Int) {
-  spec least = min(2 * policy.min_distance, policy.max_distance)
+  spec least = 2 * policy.min_distance
 
   require least <= reach <= policy.max_distance
   require neighbors_within(places, site, reach) >= policy.neighbors

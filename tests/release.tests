@@ -48,12 +48,13 @@ test "an empty map withholds everything, and no sites make an empty release" {
 
 test "an outline or a policy that makes no sense can't be made" {
   expect Outline.of([at(0, 0), at(1, 1)]) is none
-  expect json.try_decode<Policy>(`{"neighbors":1,"min_distance":5,"max_distance":5}`) is not none
+  expect json.try_decode<Policy>(`{"neighbors":1,"min_distance":5,"max_distance":10}`) is not none
   expect json.try_decode<Policy>(
     each(
-      `{"neighbors":0,"min_distance":5,"max_distance":9}`,
+      `{"neighbors":0,"min_distance":5,"max_distance":10}`,
       `{"neighbors":1,"min_distance":0,"max_distance":9}`,
       `{"neighbors":1,"min_distance":5,"max_distance":4}`,
+      `{"neighbors":1,"min_distance":5,"max_distance":5}`,
     )
   ) is none
 }

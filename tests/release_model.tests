@@ -23,7 +23,11 @@ pub fn random_world(edit rng: random.Rng) -> World {
 
 pub fn random_policy(edit rng: random.Rng) -> Policy {
   least = rng.between(1, 3)
-  Policy { neighbors: rng.between(1, 6), min_distance: least, max_distance: least + rng.below(9) }
+  Policy {
+    neighbors: rng.between(1, 6),
+    min_distance: least,
+    max_distance: 2 * least + rng.below(9),
+  }
 }
 
 pub fn World.atlas(self) -> Atlas { Atlas(@districts, @excluded, @background) }
@@ -141,7 +145,7 @@ fn expect_measures(places: [Point], policy: Policy, place: Point, hiding: Hiding
 
 // Tries each outer radius in turn, as README.md describes it.
 fn model_ring(places: [Point], place: Point, policy: Policy) -> Ring? {
-  for outer in min(2 * policy.min_distance, policy.max_distance)..=policy.max_distance {
+  for outer in 2 * policy.min_distance..=policy.max_distance {
     if places.count(other => 0.0 < distance(other, place) <= F64(outer)) >= policy.neighbors {
       return Ring { inner: max(policy.min_distance, outer / 2), outer }
     }

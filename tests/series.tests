@@ -37,7 +37,7 @@ fn change_one_thing(edit world: World, edit policy: Policy, edit rng: random.Rng
     2 => world.excluded = random_polygons(edit rng, rng.below(3), size)
     3 => world.districts[0] = random_districts(edit rng, size)[0]
     4 => policy = random_policy(edit rng)
-    5 => policy.max_distance = max(policy.min_distance, policy.max_distance - 2)
+    5 => policy.max_distance = max(2 * policy.min_distance, policy.max_distance - 2)
     else => {}
   }
 }
