@@ -1,4 +1,6 @@
+import random
 import ../tests/model { at }
+import ../tests/release_model { random_point }
 
 const first = Placement { position: at(5, 6), reach: 10 }
 const second = Placement { position: at(70, 80), reach: 20 }
@@ -36,4 +38,44 @@ test "a memory with a field that this version doesn't know is refused, and not s
   field = each(`"key"`, `"reach"`)
   newer = memory.encode().replace(field, `"aliases":["b"],` + field)
   expect Memory.decode(newer) fails json.Error { .. }
+}
+
+fn random_memory(edit rng: random.Rng) -> Memory {
+  var memory = fresh()
+  for _ in 0..rng.below(4) {
+    placement = Placement { position: random_point(edit rng), reach: rng.between(1, 200) }
+    memory.remember("{rng.below(200)}", random_point(edit rng), placement)
+  }
+
+  memory
+}
+
+// Damage that leaves all that the memory holds as it was, such as a space, does no harm.
+fn expect_refused_or_same(damaged: [u8], memory: Memory) {
+  loaded = Memory.decode(damaged) catch _ { return }
+  expect loaded == memory
+}
+
+test "no flipped bit makes a saved memory read as another" (seed: Int) {
+  var rng = random.new(seed)
+  memory = random_memory(edit rng)
+  saved = memory.encode()
+  for offset in 0..saved.size {
+    var damaged = copy saved.bytes
+    damaged[offset] ^= u8(1) << rng.below(8)
+    expect_refused_or_same(damaged, memory)
+  }
+}
+
+test "no stretch that's lost or repeated makes a saved memory read as another" {
+  var memory = fresh()
+  memory.remember("a", at(1, 2), first)
+  memory.remember("b", at(60, 70), second)
+  saved = memory.encode()
+  for end in 0..=saved.size {
+    for start in 0..end {
+      expect_refused_or_same(concat([saved[..start], saved[end..]]), memory)
+      expect_refused_or_same(concat([saved[..end], saved[start..]]), memory)
+    }
+  }
 }
