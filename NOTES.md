@@ -6,7 +6,6 @@
 - **What if two remembered sites turn out to be at one place?** Each id keeps its position, as SPEC.md asks, so that place is published at two. Someone who knows that they're together could average those. To avoid that, leave one of them out. The report doesn't flag it. The same can happen in a first release, if a new id is given at two places and another id is listed earlier at the second. The alternative is to withhold the later of the two.
 - **What if a site's place is corrected while it's withheld, and it's renamed before it's released again?** It's drawn afresh, so it gets a second position. The memory can't tell it from a site that really has moved away, whose new id has to be drawn. To avoid that, give the new id at the old place too. The alternative is to remember the corrected place whenever it's within the position's first outer radius. Then a site that moved only a little could stay withheld under any id.
 - **How wide is a remembered site's ring?** It's today's, or its first if that's larger. So a denser background can withhold a site whose place was corrected, though a new id at that place is released at the same position. The alternative is to let the ring reach as far as the position, up to `max_distance`.
-- **Should a saved memory have a checksum?** It has none, so a changed digit is believed, and that site is released at the changed position. A checksum would change the saved layout, and rule out mending a memory by hand.
 
 ## Rules that must always hold
 1. A released point lies within its ring, so it's never at the true place, nor nearer or farther than I allowed.
@@ -18,6 +17,7 @@
 7. Nobody can predict a draw, and it favors no permitted position over another.
 8. Sites at one place share a position, unless one of their ids has been given at another place too. A new id that's given at just one place gets the first position released for that place, or is withheld. In a release, remembered ids count as coming first, wherever they're listed.
 9. No ring's outer radius is less than twice its inner radius.
+10. A memory that I save reads back the same, and one whose contents were damaged afterward is refused.
 
 ## Other rules
 - A point on a border or a shore is never a released position. A site on a district's border belongs to that district.
@@ -32,5 +32,6 @@
 - A memory that was made under a narrower policy than is now accepted still opens, and its sites are judged like any other remembered ones.
 - A site that really has moved away is withheld under its old id, and needs a new one.
 - A withheld site is tried again in the next release. Its place isn't added to the memory.
-- A saved memory with a field that this version doesn't know is refused.
+- A saved memory with a field that this version doesn't know is refused. So a version from before there were checksums refuses one that has a checksum.
+- A saved memory whose checksum is lost or changed is refused. One whose entries are only in another order opens.
 - The points are sorted by id, and the report is in the order of the sites.

@@ -35,6 +35,8 @@ fn main() {
 ```
 Publish `release.points` and nothing else. **Keep the memory, and keep it secret.** It has the true places. If you lose it, every site moves again, and the old and new positions can be averaged.
 
+A saved memory has a checksum. `Memory.decode` fails if the key, an id, a place, a position or a radius has changed since it was saved, or an entry has been lost or added. Spacing and line ends may change. If it's refused, restore a copy of the latest save, and don't start a new memory. **This only guards against accidents.** It doesn't stop someone who can rewrite the file, or put back an older copy. A memory from before there were checksums opens unchecked, and is protected from its next save.
+
 For a larger example, build the demo with `stet build demo/main.stet -o tmp/demo`, and run `tmp/demo tmp/valley`. It releases a made-up survey, and draws it in tmp/valley/private/map.svg.
 
 - **Coordinates** are whole numbers from -1,000,000,000 to 1,000,000,000 on a flat map. Meters suit most uses. Project latitude and longitude first, as to UTM or a national grid, and round with `Point.nearest(x, y)`.
@@ -70,7 +72,8 @@ Only tested:
 - Each permitted position is equally likely. It's proved that the row-by-row search, for a ring with little room, numbers each permitted point once. That its number and the ordinary throws are drawn evenly is tested.
 - A draw comes from HMAC-SHA-256 of the site's place and ring, under the memory's key. That nobody can predict it rests on that, and on your keeping the memory secret.
 - The report's `distance` and `was_remembered`, which of several remembered ids gives a new place its position, which of several remembered places gives a new id its position, and the outer radius of a new id at a remembered place. These are tested against a slow model, through series of releases on small random maps.
-- The JSON of the points and the report, and that a memory is refused if it's cut short or has an unknown field. A changed digit isn't noticed.
+- The JSON of the points and the report, and that a memory is refused if it's damaged, is cut short or has an unknown field. Damage is tried by flipping bits, and by dropping and repeating stretches of the file. That other damage is noticed rests on the checksum, which is an HMAC-SHA-256.
+- A memory from before there were checksums opens with all that it holds.
 - The definition of "inside a polygon" that the proofs use, in geometry/polygon.stet, agrees with a different one.
 - A release ends, and has enough stack and memory, up to the size given below.
 

@@ -3,6 +3,7 @@
 
 import clock
 import json { Json }
+import sha256
 import ../geometry/plane { Point }
 import ./dice { Dice, Key }
 import ./ring { Distance, Ring }
@@ -16,6 +17,12 @@ pub type Memory { key: Key, by_id: Map<Text, Placement>, by_place: Map<Point, Pl
 // No field has a default, so that a damaged file isn't taken for an empty memory.
 Memory is Json { is_saved = true }
 
+// A memory as it's saved. Earlier versions saved it bare. It's nested here so that losing the
+// checksum can't make this look like one of those.
+data Sealed { memory: Memory, checksum: [u8; 32] }
+
+Sealed is Json { is_saved = true }
+
 pub fn fresh() -> Memory {
   claim every id: Text { result.of_id(id) is none }
   claim every place: Point { result.of_place(place) is none }
@@ -24,10 +31,33 @@ pub fn fresh() -> Memory {
 }
 
 // The memory as JSON, for `Memory.decode`.
-pub fn Memory.encode(self) -> Text { json.encode(self) }
+pub fn Memory.encode(self) -> Text { json.encode(Sealed { memory: self, checksum: @checksum() }) }
 
-// It refuses a field that it doesn't know, which a later version may have saved.
-pub fn Memory.decode(saved: [u8]) -> Memory fails json.Error { json.decode_saved<Memory>(saved) }
+// It refuses a memory that has changed since it was saved, and a field that it doesn't know, which
+// a later version may have saved. One that was saved without a checksum is read unchecked.
+pub fn Memory.decode(saved: [u8]) -> Memory fails json.Error {
+  Sealed { memory, checksum } = json.decode_saved<Sealed>(saved) catch error {
+    is_bare = json.parse(saved).root().get("key") is not none
+    if is_bare { return json.decode_saved<Memory>(saved) }
+    fail error
+  }
+
+  if checksum != memory.checksum() {
+    fail json.Error { path: "checksum", reason: "doesn't match, so the memory is damaged" }
+  }
+
+  memory
+}
+
+// Saved memories depend on exactly these lines. They're sorted, since a tool that indents JSON may
+// reorder the entries. An id comes with its size, so that it can't pass for several lines.
+fn Memory.checksum(self) -> [u8; 32] {
+  ids = @by_id.map((id, placement) => "id {id.size} {id} {placement.numbers()}\n")
+  places = @by_place.map((place, placement) => "place {place.x} {place.y} {placement.numbers()}\n")
+  sha256.hmac_bytes(@key, (ids + places).sorted().join(""))
+}
+
+fn Placement.numbers(self) -> Text { "{@position.x} {@position.y} {@reach}" }
 
 pub proof fn reads_back(memory: Memory) {
   claim Memory.decode(memory.encode()) returns loaded and loaded == memory

@@ -36,7 +36,8 @@ test "a memory with a field that this version doesn't know is refused, and not s
   var memory = fresh()
   memory.remember("a", at(1, 2), first)
   field = each(`"key"`, `"reach"`)
-  newer = memory.encode().replace(field, `"aliases":["b"],` + field)
+  saved = each(memory.encode(), json.encode(memory))  // With a checksum, and from before those.
+  newer = saved.replace(field, `"aliases":["b"],` + field)
   expect Memory.decode(newer) fails json.Error { .. }
 }
 
@@ -51,9 +52,9 @@ fn random_memory(edit rng: random.Rng) -> Memory {
 }
 
 // Damage that leaves all that the memory holds as it was, such as a space, does no harm.
-fn expect_refused_or_same(damaged: [u8], memory: Memory) {
-  loaded = Memory.decode(damaged) catch _ { return }
-  expect loaded == memory
+fn is_refused_or_same(damaged: [u8], memory: Memory) -> Bool {
+  loaded = Memory.decode(damaged) catch _ { return true }
+  loaded == memory
 }
 
 test "no flipped bit makes a saved memory read as another" (seed: Int) {
@@ -63,7 +64,7 @@ test "no flipped bit makes a saved memory read as another" (seed: Int) {
   for offset in 0..saved.size {
     var damaged = copy saved.bytes
     damaged[offset] ^= u8(1) << rng.below(8)
-    expect_refused_or_same(damaged, memory)
+    expect is_refused_or_same(damaged, memory)
   }
 }
 
@@ -74,8 +75,8 @@ test "no stretch that's lost or repeated makes a saved memory read as another" {
   saved = memory.encode()
   for end in 0..=saved.size {
     for start in 0..end {
-      expect_refused_or_same(concat([saved[..start], saved[end..]]), memory)
-      expect_refused_or_same(concat([saved[..end], saved[start..]]), memory)
+      expect is_refused_or_same(concat([saved[..start], saved[end..]]), memory)
+      expect is_refused_or_same(concat([saved[..end], saved[start..]]), memory)
     }
   }
 }

@@ -20,7 +20,12 @@ cp out/points.json before.json
 ./demo out >/dev/null
 cmp out/points.json before.json
 
-# A damaged memory stops the release.
+# A damaged memory stops the release, whether a digit is added or it's cut short.
+sed 's/"reach":/&1/' out/private/memory.json >damaged.json
+cp damaged.json out/private/memory.json
+if ./demo out 2>error; then exit 1; fi
+grep -q 'memory is damaged' error
+cmp out/private/memory.json damaged.json
 printf '{"key":' >out/private/memory.json
 if ./demo out 2>/dev/null; then exit 1; fi
 cmp out/points.json before.json

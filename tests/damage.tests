@@ -41,3 +41,20 @@ test "a saved memory is refused if an entry is lost, repeated or added" {
   text = changed(saved_again(), entry, each("", entry + entry, entry + other))
   expect Memory.decode(text) fails json.Error { .. }
 }
+
+// The same memory, in another order. Its checksum is from Python's hmac module.
+const sealed: [u8] = embed "sealed.json"
+
+test "a memory that was saved with a checksum opens, whatever order its entries are in" {
+  expect Memory.decode(sealed) == Memory.decode(two_apart)
+}
+
+test "a memory that has lost its checksum isn't taken for an old one" {
+  var tree = json.parse(sealed).tree()
+  _ = tree.remove("checksum")
+  expect Memory.decode(tree.json()) fails json.Error { path: "checksum", .. }
+}
+
+test "an old memory that's refused is told what's wrong with it" {
+  expect Memory.decode(two_apart.replace("144", "0")) fails json.Error { path: "by_id.b.reach", .. }
+}
