@@ -1,6 +1,7 @@
 // Which sites share a position. Two positions for one place could be averaged.
 
 import geomask { Memory, Point, Policy, Polygon, Site, new_memory, release }
+import json
 import ./model { at, rectangle }
 import ./release_model { forest_atlas }
 
@@ -68,4 +69,47 @@ test "a site that's corrected and renamed keeps its position if its old place is
   expect positions([site("a", corrected.place)], edit memory, pond) == [none]
   expect positions([corrected, site("c", at(500, 500))], edit memory, pond) == [none, none]
   expect positions([corrected], edit memory) == [position_a]
+}
+
+// Releases the sites in the forest, and returns each one's position and flag, from the report's
+// JSON.
+fn flagged(sites: [Site], edit memory: Memory) -> List<(Point, Bool)> {
+  release(forest_atlas(), sites, policy, edit memory).report.map(entry => {
+    doc = json.parse(json.encode(entry))
+    hiding = doc.at("outcome").at("released")
+    position = at(hiding.at("position").at("x").int(), hiding.at("position").at("y").int())
+    (position, hiding.at("place_has_other_position").bool())
+  })
+}
+
+test "a remembered site at its own place isn't flagged" {
+  var memory = Memory.decode(two_apart)
+  expect flagged([site("a", at(500, 500))], edit memory) == [(position_a, false)]
+}
+
+test "an id that comes to another's place is flagged, in either order or alone" {
+  var memory = Memory.decode(two_apart)
+  (a, b) = (site("a", at(503, 500)), site("b", at(503, 500)))
+  match each(0..3) {
+    0 => expect flagged([a, b], edit memory) == [(position_a, true), (position_b, false)]
+    1 => expect flagged([b, a], edit memory) == [(position_b, false), (position_a, true)]
+    else => expect flagged([a], edit memory) == [(position_a, true)]
+  }
+}
+
+test "of remembered ids that meet at a new place, the later is flagged, in later releases too" {
+  var memory = Memory.decode(two_apart)
+  place = at(501, 501)
+  (first, kept, second, other) =
+    each(("a", position_a, "b", position_b), ("b", position_b, "a", position_a))
+  expect flagged([site("c", place), site(first, place), site(second, place)], edit memory)
+    == [(kept, false), (kept, false), (other, true)]
+  expect flagged([site(second, place), site(first, place)], edit memory)
+    == [(other, true), (kept, false)]
+}
+
+test "an id that's given at two places is judged at each by that place" {
+  var memory = Memory.decode(two_apart)
+  expect flagged([site("c", at(500, 500)), site("c", at(503, 500))], edit memory)
+    == [(position_a, false), (position_a, true)]
 }
