@@ -12,7 +12,7 @@ import ./geometry/polygon { is_inside, touches }
 import ./masking/land { home_of }
 import ./masking/memory { has_position, placement_for, position_at }
 import ./masking/placing { obstacle }
-import ./masking/rules { is_remembered, is_renamed, is_sound, stays_at }
+import ./masking/rules { is_flagged_rightly, is_remembered, is_renamed, is_sound, stays_at }
 import ./masking/ring { more_reach_finds_no_fewer, usual_ring }
 import ./masking/atlas { background_of, crowd_of }
 import ./masking/crowd { neighbors_within }
@@ -232,6 +232,83 @@ pub fn publish_many(jobs: [Job], edit memory: Memory) -> List<MovedPoint> {
   }
 
   seen
+}
+
+// Someone who publishes only the unflagged entries shows each place at one position, whatever its
+// ids are and wherever else they're given.
+pub fn report_many(jobs: [Job], edit memory: Memory) -> List<List<Entry>> {
+  claim result.size == jobs.size
+    and every round, job in jobs { result[round].size == job.sites.size }
+
+  claim every place: Point {
+    every a: Point {
+      every b: Point {
+        if is_unflagged_in(jobs, result, place, a) and is_unflagged_in(jobs, result, place, b) {
+          a == b
+        }
+      }
+    }
+  }
+
+  // If the place was remembered before the series, that's the position that it had.
+  claim every place: Point {
+    every position: Point {
+      if is_unflagged_in(jobs, result, place, position)
+          and position_at(old memory, place) is some(earlier) {
+        position == earlier
+      }
+    }
+  }
+
+  var reports = List<List<Entry>>()
+  for done, job in jobs {
+    invariant reports.size == done
+    invariant memory.keeps_all_of(old memory)
+    invariant every round in 0..done { reports[round].size == jobs[round].sites.size }
+    invariant every round in 0..done {
+      every at, site in jobs[round].sites { is_flagged_rightly(site, reports[round][at], memory) }
+    }
+
+    reports.push(release(job.atlas, job.sites, job.policy, edit memory).report)
+  }
+
+  reports
+}
+
+// That isn't kept by flagging everything. A flagged entry's place really has another position, from
+// before the release or in it.
+pub fn report_once(job: Job, edit memory: Memory) -> List<Entry> {
+  claim result.size == job.sites.size and every at, site in job.sites {
+    if result[at].outcome is :released(hiding) and hiding.place_has_other_position {
+      position_at(memory, site.place) is some(other)
+        and other != hiding.position
+        and (position_at(old memory, site.place) == other
+          or is_unflagged(job.sites, result, site.place, other))
+    }
+  }
+
+  release(job.atlas, job.sites, job.policy, edit memory).report
+}
+
+// The report has an unflagged entry for this place, at this position.
+spec fn is_unflagged(sites: [Site], report: [Entry], place: Point, position: Point) -> Bool {
+  any at in 0..min(sites.size, report.size) {
+    sites[at].place == place
+      and report[at].outcome is :released(hiding)
+      and hiding.position == position
+      and not hiding.place_has_other_position
+  }
+}
+
+spec fn is_unflagged_in(
+  jobs: [Job],
+  reports: [List<Entry>],
+  place: Point,
+  position: Point,
+) -> Bool {
+  any round in 0..min(jobs.size, reports.size) {
+    is_unflagged(jobs[round].sites, reports[round], place, position)
+  }
 }
 
 // A site that's given at a remembered place has been published already. Whatever its id is, and

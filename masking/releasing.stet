@@ -9,9 +9,9 @@ import ./placing { Site, place_site }
 import ./report { Entry, describe }
 import ./ring { Policy }
 import ./rules {
-  brings_position, has_no_new_position, is_remembered, is_renamed, is_sound, is_withheld_rightly,
-  new_places_are_allowed, remembers_only_released_ids, remembers_only_released_places,
-  shares_its_place,
+  brings_position, has_no_new_position, is_flagged_rightly, is_remembered, is_renamed, is_sound,
+  is_withheld_rightly, new_places_are_allowed, remembers_only_released_ids,
+  remembers_only_released_places, shares_its_place,
 }
 
 // A site as the public sees it.
@@ -63,6 +63,9 @@ pub fn release(atlas: Atlas, sites: [Site], policy: Policy, edit memory: Memory)
     }
   }
 
+  // An entry is flagged exactly when it isn't at its place's position.
+  claim every at, site in sites { is_flagged_rightly(site, result.report[at], memory) }
+
   remember_new_places(atlas, sites, policy, edit memory)
   remember_new_ids(sites, edit memory)
   spec recognized = memory
@@ -82,6 +85,7 @@ pub fn release(atlas: Atlas, sites: [Site], policy: Policy, edit memory: Memory)
       shares_its_place(sites, sites[at], report[at], old memory, memory)
     }
 
+    invariant every at in 0..done { is_flagged_rightly(sites[at], report[at], memory) }
     invariant new_places_are_allowed(atlas, policy, old memory, memory)
 
     decision = place_site(atlas, policy, site, edit memory)

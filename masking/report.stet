@@ -25,6 +25,10 @@ pub data Hiding {
   within_reach: Size,  // Places within the ring's outer radius.
   as_near: Size,       // Places at least as near to the position as the site is.
   lookalikes: Size,    // At least this many have the position in their own ring.
+
+  // The first position that was released for this place is a different one, and the two could be
+  // averaged. The default lets a report from before this field be read.
+  place_has_other_position: Bool = false,
 }
 
 // The report names this district, and its counts are of that district's background.

@@ -116,6 +116,15 @@ pub spec fn shares_its_place(
   }
 }
 
+// If the site is released, then it's flagged just when its place is remembered with another
+// position.
+pub spec fn is_flagged_rightly(site: Site, entry: Entry, after: Memory) -> Bool {
+  if entry.outcome is :released(hiding) {
+    position_at(after, site.place) is some(first)
+      and hiding.place_has_other_position == (hiding.position != first)
+  }
+}
+
 // A place is only remembered with a position at which one of its sites has been released.
 pub spec fn remembers_only_released_places(
   sites: [Site],

@@ -1,7 +1,7 @@
 // These use the package as its users do.
 
 import geomask {
-  Atlas, District, Memory, Outline, Point, Policy, Polygon, Site, new_memory, release,
+  Atlas, District, Entry, Memory, Outline, Point, Policy, Polygon, Site, new_memory, release,
 }
 import json
 import random
@@ -32,11 +32,21 @@ test "the points have only ids and positions, in order of id, and the report has
     == `[{"id":"a","position":{"x":1,"y":1}},{"id":"c","position":{"x":1,"y":1}}]`
   expect result.report.map(entry => json.encode(entry)) == [
     `{"id":"c","outcome":{"released":{"position":{"x":1,"y":1},"district":"field",`
-      + `"ring":{"inner":1,"outer":2},"distance":1,"was_remembered":false,"within_reach":1,"as_near":0,"lookalikes":2}}}`,
+      + `"ring":{"inner":1,"outer":2},"distance":1,"was_remembered":false,"within_reach":1,"as_near":0,"lookalikes":2,`
+      + `"place_has_other_position":false}}}`,
     `{"id":"b","outcome":{"withheld":"outside_districts"}}`,
     `{"id":"a","outcome":{"released":{"position":{"x":1,"y":1},"district":"field",`
-      + `"ring":{"inner":1,"outer":2},"distance":1,"was_remembered":false,"within_reach":2,"as_near":1,"lookalikes":3}}}`,
+      + `"ring":{"inner":1,"outer":2},"distance":1,"was_remembered":false,"within_reach":2,"as_near":1,"lookalikes":3,`
+      + `"place_has_other_position":false}}}`,
   ]
+}
+
+test "a report from before entries were flagged can still be read" {
+  entry = json.decode<Entry>(
+    `{"id":"c","outcome":{"released":{"position":{"x":1,"y":1},"district":"field",`
+      + `"ring":{"inner":1,"outer":1},"distance":1,"was_remembered":false,"within_reach":1,"as_near":0,"lookalikes":2}}}`
+  )
+  expect entry.outcome is :released(hiding) and not hiding.place_has_other_position
 }
 
 test "an empty map withholds everything, and no sites make an empty release" {

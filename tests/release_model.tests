@@ -80,15 +80,21 @@ pub fn History.expect_release(
 
 fn History.expect_site(edit self, world: World, policy: Policy, site: Site, outcome: Outcome) {
   expect_outcome(world, policy, site.place, @earlier(site), outcome)
-  if outcome is :released(hiding) { @sightings.push(Sighting { site, hiding }) }
+  :released(hiding) = outcome else return
+  first = @first_at(site.place) else hiding
+  expect hiding.place_has_other_position == (hiding.position != first.position)
+  @sightings.push(Sighting { site, hiding })
 }
 
 fn History.has_id(self, id: Str) -> Bool { @sightings.any(seen => seen.site.id == id) }
 
 // The first release of this id, or else of this place.
 fn History.earlier(self, site: Site) -> Hiding? {
-  @sightings.first_where(seen => seen.site.id == site.id)?.hiding
-    else @sightings.first_where(seen => seen.site.place == site.place)?.hiding
+  @sightings.first_where(seen => seen.site.id == site.id)?.hiding else @first_at(site.place)
+}
+
+fn History.first_at(self, place: Point) -> Hiding? {
+  @sightings.first_where(seen => seen.site.place == place)?.hiding
 }
 
 fn expect_outcome(world: World, policy: Policy, place: Point, earlier: Hiding?, outcome: Outcome) {

@@ -47,6 +47,7 @@ test "a series of releases agrees with the model" (seed: Int) { _ = expect_serie
 fn kind(outcome: Outcome) -> Text {
   match outcome {
     :withheld(reason) => reason.name
+    :released(hiding) if hiding.place_has_other_position => "flagged"
     :released(hiding) if not hiding.was_remembered => "drawn"
     :released(hiding) if hiding.ring.outer / 2 > hiding.ring.inner =>
       "remembered, in its first reach"
@@ -61,5 +62,5 @@ test "those series meet every kind of outcome" {
     for outcome in expect_series_as_modeled(seed) { kinds.increment(kind(outcome)) }
   }
 
-  expect kinds.size == 7 and kinds.values().all(count => count >= 5)
+  expect kinds.size == 8 and kinds.values().all(count => count >= 5)
 }
