@@ -3,7 +3,6 @@
 ## Open questions
 - **What are the coordinates?** SPEC.md doesn't say. They're whole numbers on a flat map, in one unit of the user's choice, which makes every test of a border exact. Latitude and longitude have to be projected first.
 - **What if a remembered position is no longer allowed,** say because a new lake covers it? SPEC.md asks both for the same position and for an allowed one. The site is withheld, since a second position could be averaged with the first.
-- **What if two remembered sites turn out to be at one place?** Each id keeps its position, as SPEC.md asks, so that place is published at two. Someone who knows that they're together could average those. To avoid that, leave one of them out. The report doesn't flag it. The same can happen in a first release, if a new id is given at two places and another id is listed earlier at the second. The alternative is to withhold the later of the two.
 - **What if a site's place is corrected while it's withheld, and it's renamed before it's released again?** It's drawn afresh, so it gets a second position. The memory can't tell it from a site that really has moved away, whose new id has to be drawn. To avoid that, give the new id at the old place too. The alternative is to remember the corrected place whenever it's within the position's first outer radius. Then a site that moved only a little could stay withheld under any id.
 - **How wide is a remembered site's ring?** It's today's, or its first if that's larger. So a denser background can withhold a site whose place was corrected, though a new id at that place is released at the same position. The alternative is to let the ring reach as far as the position, up to `max_distance`.
 
@@ -18,6 +17,7 @@
 8. Sites at one place share a position, unless one of their ids has been given at another place too. A new id that's given at just one place gets the first position released for that place, or is withheld. In a release, remembered ids count as coming first, wherever they're listed.
 9. No ring's outer radius is less than twice its inner radius.
 10. A memory that I save reads back the same, and one whose contents were damaged afterward is refused.
+11. Through any series of releases with one memory, all unflagged entries at one place have one position, whatever their ids are and wherever else those ids are given.
 
 ## Other rules
 - A point on a border or a shore is never a released position. A site on a district's border belongs to that district.
@@ -34,4 +34,5 @@
 - A withheld site is tried again in the next release. Its place isn't added to the memory.
 - A saved memory with a field that this version doesn't know is refused. So a version from before there were checksums refuses one that has a checksum.
 - A saved memory whose checksum is lost or changed is refused. One whose entries are only in another order opens.
+- A report that was written before there was `place_has_other_position` can still be read, and has no entry flagged.
 - The points are sorted by id, and the report is in the order of the sites.

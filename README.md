@@ -41,7 +41,7 @@ For a larger example, build the demo with `stet build demo/main.stet -o tmp/demo
 
 - **Coordinates** are whole numbers from -1,000,000,000 to 1,000,000,000 on a flat map. Meters suit most uses. Project latitude and longitude first, as to UTM or a national grid, and round with `Point.nearest(x, y)`.
 - **A ring's** outer radius is the least that has `neighbors` background sites of the same district within it. It's at least twice `min_distance`, and the inner radius is half of it, rounded down. A narrower ring would give away how far a site moved, so a policy whose `max_distance` is less than twice its `min_distance` is refused: reading it from JSON fails, and making it in code doesn't compile or panics.
-- **A site is remembered** by its id, and otherwise by its exact place. If its remembered position no longer meets the limits, it's withheld and not drawn again. A site whose id and place have both changed since it was last released is a new one, unless the new id is given at the old place too. A new id shares its place's position, but two remembered ids that meet at one place each keep their own.
+- **A site is remembered** by its id, and otherwise by its exact place. If its remembered position no longer meets the limits, it's withheld and not drawn again. A site whose id and place have both changed since it was last released is a new one, unless the new id is given at the old place too. A new id shares its place's position, but two remembered ids that meet at one place each keep their own, and the report flags that.
 
 NOTES.md has the rules for borders, overlaps and repeats.
 
@@ -56,6 +56,10 @@ Each site has an entry. A withheld one gives the reason: `outside_districts`, `t
 
 The last two can be 0, as for a lone farm near a village. Such a site is still released, so read the report before you publish.
 
+A released entry also has `place_has_other_position`. It's true when the entry's position differs from the first one released for its exact place, in this release or an earlier one. That happens when two remembered ids turn out to be one nest, or an id is given at two places. In a release, remembered ids count as coming first, in their listed order.
+
+**Don't publish a release that has a flagged entry.** The entry is still among the points, and someone who knows that the two positions are one place can average them. Take that site out of your list, release again with the same memory, and publish those points. Those that remain keep their positions. If that leaves the place with no point, give it under a new id, which takes the place's first position or is withheld. If both positions have been published already, that can't be undone, so don't let it be known that they're one place.
+
 ## What's proved, and what's tested
 Proved of `release`, for every call that returns. proved.stet and masking/releasing.stet have the claims.
 - A released point lies within its ring, is from `min_distance` to `max_distance` from its true place, is inside its original district, and touches no excluded area. That ring's outer radius is at least twice its inner one.
@@ -64,6 +68,7 @@ Proved of `release`, for every call that returns. proved.stet and masking/releas
 - Through any series of releases with one memory, whatever else changes, an id is released at only one position. A saved memory reads back the same.
 - An id that's given at a remembered place never gets a new position, even if it's withheld there or is given at other places too.
 - A new id that's given at just one place gets that place's position, or is withheld. That's the one that the place had before, or else one that a remembered id brings to it, if there is any. So through any series of releases, ids that are only ever given at one place share one position.
+- Through any series of releases with one memory, all unflagged entries at one place have one position, whatever their ids are and wherever else those are given. An entry is flagged exactly when the memory has a different position for its place, which is then from before the release, or is an unflagged entry's.
 - The points are the report's released entries, with only their ids and positions, in order of id. The report's district and its three counts are right.
 
 It's also proved that in this package's own code no index is out of range and no arithmetic overflows, apart from a 64-bit count of one site's rolls.

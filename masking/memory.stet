@@ -105,6 +105,13 @@ internal fn Memory.is_relocated(self, id: Str, place: Point) -> Bool {
   @by_id.has(id) and not @by_place.has(place)
 }
 
+// Whether the first position that was released for this place is a different one.
+internal fn Memory.has_other_position(self, place: Point, position: Point) -> Bool {
+  claim result == (position_at(self, place) is some(first) and first != position)
+
+  @by_place.get(place) is some(placement) and placement.position != position
+}
+
 internal fn Memory.remember(edit self, id: Str, place: Point, placement: Placement) {
   claim @keeps_all_of(old self)
   claim @of_id(id) == ((old self).of_id(id) else placement)

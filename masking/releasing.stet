@@ -89,7 +89,7 @@ pub fn release(atlas: Atlas, sites: [Site], policy: Policy, edit memory: Memory)
     invariant new_places_are_allowed(atlas, policy, old memory, memory)
 
     decision = place_site(atlas, policy, site, edit memory)
-    report.push(describe(atlas, site, decision, edit lookalikes))
+    report.push(describe(atlas, site, decision, memory, edit lookalikes))
   }
 
   var points = report.filter_map(entry => published(entry))

@@ -6,6 +6,7 @@ import ../geometry/plane { Point, squared_gap }
 import ./atlas { Atlas, crowd_of }
 import ./crowd { neighbors_within }
 import ./lookalikes { Lookalikes, lookalikes_among }
+import ./memory { Memory }
 import ./placing { Decision, Move, Reason, Site }
 import ./ring { Policy, Ring }
 
@@ -52,6 +53,7 @@ pub fn describe(
   atlas: Atlas,
   site: Site,
   decision: Decision,
+  memory: Memory,
   edit lookalikes: Lookalikes,
 ) -> Entry {
   proved require identical(lookalikes.atlas, atlas)
@@ -63,19 +65,26 @@ pub fn describe(
       and hiding.position == move.position
       and hiding.ring == move.ring
       and hiding.was_remembered == move.was_remembered
+      and hiding.place_has_other_position == memory.has_other_position(site.place, move.position)
       and is_measured(atlas, lookalikes.policy, move.district, site.place, hiding)
     :withheld(reason) => result.outcome is :withheld(given) and given == reason
   }
 
   outcome: Outcome = match decision {
-    :moved(move) => :released(measure(atlas, site.place, move, edit lookalikes))
+    :moved(move) => :released(measure(atlas, site.place, move, memory, edit lookalikes))
     :withheld(reason) => :withheld(reason)
   }
 
   Entry { id: site.id, outcome }
 }
 
-fn measure(atlas: Atlas, place: Point, move: Move, edit lookalikes: Lookalikes) -> Hiding {
+fn measure(
+  atlas: Atlas,
+  place: Point,
+  move: Move,
+  memory: Memory,
+  edit lookalikes: Lookalikes,
+) -> Hiding {
   proved require identical(lookalikes.atlas, atlas) and move.district < atlas.crowds.size
 
   crowd = atlas.crowds[move.district]
@@ -88,5 +97,6 @@ fn measure(atlas: Atlas, place: Point, move: Move, edit lookalikes: Lookalikes) 
     within_reach: crowd.count_within(place, move.ring.outer),
     as_near: crowd.count_as_near(place, move.position),
     lookalikes: lookalikes.count(place, move),
+    place_has_other_position: memory.has_other_position(place, move.position),
   }
 }

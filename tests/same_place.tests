@@ -113,3 +113,9 @@ test "an id that's given at two places is judged at each by that place" {
   expect flagged([site("c", at(500, 500)), site("c", at(503, 500))], edit memory)
     == [(position_a, false), (position_a, true)]
 }
+
+test "a flagged site's place can be released under a new id, as README.md advises" {
+  var memory = Memory.decode(two_apart)
+  expect flagged([site("a", at(503, 500))], edit memory) == [(position_a, true)]
+  expect flagged([site("c", at(503, 500))], edit memory) == [(position_b, false)]
+}
