@@ -42,7 +42,7 @@ pub fn Memory.decode(saved: [u8]) -> Memory fails json.Error {
     fail error
   }
 
-  if checksum != memory.checksum() {
+  if not sha256.constant_time_eq(checksum, memory.checksum()) {
     fail json.Error { path: "checksum", reason: "doesn't match, so the memory is damaged" }
   }
 
