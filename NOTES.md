@@ -1,10 +1,7 @@
 # Notes
 
 ## Open questions
-- **What are the coordinates?** SPEC.md doesn't say. They're whole numbers on a flat map, in one unit of the user's choice, which makes every test of a border exact. Latitude and longitude have to be projected first.
-- **What if a remembered position is no longer allowed,** say because a new lake covers it? SPEC.md asks both for the same position and for an allowed one. The site is withheld, since a second position could be averaged with the first.
-- **What if a site's place is corrected while it's withheld, and it's renamed before it's released again?** It's drawn afresh, so it gets a second position. The memory can't tell it from a site that really has moved away, whose new id has to be drawn. To avoid that, give the new id at the old place too. The alternative is to remember the corrected place whenever it's within the position's first outer radius. Then a site that moved only a little could stay withheld under any id.
-- **How wide is a remembered site's ring?** It's today's, or its first if that's larger. So a denser background can withhold a site whose place was corrected, though a new id at that place is released at the same position. The alternative is to let the ring reach as far as the position, up to `max_distance`.
+None.
 
 ## Rules that must always hold
 1. A released point lies within its ring, so it's never at the true place, nor nearer or farther than I allowed.
@@ -20,6 +17,7 @@
 11. Through any series of releases with one memory, all unflagged entries at one place have one position, whatever their ids are and wherever else those ids are given.
 
 ## Other rules
+- Coordinates are whole numbers on a flat map, in one unit of the user's choice.
 - A point on a border or a shore is never a released position. A site on a district's border belongs to that district.
 - Where districts touch or overlap, the first in the list has the land. So list a town before the county around it, or give the county a hole.
 - A site in an excluded area is moved out of it like any other. A background site in one still counts.
@@ -28,9 +26,11 @@
 - A shared position shows that its sites are together.
 - An id that's given twice in a release is one site. Each time, it's released at that site's position or withheld.
 - A new id at a remembered place is that site from then on, with its position and first outer radius, even if it's withheld. If it's given at several, the first that's listed counts.
+- A remembered position that's ruled out, say by a new lake, is withheld and never drawn again.
 - A remembered site's ring is sized on today's map, but keeps its first outer radius if that's larger, up to `max_distance`. So a denser background withholds nothing, unless a corrected place has put the position beyond that first radius. A thinner one can, if the position is now inside the inner radius.
 - A memory that was made under a narrower policy than is now accepted still opens, and its sites are judged like any other remembered ones.
 - A site that really has moved away is withheld under its old id, and needs a new one.
+- A site that's corrected while it's withheld, and then renamed, is a new one, and gets a second position. Giving the new id at the old place too avoids that.
 - A withheld site is tried again in the next release. Its place isn't added to the memory.
 - A saved memory with a field that this version doesn't know is refused. So a version from before there were checksums refuses one that has a checksum.
 - A saved memory whose checksum is lost or changed is refused. One whose entries are only in another order opens.

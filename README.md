@@ -41,7 +41,7 @@ For a larger example, build the demo with `stet build demo/main.stet -o tmp/demo
 
 - **Coordinates** are whole numbers from -1,000,000,000 to 1,000,000,000 on a flat map. Meters suit most uses. Project latitude and longitude first, as to UTM or a national grid, and round with `Point.nearest(x, y)`.
 - **A ring's** outer radius is the least that has `neighbors` background sites of the same district within it. It's at least twice `min_distance`, and the inner radius is half of it, rounded down. A narrower ring would give away how far a site moved, so a policy whose `max_distance` is less than twice its `min_distance` is refused: reading it from JSON fails, and making it in code doesn't compile or panics.
-- **A site is remembered** by its id, and otherwise by its exact place. If its remembered position no longer meets the limits, it's withheld and not drawn again. A site whose id and place have both changed since it was last released is a new one, unless the new id is given at the old place too. A new id shares its place's position, but two remembered ids that meet at one place each keep their own, and the report flags that.
+- **A site is remembered** by its id, and otherwise by its exact place. If its remembered position no longer meets the limits, it's withheld and not drawn again. A site whose id and place have both changed since it was last released is a new one, and gets a second position. That includes one that's corrected while it's withheld, and then renamed. To avoid it, give the new id at the old place too. A new id shares its place's position, but two remembered ids that meet at one place each keep their own, and the report flags that.
 
 NOTES.md has the rules for borders, overlaps and repeats.
 
