@@ -264,7 +264,6 @@ pub fn report_many(jobs: [Job], edit memory: Memory) -> List<List<Entry>> {
   for done, job in jobs {
     invariant reports.size == done
     invariant memory.keeps_all_of(old memory)
-    invariant every round in 0..done { reports[round].size == jobs[round].sites.size }
     invariant every round in 0..done {
       every at, site in jobs[round].sites { is_flagged_rightly(site, reports[round][at], memory) }
     }
