@@ -76,7 +76,7 @@ It's also proved that in this package's own code no index is out of range and no
 Only tested:
 - Each permitted position is equally likely. It's proved that the row-by-row search, for a ring with little room, numbers each permitted point once. That its number and the ordinary throws are drawn evenly is tested.
 - A draw comes from HMAC-SHA-256 of the site's place and ring, under the memory's key. That nobody can predict it rests on that, and on your keeping the memory secret.
-- The report's `distance` and `was_remembered`, which of several remembered ids gives a new place its position, which of several remembered places gives a new id its position, and the outer radius of a new id at a remembered place. These are tested against a slow model, through series of releases on small random maps.
+- The report's `distance` and `was_remembered`, which of several remembered ids gives a new place its position (and so which are flagged), which of several remembered places gives a new id its position, and the outer radius of a new id at a remembered place. These are tested against a slow model, through series of releases on small random maps.
 - The JSON of the points and the report, and that a memory is refused if it's damaged, is cut short or has an unknown field. Damage is tried by flipping bits, and by dropping and repeating stretches of the file. That other damage is noticed rests on the checksum, which is an HMAC-SHA-256.
 - A memory from before there were checksums opens with all that it holds.
 - The definition of "inside a polygon" that the proofs use, in geometry/polygon.stet, agrees with a different one.
@@ -85,7 +85,7 @@ Only tested:
 The proofs stop at the package's edge. Saving the memory before you publish, and using it for one release at a time, are up to you, as in the example.
 
 ## Speed
-bench/survey.stet has 20,000 sites, a million background sites, 800,000 corners of districts and 50,000 lakes. On one core, its atlas takes 3 s and a release 6 s, most of it to count lookalikes, in 300 MB.
+bench/survey.stet has 20,000 sites, a million background sites, 800,000 corners of districts and 50,000 lakes. On one core, its atlas takes 3 s and a release 6 s, most of it to count lookalikes, in 300 MB. A memory of a million sites is saved or read in about a second, in 700 MB.
 
 Three things take longer:
 - Counting a site's lookalikes visits every background site within twice its outer radius. That's about 30 ms for each site with half a million of them so near, as in a city with a `min_distance` of 1 km.
