@@ -10,11 +10,14 @@ None.
 4. A remembered site is never released at a second position. Nor is a position ever drawn for an id that has been given at a remembered place.
 5. A point that can't be placed is withheld, and the report says why. One that can be placed isn't.
 6. The points that I publish carry only their ids and their new positions.
-7. Nobody can predict a draw, and it favors no permitted position over another.
+7. Nobody can predict a draw, and it favors no permitted position over another. Under a floor, it favors none of those that meet the floor.
 8. Sites at one place share a position, unless one of their ids has been given at another place too. A new id that's given at just one place gets the first position released for that place, or is withheld. In a release, remembered ids count as coming first, wherever they're listed.
 9. No ring's outer radius is less than twice its inner radius.
 10. A memory that I save reads back the same, and one whose contents were damaged afterward is refused.
 11. Through any series of releases with one memory, all unflagged entries at one place have one position, whatever their ids are and wherever else those ids are given.
+12. Under a floor (`min_candidates`), every released point, new or remembered, has at least that many candidates. Those are the different background places of its district that have it in their own ring, on today's map and under today's policy. Each of them, given as a new site, could have been drawn to that very position.
+13. A new site is withheld for the floor only if no permitted point of its ring meets it. Its ring never grows for the floor.
+14. Setting, changing or removing a floor never gives a remembered site a second position.
 
 ## Other rules
 - Coordinates are whole numbers on a flat map, in one unit of the user's choice.
@@ -27,7 +30,10 @@ None.
 - An id that's given twice in a release is one site. Each time, it's released at that site's position or withheld.
 - A new id at a remembered place is that site from then on, with its position and first outer radius, even if it's withheld. If it's given at several, the first that's listed counts.
 - A remembered position that's ruled out, say by a new lake, is withheld and never drawn again.
-- A remembered site's ring is sized on today's map, but keeps its first outer radius if that's larger, up to `max_distance`. So a denser background withholds nothing, unless a corrected place has put the position beyond that first radius. A thinner one can, if the position is now inside the inner radius.
+- A remembered site's ring is sized on today's map, but keeps its first outer radius if that's larger, up to `max_distance`. So without a floor, a denser background withholds nothing, unless a corrected place has put the position beyond that first radius. A thinner one can, if the position is now inside the inner radius. Under a floor, either can, since it changes the other places' rings.
+- A remembered position that's below the floor is treated like one that's ruled out, for shared places, new ids and flags. So it isn't brought to a new place, where a new id may then be drawn. It comes back when the floor or the map allows.
+- The floor's reasons come last. They're given only if no other reason is true.
+- A candidate's ring is the one that a new site there would get, even if a site there is remembered with a wider one.
 - A memory that was made under a narrower policy than is now accepted still opens, and its sites are judged like any other remembered ones.
 - A site that really has moved away is withheld under its old id, and needs a new one.
 - A site that's corrected while it's withheld, and then renamed, is a new one, and gets a second position. Giving the new id at the old place too avoids that.
@@ -35,4 +41,5 @@ None.
 - A saved memory with a field that this version doesn't know is refused. So a version from before there were checksums refuses one that has a checksum.
 - A saved memory whose checksum is lost or changed is refused. One whose entries are only in another order opens.
 - A report that was written before there was `place_has_other_position` can still be read, and has no entry flagged.
+- Without a floor, `min_candidates` and `candidates` are left out of the JSON. One that's missing or null is read as having no value.
 - The points are sorted by id, and the report is in the order of the sites.
