@@ -6,7 +6,7 @@ import ../geometry/plane { Bounds, Point, circle_is_in_square, max_coordinate, s
 // Sites at one place count once, since fifty flats in a block still point to a single address.
 pub type Crowd { index: Index<Point> }
 
-pub spec fn Crowd.places(self) -> [Point] { @index.items }
+pub fn Crowd.places(self) -> [Point] { @index.items }
 
 pub spec fn has_no_repeats(places: [Point]) -> Bool {
   every place in places { places.count(other => other == place) == 1 }

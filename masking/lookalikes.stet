@@ -6,9 +6,9 @@ import ../geometry/plane { Point, squared_gap }
 import ./atlas { Atlas, crowd_of }
 import ./land { home_of }
 import ./placing { Move }
-import ./ring { Policy, Ring, is_in_ring, size_ring, usual_ring }
+import ./ring { Policy, Ring, could_be_at, size_ring, usual_ring }
 
-// Nearby sites share most of their candidates, so each candidate's ring is sized once in a release.
+// Nearby sites share most of their neighbors, so each neighbor's ring is sized once in a release.
 pub type Lookalikes {
   pub readonly atlas: read Atlas,
   pub readonly policy: Policy,
@@ -38,10 +38,6 @@ pub spec fn lookalikes_among(
   places
     .filter(place => squared_gap(place, position) <= reach * reach)
     .count(place => place != site and could_be_at(places, policy, place, position))
-}
-
-spec fn could_be_at(places: [Point], policy: Policy, place: Point, position: Point) -> Bool {
-  usual_ring(places, place, policy) is some(own) and is_in_ring(own, place, position)
 }
 
 pub fn Lookalikes.count(edit self, site: Point, move: Move) -> Size {

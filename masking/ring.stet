@@ -56,6 +56,11 @@ pub spec fn usual_ring(places: [Point], site: Point, policy: Policy) -> Ring? {
   Ring { inner: max(policy.min_distance, outer / 2), outer }
 }
 
+// A new site at this place would have the position in its ring.
+pub spec fn could_be_at(places: [Point], policy: Policy, place: Point, position: Point) -> Bool {
+  usual_ring(places, place, policy) is some(own) and is_in_ring(own, place, position)
+}
+
 // Returns the smallest ring that has enough neighbors within reach, or none if even the largest has
 // too few.
 pub fn size_ring(crowd: Crowd, site: Point, policy: Policy) -> Ring? {

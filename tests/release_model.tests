@@ -13,6 +13,8 @@ pub data World { districts: List<District>, excluded: List<Polygon>, background:
 
 pub fn random_point(edit rng: random.Rng) -> Point { at(rng.below(size), rng.below(size)) }
 
+pub fn all_points() -> List<Point> { List.filled_by(size * size, i => at(i % size, i / size)) }
+
 pub fn random_world(edit rng: random.Rng) -> World {
   World {
     districts: random_districts(edit rng, size),
@@ -31,6 +33,24 @@ pub fn random_policy(edit rng: random.Rng) -> Policy {
 }
 
 pub fn World.atlas(self) -> Atlas { Atlas(@districts, @excluded, @background) }
+
+fn World.places_in(self, home: Int) -> List<Point> {
+  Set.of(@background).filter(place => model_district(@districts, place) == home).keys()
+}
+
+// How many candidates a district's places give each point of the map. Those with none are left out.
+pub fn World.candidates(self, home: Int, policy: Policy) -> Map<Point, Int> {
+  places = @places_in(home)
+  var counts = Map<Point, Int>()
+  for place in places {
+    own = model_ring(places, place, policy) else continue
+    for point in all_points() {
+      if F64(own.inner) <= distance(point, place) <= F64(own.outer) { counts.increment(point) }
+    }
+  }
+
+  counts
+}
 
 // One square district, with background sites every 100.
 pub fn forest_atlas(lakes: [Polygon] = []) -> Atlas {
@@ -103,20 +123,19 @@ fn expect_outcome(world: World, policy: Policy, place: Point, earlier: Hiding?, 
     return
   }
 
-  places =
-    Set.of(world.background).filter(other => model_district(world.districts, other) == home).keys()
+  places = world.places_in(home)
   var ring = model_ring(places, place, policy) else {
     expect outcome is :withheld(:too_few_neighbors)
     return
   }
 
-  var candidates = List.filled_by(size * size, i => at(i % size, i / size))
+  var choices = all_points()
   if earlier is some(first) {
-    candidates = [first.position]
+    choices = [first.position]
     ring.outer = first.ring.outer.clamp(ring.outer, policy.max_distance)
   }
 
-  room = candidates.filter(
+  room = choices.filter(
     point => F64(ring.inner) <= distance(point, place) <= F64(ring.outer)
       and model_permits(world.districts, world.excluded, home, point)
   )
