@@ -91,6 +91,39 @@ pub fn Bounds.squared_distance(self, center: Point) -> Int {
   nearest.squared_distance(center)
 }
 
+// The square of the distance to the rectangle's farthest corner.
+pub fn Bounds.farthest_squared_distance(self, center: Point) -> Int {
+  claim every point: Point {
+    if @has(point) { squared_gap(point, center) <= result }
+  }
+
+  farthest = Point {
+    x: if center.x - @west > @east - center.x { @west } else { @east },
+    y: if center.y - @south > @north - center.y { @south } else { @north },
+  }
+
+  farthest.squared_distance(center)
+}
+
+// Cuts the rectangle across its longer side. Returns none if it's empty, or is a single point.
+pub fn Bounds.halves(self) -> (Bounds, Bounds)? {
+  claim if result is some((first, second)) {
+    every point: Point {
+      Int(first.has(point)) + Int(second.has(point)) == Int(@has(point))
+    }
+  }
+
+  (across, up) = (@east - @west, @north - @south)
+  if min(across, up) < 0 or max(across, up) == 0 { return none }
+  if across >= up {
+    x = @west + across / 2
+    (Bounds { ..self, east: x }, Bounds { ..self, west: x + 1 })
+  } else {
+    y = @south + up / 2
+    (Bounds { ..self, north: y }, Bounds { ..self, south: y + 1 })
+  }
+}
+
 pub spec fn Bounds.encloses(self, other: Bounds) -> Bool {
   @west <= other.west and other.east <= @east and @south <= other.south and other.north <= @north
 }

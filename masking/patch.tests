@@ -1,0 +1,40 @@
+import random
+import ../geometry/plane { max_coordinate }
+import ./ring { Ring }
+import ../tests/model { at }
+
+fn random_zone(edit rng: random.Rng) -> Zone {
+  inner = rng.between(1, 6)
+  Zone {
+    center: at(rng.between(-8, 8), rng.between(-8, 8)),
+    ring: Ring { inner, outer: inner + rng.below(8) },
+  }
+}
+
+test "each point of a ring that meets the floor is in one patch, and no other is in any" (
+  seed: Int,
+) {
+  var rng = random.new(seed)
+  zones = List.filled_by(rng.below(40), _ => random_zone(edit rng))
+  whole = Patch { bounds: Bounds.around(at(0, 0), 8), zones, wanted: rng.below(12) }
+  own = random_zone(edit rng)
+  patches = whole.divide(own)
+  for x in -9..=9 {
+    for y in -9..=9 {
+      point = at(x, y)
+      is_met = max(x.abs(), y.abs()) <= 8 and zones.count(zone => zone.has(point)) >= whole.wanted
+      if own.has(point) {
+        expect patches.count(patch => patch.has(point)) == Int(is_met)
+      }
+    }
+  }
+}
+
+test "the widest rings are dropped without a search where too few of them meet" {
+  far = max_coordinate
+  ring = Ring { inner: far / 2, outer: far }
+  zones =
+    List.filled_by(20, i => Zone { center: at(if i < 10 { i - far } else { far - i }, far), ring })
+  whole = Patch { bounds: Bounds.around(at(0, 0), far), zones, wanted: 11 }
+  expect whole.divide(Zone { center: at(0, -far / 2), ring }).is_empty()
+}
