@@ -3,18 +3,29 @@
 import ../geometry/plane { Bounds, Point }
 import ./dice { Dice }
 import ./land { Land }
+import ./patch { Patch, anywhere, is_in_patch }
 import ./ring { Ring }
 import ./sweep { Sweep, is_room }
+import ./zone { Zone }
 
 // This only affects speed. If so many throws miss, the ring is swept for whatever room it has.
 const throws = 200
 
-// Returns none only if no point of the ring is permitted.
-pub fn draw(land: Land, district: Size, site: Point, ring: Ring, edit dice: Dice) -> Point? {
+// Only the points of `patch` are drawn. Returns none only if no permitted point of the ring is one.
+pub fn draw(
+  land: Land,
+  district: Size,
+  site: Point,
+  ring: Ring,
+  edit dice: Dice,
+  patch: Patch = anywhere,
+) -> Point? {
   proved require district < land.districts.size
   claim match result {
-    some(position) => is_room(land, district, site, ring, position)
-    none => every point: Point { not is_room(land, district, site, ring, point) }
+    some(position) => is_room(land, district, site, ring, position) and is_in_patch(patch, position)
+    none => every point: Point {
+      not (is_room(land, district, site, ring, point) and is_in_patch(patch, point))
+    }
   }
 
   square = Bounds.around(site, ring.outer)
@@ -24,11 +35,32 @@ pub fn draw(land: Land, district: Size, site: Point, ring: Ring, edit dice: Dice
       y: square.south + dice.below(square.north - square.south + 1),
     }
 
-    if ring.has(site, position) and land.permits(district, position) { return position }
+    if ring.has(site, position) and patch.has(position) and land.permits(district, position) {
+      return position
+    }
   }
 
-  sweep = Sweep(land, district, site, ring)
-  room = sweep.count()
+  parts = patch.divide(Zone { center: site, ring })
+  sweeps = parts.map(part => Sweep(land, district, site, ring, part))
+  counts = sweeps.map(sweep => sweep.count())
+  room = counts.sum()
   if room == 0 { return none }
-  sweep.point_at(dice.below(room))
+  (at, rank) = locate(counts, dice.below(room))
+  sweeps[at].point_at(rank)
+}
+
+// Several sweeps' points are numbered one sweep after another. Returns the sweep that has a number,
+// and the point's rank there.
+fn locate(counts: [Int], number: Int) -> (Size, Int) {
+  proved require 0 <= number < counts.sum() and every count in counts { count >= 0 }
+  claim result.0 < counts.size and 0 <= result.1 < counts[result.0]
+  claim counts[..result.0].sum() + result.1 == number
+
+  var left = number
+  for at, count in counts {
+    if left < count { return (at, left) }
+    left -= count
+  }
+
+  never
 }

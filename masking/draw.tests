@@ -7,10 +7,10 @@ fn one_district(part: Polygon, excluded: [Polygon]) -> Land {
 }
 
 // Expects that many draws around (0, 0) hit just these points, and each about equally often.
-fn expect_even_draws(land: Land, ring: Ring, points: [Point]) {
+fn expect_even_draws(land: Land, ring: Ring, points: [Point], patch: Patch = anywhere) {
   var dice = Dice([1; 32], at(0, 0), ring), hits = Map<Point, Int>()
   for _ in 0..100 * points.size {
-    hits.increment(draw(land, 0, at(0, 0), ring, edit dice) else panic("there's room"))
+    hits.increment(draw(land, 0, at(0, 0), ring, edit dice, patch) else panic("there's room"))
   }
 
   expect Set.of(hits.keys()) == Set.of(points)
@@ -64,4 +64,33 @@ test "a long strip that throws never hit is drawn from evenly, along it and acro
   }
 
   expect hits.size == 4 and hits.all((_, count) => 65 < count < 135)
+}
+
+// The four points next to (70, 0) are in six zones, and so is (-60, 0), where wide rings touch. No
+// others are.
+fn spots(wanted: Int) -> Patch {
+  small = List.filled(6, Zone { center: at(70, 0), ring: Ring { inner: 1, outer: 1 } })
+  wide = List.filled_by(6, i => Zone {
+    center: at(-60, 20 - i % 2 * 40),
+    ring: Ring { inner: 10, outer: 20 },
+  })
+
+  Patch { bounds: Bounds.around(at(0, 0), 100), zones: small + wide, wanted }
+}
+
+test "the few permitted points that meet a floor are found, and are equally likely" {
+  land = one_district(rectangle(-999, -999, 999, 999), [rectangle(71, -5, 80, 5)])
+  points = [at(-60, 0), at(69, 0), at(70, 1), at(70, -1)]
+  expect_even_draws(land, Ring { inner: 50, outer: 100 }, points, spots(6))
+}
+
+test "nothing is drawn if no point meets the floor" {
+  land = one_district(rectangle(-999, -999, 999, 999), [])
+  ring = Ring { inner: 50, outer: 100 }
+  var dice = Dice([1; 32], at(0, 0), ring)
+  expect draw(land, 0, at(0, 0), ring, edit dice, spots(7)) is none
+}
+
+test "each number belongs to one rank of one sweep, and an empty sweep has none" {
+  expect List.filled_by(3, number => locate([0, 2, 0, 1, 0], number)) == [(1, 0), (1, 1), (3, 0)]
 }

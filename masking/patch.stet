@@ -2,7 +2,7 @@
 // divided into patches that only a few of them cross. Most of those can be dropped without a look
 // at their points.
 
-import ../geometry/plane { Bounds, Point }
+import ../geometry/plane { Bounds, Point, max_coordinate }
 import ./ring { is_in_ring }
 import ./zone { Zone, depth_at }
 
@@ -11,6 +11,8 @@ const few_zones = 4
 
 // The points of `bounds` that are in at least `wanted` of the zones.
 pub data Patch { bounds: Bounds, zones: List<Zone> = [], wanted: Int = 0 } where wanted >= 0
+
+pub const anywhere = Patch { bounds: Bounds.around(Point { x: 0, y: 0 }, max_coordinate) }
 
 pub spec fn is_in_patch(patch: Patch, point: Point) -> Bool {
   patch.bounds.has(point) and depth_at(patch.zones, point) >= patch.wanted

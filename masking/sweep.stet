@@ -1,14 +1,18 @@
-// Goes through all of the permitted points of a ring, a row at a time. That finds a sliver of land
-// that random throws would miss, and tells it from no land at all.
+// Goes through all of the permitted points of a ring that are in a patch, a row at a time. That
+// finds a sliver of land that random throws would miss, and tells it from no land at all.
 
 part proofs/ranks
 
 import ../geometry/dividing { are_together, far_edge_divides_no_row, may_divide }
 import ../geometry/index { Index }
-import ../geometry/plane { Bounds, Point, circle_is_in_square, max_coordinate, squared_gap }
+import ../geometry/plane {
+  Bounds, Coordinate, Point, circle_is_in_square, max_coordinate, squared_gap,
+}
 import ../geometry/polygon { Edge, leftness }
 import ./land { Land, is_permitted }
+import ./patch { Patch, anywhere, is_in_patch }
 import ./ring { Ring, is_in_ring }
+import ./zone { depth_at }
 
 const widest_row = 2 * max_coordinate + 1
 
@@ -17,13 +21,15 @@ pub type Sweep {
   district: Size,
   site: Point,
   ring: Ring,
+  patch: Patch,
   window: Bounds,
   edges: Index<Edge>,
 }
   claim @district < @land.districts.size
-  claim Bounds.around(@site, @ring.outer).encloses(@window)
+  claim Bounds.around(@site, @ring.outer).encloses(@window) and @patch.bounds.encloses(@window)
   claim every point: Point {
-    @window.has(point) or not is_room(@land, @district, @site, @ring, point)
+    @window.has(point)
+      or not (is_room(@land, @district, @site, @ring, point) and is_in_patch(@patch, point))
   }
   claim every a: Point {
     every b: Point {
@@ -40,7 +46,9 @@ pub spec fn is_room(land: Land, district: Int, site: Point, ring: Ring, point: P
     and is_permitted(land.districts, land.excluded.polygons, district, point)
 }
 
-pub spec fn Sweep.has(self, point: Point) -> Bool { is_room(@land, @district, @site, @ring, point) }
+pub spec fn Sweep.has(self, point: Point) -> Bool {
+  is_room(@land, @district, @site, @ring, point) and is_in_patch(@patch, point)
+}
 
 spec fn Sweep.has_at(self, x: Int, y: Int) -> Bool {
   x.abs() <= max_coordinate and y.abs() <= max_coordinate and @has(Point { x, y })
@@ -80,10 +88,17 @@ spec fn Run.has(self, point: Point) -> Bool {
   point.y == @start.y and @start.x <= point.x < @start.x + @size
 }
 
-pub fn Sweep.new(land: Land, district: Size, site: Point, ring: Ring) -> Sweep {
+pub fn Sweep.new(
+  land: Land,
+  district: Size,
+  site: Point,
+  ring: Ring,
+  take patch: Patch = anywhere,
+) -> Sweep {
   proved require district < land.districts.size
   claim every point: Point {
-    result.has(point) == is_room(land, district, site, ring, point)
+    result.has(point)
+      == (is_room(land, district, site, ring, point) and is_in_patch(old patch, point))
   }
 
   prove every point: Point {
@@ -92,8 +107,10 @@ pub fn Sweep.new(land: Land, district: Size, site: Point, ring: Ring) -> Sweep {
     circle_is_in_square(site, ring.outer, point)
   }
 
-  window = Bounds.around(site, ring.outer).intersection(land.extent_of(district))
-  Sweep { land, district, site, ring, window, edges: Index(land.edges_near(window)) }
+  window = Bounds.around(site, ring.outer)
+    .intersection(land.extent_of(district))
+    .intersection(patch.bounds)
+  Sweep { land, district, site, ring, patch, window, edges: Index(land.edges_near(window)) }
 }
 
 // How many points of the ring are permitted.
@@ -200,7 +217,7 @@ fn Sweep.runs_in_row(self, y: Int) -> List<Run> {
     }
 
     proof count_along(self, start.x, cuts[at], y, @has(start))
-    if @ring.has(@site, start) and @land.permits(@district, start) {
+    if @ring.has(@site, start) and @patch.has(start) and @land.permits(@district, start) {
       runs.push(Run { start, size: cuts[at] - start.x })
     }
   }
@@ -214,7 +231,7 @@ spec fn is_uncut(cuts: [Int], a: Point, b: Point) -> Bool {
   a.y == b.y and a.x <= b.x and every cut in cuts { cut <= a.x or b.x < cut }
 }
 
-// Cuts a row at its ends, and wherever it meets an edge or one of the ring's circles.
+// Cuts a row at its ends, and wherever it meets an edge, the site's ring or one of the patch's.
 fn Sweep.cuts_in_row(self, y: Int) -> List<Int> {
   proved require @window.south <= y <= @window.north
   claim every cut in result { @window.west <= cut <= @window.east + 1 }
@@ -237,6 +254,7 @@ fn Sweep.cuts_in_row(self, y: Int) -> List<Int> {
   row = Bounds { ..@window, south: y, north: y }
   var cuts = cuts_of_ring(@ring, @site, y)
   cuts.extend([row.west, row.east + 1])
+  for zone in @patch.zones { cuts.extend(cuts_of_ring(zone.ring, zone.center, y)) }
   near = @edges.near(row)
   for done, edge in near {
     invariant every a: Point {
@@ -273,8 +291,7 @@ fn Sweep.cuts_in_row(self, y: Int) -> List<Int> {
 }
 
 // The cuts where a row enters and leaves the ring.
-fn cuts_of_ring(ring: Ring, site: Point, y: Int) -> List<Int> {
-  proved require site.y - ring.outer <= y <= site.y + ring.outer
+fn cuts_of_ring(ring: Ring, site: Point, y: Coordinate) -> List<Int> {
   claim every a: Point {
     every b: Point {
       if a.y == y and is_uncut(result, a, b) {
@@ -284,6 +301,7 @@ fn cuts_of_ring(ring: Ring, site: Point, y: Int) -> List<Int> {
   }
 
   rise = y - site.y
+  if rise.abs() > ring.outer { return [] }
   reach = (ring.outer * ring.outer - rise * rise).isqrt()
   prove every point: Point {
     if point.y == y {

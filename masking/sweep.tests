@@ -1,11 +1,14 @@
 import random
 import ../geometry/plane { max_coordinate }
 import ./land { District }
+import ./zone { Zone }
 import ../tests/model { at, model_permits, random_districts, random_polygons, rectangle }
 
 fn Sweep.points(self) -> List<Point> { List.filled_by(@count(), rank => @point_at(rank)) }
 
-test "a sweep lists just the points that the model permits" (seed: Int) {
+test "a sweep lists just the points that the model permits, or those of them in a patch" (
+  seed: Int,
+) {
   var rng = random.new(seed)
   districts = random_districts(edit rng, 16)
   excluded = random_polygons(edit rng, rng.below(3), 16)
@@ -27,6 +30,15 @@ test "a sweep lists just the points that the model permits" (seed: Int) {
 
   land = Land(districts, excluded)
   expect Sweep(land, home, site, Ring { inner, outer }).points() == expected
+
+  zones = List.filled_by(rng.below(6), _ => Zone {
+    center: at(rng.below(16), rng.below(16)),
+    ring: Ring { inner: rng.between(1, 4), outer: rng.between(4, 9) },
+  })
+
+  patch = Patch { bounds: Bounds.around(at(8, 8), rng.below(9)), zones, wanted: rng.below(3) }
+  expect Sweep(land, home, site, Ring { inner, outer }, patch).points()
+    == expected.filter(point => patch.has(point))
 }
 
 test "a ring that hangs over the corner of the map is swept" {
