@@ -30,6 +30,7 @@ pub type Atlas = atlases.Atlas
 // What else a release needs.
 pub type Site = placing.Site
 pub type Distance = ring.Distance
+pub type Floor = ring.Floor
 pub type Policy = ring.Policy
 pub type Memory = memories.Memory
 

@@ -5,12 +5,20 @@ import ../geometry/index { Index }
 import ../geometry/plane { Bounds, Point }
 import ./atlas { Atlas, crowd_of }
 import ./crowd { Crowd }
+import ./patch { Patch, is_in_patch }
 import ./ring { Policy, could_be_at, size_ring }
 import ./zone { Zone, depth_at }
 
 pub spec fn candidates_at(atlas: Atlas, policy: Policy, district: Int, position: Point) -> Int {
   places = crowd_of(atlas, district)
   places.count(place => could_be_at(places, policy, place, position))
+}
+
+// Without a floor, every position meets it.
+pub spec fn meets_floor(atlas: Atlas, policy: Policy, district: Int, position: Point) -> Bool {
+  if policy.min_candidates is some(floor) {
+    candidates_at(atlas, policy, district, position) >= floor
+  }
 }
 
 // A lone place far away may have a ring that reaches a position. So all of a district's rings are
@@ -26,8 +34,12 @@ pub type Candidates {
     }
   }
 
+pub spec fn Candidates.is_for(self, atlas: Atlas, policy: Policy) -> Bool {
+  identical(@atlas, atlas) and @policy == policy
+}
+
 pub fn Candidates.new(atlas: Atlas, policy: Policy) -> Candidates {
-  claim identical(result.atlas, atlas) and result.policy == policy
+  claim result.is_for(atlas, policy)
 
   Candidates { atlas, policy, zones: Map() }
 }
@@ -38,6 +50,29 @@ pub fn Candidates.count(edit self, district: Size, position: Point) -> Size {
   claim result == candidates_at(@atlas, @policy, district, position)
 
   @zones_near(district, Bounds.at(position)).count(zone => zone.has(position))
+}
+
+// Without a floor, this sizes no rings.
+pub fn Candidates.are_enough(edit self, district: Size, position: Point) -> Bool {
+  proved require district < @atlas.crowds.size
+  claim identical(@atlas, old @atlas) and @policy == old @policy
+  claim result == meets_floor(@atlas, @policy, district, position)
+
+  floor = @policy.min_candidates else return true
+  @count(district, position) >= floor
+}
+
+// The points of `window` that meet the floor.
+pub fn Candidates.patch(edit self, district: Size, window: Bounds) -> Patch {
+  proved require district < @atlas.crowds.size
+  claim identical(@atlas, old @atlas) and @policy == old @policy
+  claim every point: Point {
+    is_in_patch(result, point)
+      == (window.has(point) and meets_floor(@atlas, @policy, district, point))
+  }
+
+  wanted = @policy.min_candidates else return Patch { bounds: window }
+  Patch { bounds: window, zones: @zones_near(district, window), wanted }
 }
 
 // All of the district's rings that have a point of `window`, and some that just come near it.

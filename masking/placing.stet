@@ -1,8 +1,9 @@
 // Decides what becomes of one site: where it's released, or why it's withheld.
 
-import ../geometry/plane { Point }
+import ../geometry/plane { Bounds, Point }
 import ../geometry/polygon { side_of }
 import ./atlas { Atlas }
+import ./candidates { Candidates, meets_floor }
 import ./crowd { neighbors_within }
 import ./draw { draw }
 import ./land { belongs_to, home_of, is_permitted }
@@ -14,11 +15,13 @@ import ./sweep { is_room }
 // release.
 pub data Site { id: Text, place: Point }
 
-pub table Reason                | explanation: Str {
-  outside_districts             | "it's in none of the districts"
-  too_few_neighbors             | "its district has too few background sites within max_distance"
-  no_room                       | "no point of its ring is in its district and outside the excluded areas"
-  remembered_position_ruled_out | "the position that it was released at before is no longer allowed"
+pub table Reason                  | explanation: Str {
+  outside_districts               | "it's in none of the districts"
+  too_few_neighbors               | "its district has too few background sites within max_distance"
+  no_room                         | "no point of its ring is in its district and outside the excluded areas"
+  remembered_position_ruled_out   | "the position that it was released at before is no longer allowed"
+  too_few_candidates              | "no permitted point of its ring has min_candidates candidates"
+  remembered_position_below_floor | "the position that it was released at before has fewer than min_candidates candidates"
 }
 
 pub data Move { district: Size, ring: Ring, position: Point, was_remembered: Bool }
@@ -42,6 +45,7 @@ pub spec fn is_allowed(
     and belongs_to(atlas.land.districts, district, place)
     and is_permitted(atlas.land.districts, atlas.land.excluded.polygons, district, position)
     and neighbors_within(atlas.crowds[district].places(), place, ring.outer) >= policy.neighbors
+    and meets_floor(atlas, policy, district, position)
 }
 
 // The ring of a site in this district, given the placement that's remembered for it, if any.
@@ -64,22 +68,38 @@ pub spec fn obstacle(atlas: Atlas, policy: Policy, place: Point, earlier: Placem
   district = home_of(atlas.land.districts, place) else return :outside_districts
   ring = ring_of(atlas, policy, place, district, earlier) else return :too_few_neighbors
   if earlier is some(placement) {
-    if is_room(atlas.land, district, place, ring, placement.position) {
-      none
-    } else {
+    if not is_room(atlas.land, district, place, ring, placement.position) {
       :remembered_position_ruled_out
+    } else if not meets_floor(atlas, policy, district, placement.position) {
+      :remembered_position_below_floor
+    } else {
+      none
     }
   } else {
-    if any point: Point { is_room(atlas.land, district, place, ring, point) } {
+    if any point: Point {
+      is_room(atlas.land, district, place, ring, point)
+        and meets_floor(atlas, policy, district, point)
+    } {
       none
+    } else if any point: Point { is_room(atlas.land, district, place, ring, point) } {
+      :too_few_candidates
     } else {
       :no_room
     }
   }
 }
 
-pub fn place_site(atlas: Atlas, policy: Policy, site: Site, edit memory: Memory) -> Decision {
+pub fn place_site(
+  atlas: Atlas,
+  policy: Policy,
+  site: Site,
+  edit memory: Memory,
+  edit candidates: Candidates,
+) -> Decision {
   spec earlier = placement_for(old memory, site.id, site.place)
+
+  proved require candidates.is_for(atlas, policy)
+  claim candidates.is_for(atlas, policy)
 
   claim match result {
     :moved(move) => obstacle(atlas, policy, site.place, earlier) is none
@@ -149,11 +169,23 @@ pub fn place_site(atlas: Atlas, policy: Policy, site: Site, edit memory: Memory)
       return :withheld(:remembered_position_ruled_out)
     }
 
+    if not candidates.are_enough(district, placement.position) {
+      return :withheld(:remembered_position_below_floor)
+    }
+
     Move { district, ring, position: placement.position, was_remembered: true }
   } else {
     var dice = memory.dice(site.place, sized)
-    position =
+    var position =
       draw(atlas.land, district, site.place, sized, edit dice) else return :withheld(:no_room)
+
+    // The first draw favors none of the points that meet the floor, and nor does the second.
+    if not candidates.are_enough(district, position) {
+      patch = candidates.patch(district, Bounds.around(site.place, sized.outer))
+      position = draw(atlas.land, district, site.place, sized, edit dice, patch)
+        else return :withheld(:too_few_candidates)
+    }
+
     Move { district, ring: sized, position, was_remembered: false }
   }
 

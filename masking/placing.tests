@@ -16,8 +16,13 @@ fn grid_atlas(spacing: Int, excluded: [Polygon] = []) -> Atlas {
   Atlas([District { name: "forest", parts: [rectangle(0, 0, 1000, 1000)] }], excluded, background)
 }
 
+fn decide(atlas: Atlas, limits: Policy, site: Site, edit sites_seen: Memory) -> Decision {
+  var candidates = Candidates(atlas, limits)
+  place_site(atlas, limits, site, edit sites_seen, edit candidates)
+}
+
 fn moved(atlas: Atlas, site: Site, edit sites_seen: Memory) -> Move {
-  :moved(move) = place_site(atlas, policy, site, edit sites_seen) else panic("it can be placed")
+  :moved(move) = decide(atlas, policy, site, edit sites_seen) else panic("it can be placed")
   move
 }
 
@@ -25,9 +30,9 @@ test "a site is withheld with its reason, and can be placed once that's gone" {
   var seen = fresh()
   abroad = Site { ..nest, place: at(1001, 500) }
   flooded = grid_atlas(100, [rectangle(300, 300, 700, 700)])
-  expect place_site(grid_atlas(100), policy, abroad, edit seen) == :withheld(:outside_districts)
-  expect place_site(grid_atlas(500), policy, nest, edit seen) == :withheld(:too_few_neighbors)
-  expect place_site(flooded, policy, nest, edit seen) == :withheld(:no_room)
+  expect decide(grid_atlas(100), policy, abroad, edit seen) == :withheld(:outside_districts)
+  expect decide(grid_atlas(500), policy, nest, edit seen) == :withheld(:too_few_neighbors)
+  expect decide(flooded, policy, nest, edit seen) == :withheld(:no_room)
 
   move = moved(grid_atlas(100), nest, edit seen)
   expect move.ring == Ring { inner: 71, outer: 142 } and not move.was_remembered
@@ -60,7 +65,7 @@ test "a denser background withholds a site whose corrected place is beyond its f
   seen.remember(nest.id, nest.place, Placement { position: at(500, 600), reach: 142 })
   corrected = Site { ..nest, place: at(500, 450) }
   expect moved(grid_atlas(100), corrected, edit seen).ring.outer == 150
-  expect place_site(grid_atlas(20), policy, corrected, edit seen)
+  expect decide(grid_atlas(20), policy, corrected, edit seen)
     == :withheld(:remembered_position_ruled_out)
 }
 
@@ -76,7 +81,7 @@ test "a position that's ruled out is withheld and not drawn again, until it's al
     (grid_atlas(100), policy, Site { ..nest, place: at(100, 100) }),
   )
 
-  expect place_site(atlas, limits, site, edit seen) == :withheld(:remembered_position_ruled_out)
+  expect decide(atlas, limits, site, edit seen) == :withheld(:remembered_position_ruled_out)
   expect moved(grid_atlas(100), nest, edit seen).position == first
 }
 

@@ -3,6 +3,7 @@
 import json { Json }
 import ../geometry/plane { Point }
 import ./atlas { Atlas }
+import ./candidates { Candidates }
 import ./lookalikes { Lookalikes }
 import ./memory { Memory, has_position, position_at }
 import ./placing { Site, place_site }
@@ -66,7 +67,8 @@ pub fn release(atlas: Atlas, sites: [Site], policy: Policy, edit memory: Memory)
   // An entry is flagged exactly when it isn't at its place's position.
   claim every at, site in sites { is_flagged_rightly(site, result.report[at], memory) }
 
-  remember_new_places(atlas, sites, policy, edit memory)
+  var candidates = Candidates(atlas, policy)
+  remember_new_places(atlas, sites, policy, edit memory, edit candidates)
   remember_new_ids(sites, edit memory)
   spec recognized = memory
 
@@ -88,7 +90,7 @@ pub fn release(atlas: Atlas, sites: [Site], policy: Policy, edit memory: Memory)
     invariant every at in 0..done { is_flagged_rightly(sites[at], report[at], memory) }
     invariant new_places_are_allowed(atlas, policy, old memory, memory)
 
-    decision = place_site(atlas, policy, site, edit memory)
+    decision = place_site(atlas, policy, site, edit memory, edit candidates)
     report.push(describe(atlas, site, decision, memory, edit lookalikes))
   }
 
@@ -99,7 +101,15 @@ pub fn release(atlas: Atlas, sites: [Site], policy: Policy, edit memory: Memory)
 
 // A remembered site brings its position to a new place before anything is drawn. Otherwise a new id
 // that's listed earlier would give that place a second position.
-fn remember_new_places(atlas: Atlas, sites: [Site], policy: Policy, edit memory: Memory) {
+fn remember_new_places(
+  atlas: Atlas,
+  sites: [Site],
+  policy: Policy,
+  edit memory: Memory,
+  edit candidates: Candidates,
+) {
+  proved require candidates.is_for(atlas, policy)
+  claim candidates.is_for(atlas, policy)
   claim memory.keeps_all_of(old memory)
   claim every id: Text { memory.of_id(id) == (old memory).of_id(id) }
   claim new_places_are_allowed(atlas, policy, old memory, memory)
@@ -112,7 +122,9 @@ fn remember_new_places(atlas: Atlas, sites: [Site], policy: Policy, edit memory:
   }
 
   for site in sites {
-    if memory.is_relocated(site.id, site.place) { _ = place_site(atlas, policy, site, edit memory) }
+    if memory.is_relocated(site.id, site.place) {
+      _ = place_site(atlas, policy, site, edit memory, edit candidates)
+    }
   }
 }
 

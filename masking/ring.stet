@@ -7,12 +7,17 @@ import ./crowd { Crowd, neighbors_within }
 // A length, in the map's unit.
 pub type Distance = Int where 1 <= it <= max_coordinate
 
+pub type Floor = Int where it >= 1
+
 // The distances have to leave a ring some width. In a narrower one, a site would be a known
 // distance from its new position, and few other places could have been moved there.
 pub data Policy is Json {
   neighbors: Int,          // How many background sites have to lie within a ring's outer radius.
   min_distance: Distance,  // Every site moves at least this far, however crowded its area is.
   max_distance: Distance,  // No site moves farther. One whose ring would have to is withheld.
+
+  // The floor. Every released position is in the rings of at least this many background places.
+  min_candidates: Floor? = none,
 } where neighbors >= 1 and 2 * min_distance <= max_distance
 
 // The points whose distance from a site is from `inner` to `outer`, including both.

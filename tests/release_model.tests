@@ -2,7 +2,7 @@
 // will be drawn, so it's shown each release, and checks it against those that came before.
 
 import geomask {
-  Atlas, District, Hiding, MovedPoint, Outcome, Point, Policy, Polygon, Release, Ring, Site,
+  Atlas, District, Floor, Hiding, MovedPoint, Outcome, Point, Policy, Polygon, Release, Ring, Site,
 }
 import random
 import ./model { at, model_district, model_permits, random_districts, random_polygons, rectangle }
@@ -30,6 +30,10 @@ pub fn random_policy(edit rng: random.Rng) -> Policy {
     min_distance: least,
     max_distance: 2 * least + rng.below(9),
   }
+}
+
+pub fn random_floor(edit rng: random.Rng) -> Floor? {
+  if rng.below(4) == 0 { none } else { rng.between(1, 9) }
 }
 
 pub fn World.atlas(self) -> Atlas { Atlas(@districts, @excluded, @background) }
@@ -129,24 +133,37 @@ fn expect_outcome(world: World, policy: Policy, place: Point, earlier: Hiding?, 
     return
   }
 
-  var choices = all_points()
+  var points = all_points()
   if earlier is some(first) {
-    choices = [first.position]
+    points = [first.position]
     ring.outer = first.ring.outer.clamp(ring.outer, policy.max_distance)
   }
 
-  room = choices.filter(
+  room = points.filter(
     point => F64(ring.inner) <= distance(point, place) <= F64(ring.outer)
       and model_permits(world.districts, world.excluded, home, point)
   )
-  :released(hiding) = outcome else {
-    expect room.is_empty()
+  if room.is_empty() {
     expect outcome
       == :withheld(if earlier is none { :no_room } else { :remembered_position_ruled_out })
     return
   }
 
-  expect room.has(hiding.position) and hiding.ring == ring
+  var choices = room
+  if policy.min_candidates is some(floor) {
+    counts = world.candidates(home, policy)
+    choices.retain(point => counts.get(point) is some(count) and count >= floor)
+  }
+
+  :released(hiding) = outcome else {
+    expect choices.is_empty()
+    expect outcome == :withheld(
+      if earlier is none { :too_few_candidates } else { :remembered_position_below_floor }
+    )
+    return
+  }
+
+  expect choices.has(hiding.position) and hiding.ring == ring
   expect hiding.ring.outer >= 2 * hiding.ring.inner
   expect hiding.district == world.districts[home].name
   expect hiding.was_remembered == (earlier is not none)

@@ -3,12 +3,15 @@
 import geomask { District, Memory, Outcome, Policy, Site, new_memory, release }
 import random
 import ./model { at, random_districts, random_polygons, rectangle }
-import ./release_model { History, World, random_point, random_policy, random_world, size }
+import ./release_model {
+  History, World, random_floor, random_point, random_policy, random_world, size,
+}
 
 // Makes several releases, and returns all that became of their sites. Only one thing changes
 // between two releases, so that a remembered position is often still allowed. The ids and places
-// are few and close together, so that ids meet, move and repeat.
-fn expect_series_as_modeled(seed: Int) -> List<Outcome> {
+// are few and close together, so that ids meet, move and repeat. With `has_floors`, each release
+// also has a floor of its own, or none.
+fn expect_series_as_modeled(seed: Int, has_floors: Bool = false) -> List<Outcome> {
   var rng = random.new(seed), saved = new_memory().encode(), history = History {}
   var world = random_world(edit rng), policy = random_policy(edit rng), outcomes = List<Outcome>()
   world.districts.push(District { name: "the rest", parts: [rectangle(0, 0, size - 1, size - 1)] })
@@ -19,6 +22,7 @@ fn expect_series_as_modeled(seed: Int) -> List<Outcome> {
       place: at(middle.x + rng.below(3), middle.y + rng.below(3)),
     })
 
+    if has_floors { policy.min_candidates = random_floor(edit rng) }
     var memory = Memory.decode(saved)
     result = release(world.atlas(), sites, policy, edit memory)
     saved = memory.encode()
@@ -44,6 +48,10 @@ fn change_one_thing(edit world: World, edit policy: Policy, edit rng: random.Rng
 
 test "a series of releases agrees with the model" (seed: Int) { _ = expect_series_as_modeled(seed) }
 
+test "a series of releases under changing floors agrees with the model" (seed: Int) {
+  _ = expect_series_as_modeled(seed, has_floors: true)
+}
+
 fn kind(outcome: Outcome) -> Text {
   match outcome {
     :withheld(reason) => reason.name
@@ -57,10 +65,13 @@ fn kind(outcome: Outcome) -> Text {
 
 test "those series meet every kind of outcome" {
   set_time_limit(120s)
+
+  // Floors withhold more sites, so it takes more series to meet the rarer kinds of release.
+  (has_floors, series, all_kinds) = each((false, 40, 8), (true, 80, 10))
   var kinds = Map<Text, Int>()
-  for seed in 0..40 {
-    for outcome in expect_series_as_modeled(seed) { kinds.increment(kind(outcome)) }
+  for seed in 0..series {
+    for outcome in expect_series_as_modeled(seed, has_floors) { kinds.increment(kind(outcome)) }
   }
 
-  expect kinds.size == 8 and kinds.values().all(count => count >= 5)
+  expect kinds.size == all_kinds and kinds.values().all(count => count >= 5)
 }
