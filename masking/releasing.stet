@@ -91,7 +91,7 @@ pub fn release(atlas: Atlas, sites: [Site], policy: Policy, edit memory: Memory)
     invariant new_places_are_allowed(atlas, policy, old memory, memory)
 
     decision = place_site(atlas, policy, site, edit memory, edit candidates)
-    report.push(describe(atlas, site, decision, memory, edit lookalikes))
+    report.push(describe(atlas, site, decision, memory, edit lookalikes, edit candidates))
   }
 
   var points = report.filter_map(entry => published(entry))

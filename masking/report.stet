@@ -4,6 +4,7 @@
 import json { Json }
 import ../geometry/plane { Point, squared_gap }
 import ./atlas { Atlas, crowd_of }
+import ./candidates { Candidates, candidates_at }
 import ./crowd { neighbors_within }
 import ./lookalikes { Lookalikes, lookalikes_among }
 import ./memory { Memory }
@@ -15,8 +16,8 @@ pub data Entry is Json { id: Text, outcome: Outcome }
 
 pub type Outcome = released(Hiding) | withheld(Reason)
 
-// How well a released site is hidden. The counts are of background places in its district, other
-// than its own.
+// How well a released site is hidden. The counts are of background places in its district. Only
+// `candidates` may include its own.
 pub data Hiding {
   position: Point,
   district: Text,
@@ -30,6 +31,9 @@ pub data Hiding {
   // The first position that was released for this place is a different one, and the two could be
   // averaged. The default lets a report from before this field be read.
   place_has_other_position: Bool = false,
+
+  // Under a floor, exactly how many places have the position in their own ring.
+  candidates: Size? = none,
 }
 
 // The report names this district, and its counts are of that district's background.
@@ -47,6 +51,11 @@ pub spec fn is_measured(
     and hiding.as_near
       == places.count(other => other != place and squared_gap(other, hiding.position) <= moved)
     and hiding.lookalikes == lookalikes_among(places, policy, place, hiding.ring, hiding.position)
+    and match hiding.candidates {
+      some(count) => policy.min_candidates is not none
+        and count == candidates_at(atlas, policy, district, hiding.position)
+      none => policy.min_candidates is none
+    }
 }
 
 pub fn describe(
@@ -55,10 +64,13 @@ pub fn describe(
   decision: Decision,
   memory: Memory,
   edit lookalikes: Lookalikes,
+  edit candidates: Candidates,
 ) -> Entry {
+  proved require candidates.is_for(atlas, lookalikes.policy)
   proved require identical(lookalikes.atlas, atlas)
   proved require if decision is :moved(move) { move.district < atlas.crowds.size }
   claim identical(lookalikes.atlas, atlas) and lookalikes.policy == old lookalikes.policy
+  claim candidates.is_for(atlas, lookalikes.policy)
   claim result.id == site.id
   claim match decision {
     :moved(move) => result.outcome is :released(hiding)
@@ -71,7 +83,8 @@ pub fn describe(
   }
 
   outcome: Outcome = match decision {
-    :moved(move) => :released(measure(atlas, site.place, move, memory, edit lookalikes))
+    :moved(move) =>
+      :released(measure(atlas, site.place, move, memory, edit lookalikes, edit candidates))
     :withheld(reason) => :withheld(reason)
   }
 
@@ -84,7 +97,9 @@ fn measure(
   move: Move,
   memory: Memory,
   edit lookalikes: Lookalikes,
+  edit candidates: Candidates,
 ) -> Hiding {
+  proved require identical(candidates.atlas, atlas)
   proved require identical(lookalikes.atlas, atlas) and move.district < atlas.crowds.size
 
   crowd = atlas.crowds[move.district]
@@ -98,5 +113,10 @@ fn measure(
     as_near: crowd.count_as_near(place, move.position),
     lookalikes: lookalikes.count(place, move),
     place_has_other_position: memory.has_other_position(place, move.position),
+    candidates: if candidates.policy.min_candidates is none {
+      none
+    } else {
+      candidates.count(move.district, move.position)
+    },
   }
 }

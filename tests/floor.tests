@@ -1,7 +1,7 @@
 // A floor on a position's candidates, in a hamlet that's small enough to work out by hand.
 
 import geomask {
-  Atlas, District, Memory, Outcome, Point, Policy, Polygon, Reason, Ring, Site, new_memory, release,
+  Atlas, District, Entry, Memory, Outcome, Point, Policy, Polygon, Ring, Site, new_memory, release,
 }
 import json
 import sim
@@ -32,16 +32,18 @@ fn first_outcome(atlas: Atlas, place: Point, floor: Int) -> Outcome {
   outcomes(atlas, [place], with_floor(floor), edit memory)[0]
 }
 
-fn is_at(outcome: Outcome, position: Point) -> Bool {
-  outcome is :released(hiding) and hiding.position == position
+fn is_at(outcome: Outcome, position: Point, candidates: Int?) -> Bool {
+  outcome is :released(hiding) and hiding.position == position and hiding.candidates == candidates
 }
 
-// Expects that new memories put a site at just these positions, each about equally often.
+// Expects that new memories put a site at just these positions, each about equally often. In these
+// tests, (51, 51) has four candidates, and the others have three.
 fn expect_even(atlas: Atlas, place: Point, floor: Int, positions: [Point]) {
   var hits = Map<Point, Int>()
   for _ in 0..100 * positions.size {
     :released(hiding) = first_outcome(atlas, place, floor) else panic("it can be placed")
     hits.increment(hiding.position)
+    expect hiding.candidates == if hiding.position == at(51, 51) { 4 } else { 3 }
   }
 
   expect Set.of(hits.keys()) == Set.of(positions)
@@ -73,9 +75,8 @@ test "the one point that meets a floor is found, and a floor that none meets lea
 
   found = outcomes(atlas, homes, with_floor(4), edit memory)
   for outcome in found[..4] {
-    expect outcome is :released(hiding)
-      and hiding.position == at(51, 51)
-      and not hiding.was_remembered
+    expect is_at(outcome, at(51, 51), 4)
+    expect outcome is :released(hiding) and not hiding.was_remembered
   }
 
   expect found[4] == :withheld(:too_few_candidates)
@@ -87,7 +88,8 @@ test "the points that meet a floor are equally likely" {
 }
 
 test "a site that isn't in the background has the same floor" {
-  expect is_at(first_outcome(hamlet(), at(50, 49), 4), at(51, 51))
+  outcome = first_outcome(hamlet(), at(50, 49), 4)
+  expect is_at(outcome, at(51, 51), 4) and outcome is :released(hiding) and hiding.lookalikes == 4
   expect first_outcome(hamlet(), at(51, 51), 4) == :withheld(:too_few_candidates)
 }
 
@@ -113,7 +115,9 @@ test "a remembered position below the floor is withheld, and comes back with a l
   expect outcomes(hamlet(), both, with_floor(3), edit memory)
     == List.filled(2, Outcome.withheld(:remembered_position_below_floor))
   for policy in [with_floor(2), no_floor] {
-    expect outcomes(hamlet(), both, policy, edit memory).all(outcome => is_at(outcome, at(50, 52)))
+    count = if policy == no_floor { none } else { 2 }
+    expect outcomes(hamlet(), both, policy, edit memory)
+      .all(outcome => is_at(outcome, at(50, 52), count))
   }
 
   expect outcomes(hamlet([rectangle(49, 51, 51, 53)]), both, with_floor(3), edit memory)
@@ -125,6 +129,7 @@ test "a remembered site's wider ring doesn't make its place a candidate" {
   expect outcomes(hamlet(), [house], with_floor(3), edit memory)[0] is :released(hiding)
     and hiding.position == at(53, 51)
     and hiding.ring == Ring { inner: 1, outer: 4 }
+    and hiding.candidates == 3
   expect outcomes(hamlet(), [house], with_floor(4), edit memory)
     == [:withheld(:remembered_position_below_floor)]
 }
@@ -133,13 +138,23 @@ test "a position below the floor isn't brought to a new place" {
   var memory = memory_of(at(50, 52), 2)
   both = [at(52, 52), at(52, 52)]
   first = outcomes(hamlet(), both, with_floor(4), edit memory)
-  expect first[0] == :withheld(:remembered_position_below_floor) and is_at(first[1], at(51, 51))
+  expect first[0] == :withheld(:remembered_position_below_floor) and is_at(first[1], at(51, 51), 4)
 
   second = outcomes(hamlet(), both, no_floor, edit memory)
   expect second[0] is :released(hiding)
     and hiding.position == at(50, 52)
     and hiding.place_has_other_position
-  expect is_at(second[1], at(51, 51))
+  expect is_at(second[1], at(51, 51), none)
+}
+
+test "the report's JSON has the candidates, a distant farm among them, and the points' has not" {
+  var memory = memory_of(at(51, 50), 2)
+  result = release(hamlet(), [Site { id: "a", place: house }], with_floor(3), edit memory)
+  expect json.encode(result.points) == `[{"id":"a","position":{"x":51,"y":50}}]`
+
+  text = json.encode(result.report[0])
+  expect text.ends_with(`"lookalikes":1,"place_has_other_position":false,"candidates":3}}}`)
+  expect json.decode<Entry>(text) == result.report[0]
 }
 
 test "the highest floor withholds a site" {

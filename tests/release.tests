@@ -41,12 +41,13 @@ test "the points have only ids and positions, in order of id, and the report has
   ]
 }
 
-test "a report from before entries were flagged can still be read" {
+test "a report from before there were flags and floors can still be read" {
   entry = json.decode<Entry>(
     `{"id":"c","outcome":{"released":{"position":{"x":1,"y":1},"district":"field",`
       + `"ring":{"inner":1,"outer":1},"distance":1,"was_remembered":false,"within_reach":1,"as_near":0,"lookalikes":2}}}`
   )
   expect entry.outcome is :released(hiding) and not hiding.place_has_other_position
+  expect entry.outcome is :released(hiding) and hiding.candidates is none
 }
 
 test "an empty map withholds everything, and no sites make an empty release" {

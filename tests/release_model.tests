@@ -149,7 +149,7 @@ fn expect_outcome(world: World, policy: Policy, place: Point, earlier: Hiding?, 
     return
   }
 
-  var choices = room
+  var choices = room, counts = Map<Point, Int>()
   if policy.min_candidates is some(floor) {
     counts = world.candidates(home, policy)
     choices.retain(point => counts.get(point) is some(count) and count >= floor)
@@ -164,6 +164,7 @@ fn expect_outcome(world: World, policy: Policy, place: Point, earlier: Hiding?, 
   }
 
   expect choices.has(hiding.position) and hiding.ring == ring
+  expect hiding.candidates == counts.get(hiding.position)
   expect hiding.ring.outer >= 2 * hiding.ring.inner
   expect hiding.district == world.districts[home].name
   expect hiding.was_remembered == (earlier is not none)
