@@ -1,13 +1,18 @@
 // A release the size of a national survey, in meters: 20,000 sites, a million addresses, 400
-// districts with 2,000 corners each, and 50,000 lakes.
+// districts with 2,000 corners each, and 50,000 lakes. It takes a floor as its argument, if it's to
+// have one.
 
-import geomask { Atlas, District, Memory, Point, Policy, Polygon, Site }
+import geomask { Atlas, District, Floor, Memory, Point, Policy, Polygon, Site }
 import math { tau }
 import random
 
 const district_width = 20_000
 const districts_across = 20
 const width = district_width * districts_across
+
+// A release may take this many times as long as its atlas. That's about a minute, and more on a
+// busy machine.
+const slack = 25
 
 fn point_at(x: F64, y: F64) -> Point { Point.nearest(x, y) else panic("it's on the map") }
 
@@ -25,6 +30,12 @@ fn anywhere(edit rng: random.Rng) -> Point { Point { x: rng.below(width), y: rng
 
 fn near(town: Point, edit rng: random.Rng) -> Point {
   point_at(F64(town.x) + 500.0 * rng.normal(), F64(town.y) + 500.0 * rng.normal())
+}
+
+fn chosen_floor() -> Floor? {
+  [number] = Env.args() else return none
+  Floor.of(number.to_int() else panic("the floor is a whole number"))
+    else panic("the floor is at least 1")
 }
 
 fn main() {
@@ -48,7 +59,12 @@ fn main() {
   })
 
   sites = List.filled_by(20_000, i => Site { id: "{i}", place: addresses[i] })
-  policy = Policy { neighbors: 50, min_distance: 25, max_distance: 10_000 }
+  policy = Policy {
+    neighbors: 50,
+    min_distance: 25,
+    max_distance: 10_000,
+    min_candidates: chosen_floor(),
+  }
 
   start = Clock.monotonic()
   atlas = Atlas(districts, lakes, addresses)
@@ -59,6 +75,18 @@ fn main() {
   Console.print(
     "indexed in {indexed - start}, and released {first.points.size} of {sites.size} in {released - indexed}"
   )
+
+  if released - indexed > (indexed - start) * slack {
+    panic("the release took far longer than its atlas")
+  }
+
+  for entry in first.report {
+    if policy.min_candidates is some(floor) and entry.outcome is :released(hiding) {
+      if not (hiding.candidates is some(count) and count >= floor) {
+        panic("a point is below the floor")
+      }
+    }
+  }
 
   var loaded = Memory.decode(memory.encode())
   second = geomask.release(atlas, sites, policy, edit loaded)
