@@ -40,13 +40,13 @@ pub fn draw(
     }
   }
 
+  // There may be a great many parts, so their sweeps aren't kept.
   parts = patch.divide(Zone { center: site, ring })
-  sweeps = parts.map(part => Sweep(land, district, site, ring, part))
-  counts = sweeps.map(sweep => sweep.count())
+  counts = parts.map(part => Sweep(land, district, site, ring, part).count())
   room = counts.sum()
   if room == 0 { return none }
   (at, rank) = locate(counts, dice.below(room))
-  sweeps[at].point_at(rank)
+  Sweep(land, district, site, ring, parts[at]).point_at(rank)
 }
 
 // Several sweeps' points are numbered one sweep after another. Returns the sweep that has a number,
