@@ -105,12 +105,27 @@ pub fn Bounds.farthest_squared_distance(self, center: Point) -> Int {
   farthest.squared_distance(center)
 }
 
+// How many points the rectangle has.
+pub spec fn Bounds.area(self) -> Int {
+  claim 0 <= result <= (2 * max_coordinate + 1) * (2 * max_coordinate + 1)
+
+  max(@east - @west + 1, 0) * max(@north - @south + 1, 0)
+}
+
 // Cuts the rectangle across its longer side. Returns none if it's empty, or is a single point.
 pub fn Bounds.halves(self) -> (Bounds, Bounds)? {
   claim if result is some((first, second)) {
     every point: Point {
       Int(first.has(point)) + Int(second.has(point)) == Int(@has(point))
     }
+  }
+
+  claim if result is some((first, second)) {
+    @encloses(first)
+      and @encloses(second)
+      and first.area() >= 1
+      and second.area() >= 1
+      and first.area() + second.area() == @area()
   }
 
   (across, up) = (@east - @west, @north - @south)

@@ -7,7 +7,7 @@ import ./atlas { Atlas, crowd_of }
 import ./crowd { Crowd }
 import ./patch { Patch, is_in_patch }
 import ./ring { Policy, could_be_at, size_ring }
-import ./zone { Zone, depth_at }
+import ./zone { Zone, depth_at, far_zones_add_nothing }
 
 pub spec fn candidates_at(atlas: Atlas, policy: Policy, district: Int, position: Point) -> Int {
   places = crowd_of(atlas, district)
@@ -87,7 +87,15 @@ fn Candidates.zones_near(edit self, district: Size, window: Bounds) -> List<Zone
 
   crowd = @atlas.crowds[district]
   policy = @policy
-  @zones.get_or_insert_by(district, () => Index(zones_of(crowd, policy))).near(window)
+  index = @zones.get_or_insert_by(district, () => Index(zones_of(crowd, policy)))
+  near = index.near(window)
+  prove every point: Point {
+    if window.has(point) { depth_at(near, point) == depth_at(index.items, point) }
+  } by {
+    far_zones_add_nothing(index.items, window, point)
+  }
+
+  near
 }
 
 // The ring of each place that has one. They keep the crowd's order, which suits an index.

@@ -3,7 +3,7 @@
 import ../geometry/plane { Bounds, Point }
 import ./dice { Dice }
 import ./land { Land }
-import ./patch { Patch, anywhere, is_in_patch }
+import ./patch { Patch, anywhere, holders_of, is_in_patch }
 import ./ring { Ring }
 import ./sweep { Sweep, is_room }
 import ./zone { Zone }
@@ -42,8 +42,25 @@ pub fn draw(
 
   // There may be a great many parts, so their sweeps aren't kept.
   parts = patch.divide(Zone { center: site, ring })
-  counts = parts.map(part => Sweep(land, district, site, ring, part).count())
-  room = counts.sum()
+  var counts = List<Int>(), room = 0
+  for done, part in parts {
+    invariant counts.size == done and room == counts.sum()
+    invariant 0 <= room <= parts[..done].sum(passed => passed.bounds.area())
+    invariant every at, count in counts {
+      0 <= count == Sweep(land, district, site, ring, parts[at]).total()
+    }
+
+    invariant every point: Point {
+      if room == 0 and is_room(land, district, site, ring, point) {
+        holders_of(parts[..done], point) == 0
+      }
+    }
+
+    count = Sweep(land, district, site, ring, part).count()
+    counts.push(count)
+    room += count
+  }
+
   if room == 0 { return none }
   (at, rank) = locate(counts, dice.below(room))
   Sweep(land, district, site, ring, parts[at]).point_at(rank)

@@ -33,7 +33,14 @@ pub fn Patch.within(self, window: Bounds) -> Patch {
 
   bounds = @bounds.intersection(window)
   var zones = List<Zone>(), wanted = @wanted
-  for zone in @zones {
+  for done, zone in @zones {
+    invariant wanted >= 0
+    invariant every point: Point {
+      if bounds.has(point) {
+        depth_at(zones, point) - wanted == depth_at(@zones[..done], point) - @wanted
+      }
+    }
+
     if wanted == 0 { break }
     if zone.covers(bounds) { wanted -= 1 } else if not zone.misses(bounds) { zones.push(zone) }
   }
@@ -55,8 +62,14 @@ pub fn Patch.divide(self, zone: Zone) -> List<Patch> {
     }
   }
 
+  claim result.sum(patch => patch.bounds.area()) <= @bounds.area()
+  claim terminates
+  decreases @bounds.area()
+
   if @zones.size < @wanted or zone.misses(@bounds) { return [] }
   if @zones.size <= few_zones { return [self] }
   (first, second) = @bounds.halves() else return [self]
+
+  // allow(deep-input): each level halves a side, which can only be done 62 times in all.
   @within(first).divide(zone) + @within(second).divide(zone)
 }

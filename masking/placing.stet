@@ -1,6 +1,6 @@
 // Decides what becomes of one site: where it's released, or why it's withheld.
 
-import ../geometry/plane { Bounds, Point }
+import ../geometry/plane { Bounds, Point, circle_is_in_square }
 import ../geometry/polygon { side_of }
 import ./atlas { Atlas }
 import ./candidates { Candidates, meets_floor }
@@ -181,7 +181,14 @@ pub fn place_site(
 
     // The first draw favors none of the points that meet the floor, and nor does the second.
     if not candidates.are_enough(district, position) {
-      patch = candidates.patch(district, Bounds.around(site.place, sized.outer))
+      square = Bounds.around(site.place, sized.outer)
+      prove every point: Point {
+        if is_in_ring(sized, site.place, point) { square.has(point) }
+      } by {
+        circle_is_in_square(site.place, sized.outer, point)
+      }
+
+      patch = candidates.patch(district, square)
       position = draw(atlas.land, district, site.place, sized, edit dice, patch)
         else return :withheld(:too_few_candidates)
     }

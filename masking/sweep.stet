@@ -12,7 +12,7 @@ import ../geometry/polygon { Edge, leftness }
 import ./land { Land, is_permitted }
 import ./patch { Patch, anywhere, is_in_patch }
 import ./ring { Ring, is_in_ring }
-import ./zone { depth_at }
+import ./zone { same_zones_same_depth, share_zones }
 
 const widest_row = 2 * max_coordinate + 1
 
@@ -21,7 +21,7 @@ pub type Sweep {
   district: Size,
   site: Point,
   ring: Ring,
-  patch: Patch,
+  pub readonly patch: Patch,
   window: Bounds,
   edges: Index<Edge>,
 }
@@ -96,6 +96,7 @@ pub fn Sweep.new(
   take patch: Patch = anywhere,
 ) -> Sweep {
   proved require district < land.districts.size
+  claim result.patch == old patch
   claim every point: Point {
     result.has(point)
       == (is_room(land, district, site, ring, point) and is_in_patch(old patch, point))
@@ -116,6 +117,7 @@ pub fn Sweep.new(
 // How many points of the ring are permitted.
 pub fn Sweep.count(self) -> Int {
   claim result == @total()
+  claim 0 <= result <= @patch.bounds.area()
   claim every point: Point {
     if @has(point) { 0 <= @rank_of(point) < result }
   }
@@ -125,6 +127,9 @@ pub fn Sweep.count(self) -> Int {
   } by {
     rank_is_in_range(self, point)
   }
+
+  proof total_fits_window(self, @window.north + 1)
+  prove @window.area() <= @patch.bounds.area()
 
   // A site that's deep in an excluded area is common, and needs no look at the rows.
   if @edges.items.is_empty() and not @land.permits(@district, @window.middle()) {
@@ -254,13 +259,26 @@ fn Sweep.cuts_in_row(self, y: Int) -> List<Int> {
   row = Bounds { ..@window, south: y, north: y }
   var cuts = cuts_of_ring(@ring, @site, y)
   cuts.extend([row.west, row.east + 1])
-  for zone in @patch.zones { cuts.extend(cuts_of_ring(zone.ring, zone.center, y)) }
+  for done, zone in @patch.zones {
+    invariant every a: Point {
+      every b: Point {
+        if a.y == y and is_uncut(cuts, a, b) {
+          is_in_ring(@ring, @site, a) == is_in_ring(@ring, @site, b)
+            and share_zones(@patch.zones[..done], a, b)
+        }
+      }
+    }
+
+    cuts.extend(cuts_of_ring(zone.ring, zone.center, y))
+  }
+
   near = @edges.near(row)
   for done, edge in near {
     invariant every a: Point {
       every b: Point {
         if a.y == y and is_uncut(cuts, a, b) {
           is_in_ring(@ring, @site, a) == is_in_ring(@ring, @site, b)
+            and share_zones(@patch.zones, a, b)
             and every seen in near[..done] { not may_divide(seen, a, b) }
         }
       }
@@ -282,6 +300,7 @@ fn Sweep.cuts_in_row(self, y: Int) -> List<Int> {
     }
   } by {
     prove is_uncut(all, a, b)
+    same_zones_same_depth(@patch.zones, a, b)
     prove every edge in @edges.items { not may_divide(edge, a, b) } by {
       if not edge.bounds().overlaps(row) { far_edge_divides_no_row(edge, row, a, b) }
     }

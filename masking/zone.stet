@@ -1,7 +1,7 @@
 // A ring together with the place that it's around.
 
 import ../geometry/index { Bounded }
-import ../geometry/plane { Bounds, Point }
+import ../geometry/plane { Bounds, Point, circle_is_in_square }
 import ./ring { Ring, is_in_ring }
 
 pub data Zone { center: Point, ring: Ring }
@@ -39,4 +39,28 @@ pub fn Zone.misses(self, bounds: Bounds) -> Bool {
 // How many of the zones have the point.
 pub spec fn depth_at(zones: [Zone], point: Point) -> Int {
   zones.count(zone => is_in_ring(zone.ring, zone.center, point))
+}
+
+pub proof fn far_zones_add_nothing(zones: [Zone], window: Bounds, point: Point) {
+  require window.has(point)
+  claim depth_at(zones.filter(zone => zone.bounds().overlaps(window)), point)
+    == depth_at(zones, point)
+
+  prove every zone in zones {
+    if is_in_ring(zone.ring, zone.center, point) { zone.bounds().overlaps(window) }
+  } by {
+    circle_is_in_square(zone.center, zone.ring.outer, point)
+  }
+}
+
+// The two points are in just the same zones.
+pub spec fn share_zones(zones: [Zone], a: Point, b: Point) -> Bool {
+  every zone in zones {
+    is_in_ring(zone.ring, zone.center, a) == is_in_ring(zone.ring, zone.center, b)
+  }
+}
+
+pub proof fn same_zones_same_depth(zones: [Zone], a: Point, b: Point) {
+  require share_zones(zones, a, b)
+  claim depth_at(zones, a) == depth_at(zones, b)
 }

@@ -56,3 +56,13 @@ proof fn total_grows(sweep: Sweep, from: Int, to: Int) {
 
   if from < to { total_grows(sweep, from, to - 1) }
 }
+
+proof fn total_fits_window(sweep: Sweep, y: Int) {
+  spec window = sweep.window
+
+  claim sweep.count_south_of(y) <= max(window.east - window.west + 1, 0) * max(y - window.south, 0)
+
+  decreases max(y - window.south, 0)
+
+  if y > window.south { total_fits_window(sweep, y - 1) }
+}
