@@ -10,12 +10,12 @@ import ./geomask {
 import ./geometry/plane { squared_gap }
 import ./geometry/polygon { is_inside, touches }
 import ./masking/land { home_of }
-import ./masking/memory { has_position, placement_for, position_at }
-import ./masking/placing { obstacle }
+import ./masking/memory { Placement, has_position, placement_for, position_at }
+import ./masking/placing { is_allowed, obstacle, ring_of }
 import ./masking/rules { is_flagged_rightly, is_remembered, is_renamed, is_sound, stays_at }
-import ./masking/ring { more_reach_finds_no_fewer, usual_ring }
+import ./masking/ring { could_be_at, more_reach_finds_no_fewer, usual_ring }
 import ./masking/atlas { background_of, crowd_of }
-import ./masking/crowd { neighbors_within }
+import ./masking/crowd { has_no_repeats, neighbors_within }
 
 // No point is published at its true place, too near or too far, in another district or in a lake.
 pub fn publish(
@@ -161,6 +161,70 @@ spec fn is_renamed_elsewhere(sites: [Site], site: Site, before: Memory, after: M
   before.position_of(site.id) is none
     and not stays_at(sites, site.id, site.place)
     and is_renamed(sites, site.id, after)
+}
+
+// Under a floor, someone who has the policy and the background can't narrow a point down to fewer
+// places than that. A new site at any of them could have been moved to the same position.
+pub fn publish_above_floor(job: Job, edit memory: Memory) -> List<MovedPoint> {
+  claim every point in result {
+    if job.policy.min_candidates is some(floor) {
+      has_origins(job.atlas, job.policy, point.position, floor)
+    }
+  }
+
+  Release { points, report } = release(job.atlas, job.sites, job.policy, edit memory)
+  prove every at, site in job.sites {
+    if report[at].outcome is :released(hiding) and job.policy.min_candidates is some(floor) {
+      has_origins(job.atlas, job.policy, hiding.position, floor)
+    }
+  } by {
+    floor_hides_site(job.atlas, job.policy, site, report[at])
+  }
+
+  points
+}
+
+spec fn has_origins(atlas: Atlas, policy: Policy, position: Point, count: Int) -> Bool {
+  any origins: List<Point> {
+    origins.size >= count and are_origins(atlas, policy, position, origins)
+  }
+}
+
+spec fn are_origins(atlas: Atlas, policy: Policy, position: Point, origins: [Point]) -> Bool {
+  every origin in origins {
+    origins.count_of(origin) == 1
+      and background_of(atlas).has(origin)
+      and obstacle(atlas, policy, origin, none) is none
+      and may_be_drawn(atlas, policy, origin, position)
+  }
+}
+
+// The position is among those that a new site at this place is drawn from.
+spec fn may_be_drawn(atlas: Atlas, policy: Policy, place: Point, position: Point) -> Bool {
+  home_of(atlas.districts(), place) is some(district)
+    and ring_of(atlas, policy, place, district, none) is some(ring)
+    and is_allowed(atlas, policy, place, district, ring, position)
+}
+
+// That isn't kept by withholding. A site has too few candidates only if it's new, and no position
+// could be drawn for it. And without a floor, neither of the floor's reasons is given.
+pub fn report_floor(job: Job, edit memory: Memory) -> List<Entry> {
+  claim result.size == job.sites.size and every at, site in job.sites {
+    if result[at].outcome is :withheld(:too_few_candidates) {
+      placement_for(old memory, site.id, site.place) is none and every position: Point {
+        not may_be_drawn(job.atlas, job.policy, site.place, position)
+      }
+    }
+  }
+
+  claim every entry in result {
+    if entry.outcome is :withheld(:too_few_candidates | :remembered_position_below_floor) {
+      job.policy.min_candidates is not none
+    }
+  }
+
+  proof floor_reasons_are_true(job.atlas, job.policy)
+  release(job.atlas, job.sites, job.policy, edit memory).report
 }
 
 // No point drops out when a release is made again.

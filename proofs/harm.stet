@@ -39,3 +39,69 @@ proof fn crowd_is_background(atlas: Atlas, district: Int, place: Point, count: I
   prove every other in others { others.count_of(other) == 1 }
   prove are_neighbors(atlas.districts(), background_of(atlas), place, others, reach)
 }
+
+proof fn floor_hides_site(atlas: Atlas, policy: Policy, site: Site, entry: Entry) {
+  require is_sound(atlas, policy, site, entry)
+  claim if entry.outcome is :released(hiding) and policy.min_candidates is some(floor) {
+    has_origins(atlas, policy, hiding.position, floor)
+  }
+
+  :released(hiding) = entry.outcome else return
+  floor = policy.min_candidates else return
+  district = home_of(atlas.districts(), site.place) else return
+  prove is_allowed(atlas, policy, site.place, district, hiding.ring, hiding.position)
+  places = crowd_of(atlas, district)
+  origins = places.filter(place => could_be_at(places, policy, place, hiding.position))
+  prove origins.size >= floor
+  filter_adds_no_repeats(places, place => could_be_at(places, policy, place, hiding.position))
+  prove every origin in origins { origins.count_of(origin) == 1 }
+  prove every origin in origins {
+    obstacle(atlas, policy, origin, none) is none
+      and may_be_drawn(atlas, policy, origin, hiding.position)
+  } by {
+    candidate_may_be_drawn(atlas, policy, district, origin, hiding.position)
+  }
+
+  prove are_origins(atlas, policy, hiding.position, origins)
+}
+
+proof fn filter_adds_no_repeats(places: [Point], keep: fn(Point) -> Bool) {
+  require has_no_repeats(places)
+  claim every place in places.filter(keep) { places.filter(keep).count_of(place) == 1 }
+}
+
+proof fn candidate_may_be_drawn(
+  atlas: Atlas,
+  policy: Policy,
+  district: Int,
+  place: Point,
+  position: Point,
+) {
+  require home_of(atlas.districts(), place) == district
+  require could_be_at(crowd_of(atlas, district), policy, place, position)
+  require any site: Point {
+    any ring: Ring { is_allowed(atlas, policy, site, district, ring, position) }
+  }
+
+  claim may_be_drawn(atlas, policy, place, position)
+  claim obstacle(atlas, policy, place, none) is none by {
+    unfold obstacle(atlas, policy, place, none)
+  }
+}
+
+proof fn floor_reasons_are_true(atlas: Atlas, policy: Policy) {
+  claim every place: Point {
+    every earlier: Placement? {
+      if obstacle(atlas, policy, place, earlier) is some(reason)
+          and reason is :too_few_candidates | :remembered_position_below_floor {
+        policy.min_candidates is not none
+          and if reason == :too_few_candidates {
+            earlier is none
+              and every position: Point { not may_be_drawn(atlas, policy, place, position) }
+          }
+      }
+    }
+  } by {
+    unfold obstacle(atlas, policy, place, earlier)
+  }
+}
