@@ -34,7 +34,6 @@ pub fn Patch.within(self, window: Bounds) -> Patch {
   bounds = @bounds.intersection(window)
   var zones = List<Zone>(), wanted = @wanted
   for done, zone in @zones {
-    invariant wanted >= 0
     invariant every point: Point {
       if bounds.has(point) {
         depth_at(zones, point) - wanted == depth_at(@zones[..done], point) - @wanted

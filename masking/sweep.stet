@@ -300,6 +300,8 @@ fn Sweep.cuts_in_row(self, y: Int) -> List<Int> {
     }
   } by {
     prove is_uncut(all, a, b)
+
+    // No ring divides the points, so both meet the floor or neither does.
     same_zones_same_depth(@patch.zones, a, b)
     prove every edge in @edges.items { not may_divide(edge, a, b) } by {
       if not edge.bounds().overlaps(row) { far_edge_divides_no_row(edge, row, a, b) }

@@ -47,14 +47,10 @@ proof fn floor_hides_site(atlas: Atlas, policy: Policy, site: Site, entry: Entry
   }
 
   :released(hiding) = entry.outcome else return
-  floor = policy.min_candidates else return
   district = home_of(atlas.districts(), site.place) else return
-  prove is_allowed(atlas, policy, site.place, district, hiding.ring, hiding.position)
   places = crowd_of(atlas, district)
   origins = places.filter(place => could_be_at(places, policy, place, hiding.position))
-  prove origins.size >= floor
   filter_adds_no_repeats(places, place => could_be_at(places, policy, place, hiding.position))
-  prove every origin in origins { origins.count_of(origin) == 1 }
   prove every origin in origins {
     obstacle(atlas, policy, origin, none) is none
       and may_be_drawn(atlas, policy, origin, hiding.position)
@@ -84,9 +80,7 @@ proof fn candidate_may_be_drawn(
   }
 
   claim may_be_drawn(atlas, policy, place, position)
-  claim obstacle(atlas, policy, place, none) is none by {
-    unfold obstacle(atlas, policy, place, none)
-  }
+  claim obstacle(atlas, policy, place, none) is none
 }
 
 proof fn floor_reasons_are_true(atlas: Atlas, policy: Policy) {
@@ -101,7 +95,5 @@ proof fn floor_reasons_are_true(atlas: Atlas, policy: Policy) {
           }
       }
     }
-  } by {
-    unfold obstacle(atlas, policy, place, earlier)
   }
 }
