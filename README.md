@@ -1,5 +1,5 @@
 # geomask
-A Stet package that blurs sensitive places, such as nests or respondents' homes, so that they can be published. It sizes a ring around each site so that enough comparable sites lie within reach, and draws a position from the part of that ring that's in the site's district and outside every excluded area. It remembers that position for later releases, withholds a site that it can't place, and reports privately on how well each one is hidden.
+A Stet package that blurs sensitive places, such as nests or respondents' homes, so that they can be published. It sizes a ring around each site so that enough comparable sites lie within reach, and draws a position from the part of that ring that's in the site's district and outside every excluded area. It remembers that position for later releases, withholds a site that it can't place, and reports privately on how well each one is hidden. You can set a floor on how many places a released point could have come from.
 
 ## Using it
 Add it with `stet add PATH/TO/THIS/FOLDER local/geomask`. Below its entry in your package.stet, grant it `may use Random` and `may reveal`, which it needs to make a secret key and put that in the memory that you save. The example's own limits need `may edit private`.
@@ -20,7 +20,7 @@ fn main() {
   trees = List.filled_by(400, i => Point { x: i % 20 * 50, y: i / 20 * 50 })
   atlas = Atlas([forest], [lake], trees)
   nests = [Site { id: "owl-1", place: Point { x: 480, y: 610 } }]
-  policy = Policy { neighbors: 20, min_distance: 30, max_distance: 500 }
+  policy = Policy { neighbors: 20, min_distance: 30, max_distance: 500, min_candidates: 10 }
 
   io.make_private_folders("private")
   _lock = io.lock("private/")
@@ -45,8 +45,33 @@ For a larger example, build the demo with `stet build demo/main.stet -o tmp/demo
 
 NOTES.md has the rules for borders, overlaps and repeats.
 
+## A floor on candidates
+A position's **candidates** are the different background places of its district that have it in their own ring, which is the ring that a new site there would get today. Someone who has your policy, map and background can narrow a point down to those. Every such place counts, however distant, even in an excluded area, and so may the site's own. A place with too few neighbors has no ring.
+
+`min_candidates` is optional. It's a whole number of at least 1, and may exceed `neighbors`. With it, every released point has at least that many candidates.
+- **A new site** is drawn evenly from the permitted points of its ring that meet the floor. The ring doesn't grow. If there are permitted points but none meets the floor, the site is withheld as `too_few_candidates`, and is tried again next time.
+- **A remembered site** is never drawn again. If its position is allowed but is below the floor, it's withheld as `remembered_position_below_floor`, and comes back there when the floor or the map allows. The memory doesn't keep the floor, so give it in each release.
+
+If your policy is in a file, read it with `json.decode_strict`. Otherwise a misspelled `min_candidates` is skipped, and there's no floor.
+
+**Choose the floor before the first real release,** since a position that's saved is kept for good, even if it's below a later floor. Where sites are evenly spread, a position has about three quarters of `neighbors` as candidates, so start at about half. A higher floor withholds more sites, and a larger `neighbors` makes room for it. Try each floor on a copy of the memory:
+
+```stet
+for floor in [5, 10, 15, 20] {
+  var trial = copy memory  // Never save this, or publish its points.
+  tried = geomask.release(atlas, nests, Policy { ..policy, min_candidates: floor }, edit trial)
+  Console.print("a floor of {floor} releases {tried.points.size} of {nests.size}")
+}
+```
+Keep a trial's points and report secret, and throw them away. They may differ from the real ones, and the two could be averaged.
+
+**The floor has limits.**
+- Candidates aren't all equally likely. A place with few positions to be drawn from, as in a small ring or where few points meet the floor, is a likelier source than one with many. So a floor of 10 doesn't mean that the best guess is right only one time in ten.
+- It doesn't guard against someone who knows more than the policy, map and background. With an earlier background or policy, they can rule out the candidates whose rings didn't have a remembered position then. So can someone who knows which homes are empty, or who took part.
+- It can't take back a point that has been published already.
+
 ## The report
-Each site has an entry. A withheld one gives the reason: `outside_districts`, `too_few_neighbors`, `no_room` or `remembered_position_ruled_out`. A released one gives its position, district, ring and distance, whether it was remembered, and three counts of the district's other background sites.
+Each site has an entry. A withheld one gives the reason: `outside_districts`, `too_few_neighbors`, `no_room` or `remembered_position_ruled_out`, or else under a floor `too_few_candidates` or `remembered_position_below_floor`. A released one gives its position, district, ring and distance, whether it was remembered, and three counts of the district's other background sites.
 
 | Count | The sites that |
 |-|-|
@@ -56,6 +81,8 @@ Each site has an entry. A withheld one gives the reason: `outside_districts`, `t
 
 The last two can be 0, as for a lone farm near a village. Such a site is still released, so read the report before you publish.
 
+Under a floor, a released entry also has `candidates`, the exact count for its position. Without one, that's `none`, and is left out of the JSON. A program that matches every reason by name needs arms for the floor's two, even if it sets no floor.
+
 A released entry also has `place_has_other_position`. It's true when the entry's position differs from the first one released for its exact place, in this release or an earlier one. That happens when two remembered ids turn out to be one nest, or an id is given at two places. In a release, remembered ids count as coming first, in their listed order.
 
 **Don't publish a release that has a flagged entry.** The entry is still among the points, and someone who knows that the two positions are one place can average them. Take that site out of your list, release again with the same memory, and publish those points. Those that remain keep their positions. If that leaves the place with no point, give it under a new id, which takes the place's first position or is withheld. If both positions have been published already, that can't be undone, so don't let it be known that they're one place.
@@ -64,17 +91,18 @@ A released entry also has `place_has_other_position`. It's true when the entry's
 Proved of `release`, for every call that returns. proved.stet and masking/releasing.stet have the claims.
 - A released point lies within its ring, is from `min_distance` to `max_distance` from its true place, is inside its original district, and touches no excluded area. That ring's outer radius is at least twice its inner one.
 - A released point's ring has within reach at least `neighbors` different places of the background that you passed in, in its district and other than its own. A site that's reported as newly drawn has the ring described above.
-- A site is withheld only when it has to be, and the reason is true. `no_room` means that no point of its ring is permitted, and `remembered_position_ruled_out` that the position is now outside its ring or isn't permitted. A withheld site adds no position to the memory, and no point drops out when the same release is made again.
-- Through any series of releases with one memory, whatever else changes, an id is released at only one position. A saved memory reads back the same.
+- Under a floor, a released point, new or remembered, has at least that many candidates. They're different places of the background that you passed in, and the position is among those that a new site at any of them is drawn from.
+- A site is withheld only when it has to be, and the reason is true. `no_room` means that no point of its ring is permitted, and `remembered_position_ruled_out` that the position is now outside its ring or isn't permitted. The floor's two reasons are given only under a floor, and only if no other is true: `too_few_candidates` means that no permitted point of a new site's ring meets it, and `remembered_position_below_floor` that the position doesn't. A withheld site adds no position to the memory, and no point drops out when the same release is made again.
+- Through any series of releases with one memory, whatever else changes, including the floor, an id is released at only one position. A saved memory reads back the same.
 - An id that's given at a remembered place never gets a new position, even if it's withheld there or is given at other places too.
 - A new id that's given at just one place gets that place's position, or is withheld. That's the one that the place had before, or else one that a remembered id brings to it, if there is any. So through any series of releases, ids that are only ever given at one place share one position.
 - Through any series of releases with one memory, all unflagged entries at one place have one position, whatever their ids are and wherever else those are given. An entry is flagged exactly when the memory has a different position for its place, which is then from before the release, or is an unflagged entry's.
-- The points are the report's released entries, with only their ids and positions, in order of id. The report's district and its three counts are right.
+- The points are the report's released entries, with only their ids and positions, in order of id. The report's district, its three counts and its `candidates` are right.
 
 It's also proved that in this package's own code no index is out of range and no arithmetic overflows, apart from a 64-bit count of one site's rolls.
 
 Only tested:
-- Each permitted position is equally likely. It's proved that the row-by-row search, for a ring with little room, numbers each permitted point once. That its number and the ordinary throws are drawn evenly is tested.
+- Each permitted position is equally likely, or under a floor each that meets it. It's proved that the row-by-row search, for a ring with little room, numbers each such point once. Under a floor it searches the ring in patches, and it's proved that each such point is in just one. That its number and the ordinary throws are drawn evenly is tested.
 - A draw comes from HMAC-SHA-256 of the site's place and ring, under the memory's key. That nobody can predict it rests on that, and on your keeping the memory secret.
 - The report's `distance` and `was_remembered`, which of several remembered ids gives a new place its position (and so which are flagged), which of several remembered places gives a new id its position, and the outer radius of a new id at a remembered place. These are tested against a slow model, through series of releases on small random maps.
 - The JSON of the points and the report, and that a memory is refused if it's damaged, is cut short or has an unknown field. Damage is tried by flipping bits, and by dropping and repeating stretches of the file. That other damage is noticed rests on the checksum, which is an HMAC-SHA-256.
@@ -85,9 +113,11 @@ Only tested:
 The proofs stop at the package's edge. Saving the memory before you publish, and using it for one release at a time, are up to you, as in the example.
 
 ## Speed
-bench/survey.stet has 20,000 sites, a million background sites, 800,000 corners of districts and 50,000 lakes. On one core, its atlas takes 3 s and a release 6 s, most of it to count lookalikes, in 300 MB. A memory of a million sites is saved or read in about a second, in 700 MB.
+bench/survey.stet has 20,000 sites, a million background sites, 800,000 corners of districts and 50,000 lakes. On one core, its atlas takes 3 s and a release 6 s, most of it to count lookalikes, in 300 MB. With a floor of 25, a release takes 13 s, in 350 MB, and with one of 60, which withholds most sites, 18 s. A memory of a million sites is saved or read in about a second, in 700 MB.
 
-Three things take longer:
+Some things take longer:
 - Counting a site's lookalikes visits every background site within twice its outer radius. That's about 30 ms for each site with half a million of them so near, as in a city with a `min_distance` of 1 km.
 - That count grows with the square of `neighbors`. One site takes 0.15 s at 1,000, and 4 s at 5,000.
 - A site with almost no room takes about 1.5 µs for each unit of its ring's radius, so don't use a finer unit than you need. It takes more where the ring has many outlines in it: 0.2 s with 10,000 excluded areas over 100 km², and 2 s with 100,000.
+- Under a floor, each release sizes the ring of every background site in each district that has a site to place. For a million of them that's about 5 s with 50 `neighbors`, and 45 s with 1,000, even for one site.
+- A site whose ring barely meets the floor, or barely misses it, takes longer where very many rings cross its own: 15 s in that city with a `min_distance` of 1 km, and a floor of 94,500. So does one with almost no room, among rings that nearly coincide: 6 s and 600 MB for a radius of 2,000,000.

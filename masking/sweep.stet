@@ -114,7 +114,7 @@ pub fn Sweep.new(
   Sweep { land, district, site, ring, patch, window, edges: Index(land.edges_near(window)) }
 }
 
-// How many points of the ring are permitted.
+// How many points of the ring are permitted, and are in the patch.
 pub fn Sweep.count(self) -> Int {
   claim result == @total()
   claim 0 <= result <= @patch.bounds.area()
