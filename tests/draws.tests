@@ -1,6 +1,6 @@
 // A release's draws, as someone who tries to predict them sees them.
 
-import geomask { Atlas, District, Memory, Point, Policy, Site, new_memory, release }
+import geomask { Atlas, District, Floor, Memory, Point, Policy, Polygon, Site, new_memory, release }
 import random
 import ./model { at, rectangle }
 import ./release_model { random_point, random_policy, random_world }
@@ -54,4 +54,26 @@ test "a first release's points don't show what order its sites came in" (seed: I
   points = release(atlas, sites, policy, edit memory).points
   rng.shuffle(edit sites)
   expect release(atlas, sites, policy, edit twin).points == points
+}
+
+// Six sites around an islet of 25 points, among addresses every 40.
+fn islet_positions(is_flooded: Bool, floor: Floor?) -> List<(Int, Int)> {
+  plain = District { name: "plain", parts: [rectangle(-999, -999, 999, 999)] }
+  sea = Polygon { ..plain.parts[0], holes: [rectangle(-3, -3, 3, 3).outline] }
+  addresses = List.filled_by(441, i => at(i % 21 * 40 - 400, i / 21 * 40 - 400))
+  atlas = Atlas([plain], if is_flooded { [sea] } else { [] }, addresses)
+  sites = List.filled_by(6, i => Site { id: "islet-{i}", place: at(i * 30 - 70, i % 2 * 190 - 90) })
+  policy = Policy { neighbors: 40, min_distance: 10, max_distance: 400, min_candidates: floor }
+  var memory = Memory.decode(saved_memory)
+  release(atlas, sites, policy, edit memory).points
+    .map(point => (point.position.x, point.position.y))
+}
+
+// The positions are from the version before there were grids.
+test "a memory draws what it always has, by throws, by a sweep and under a floor" {
+  expect islet_positions(false, none)
+    == [(-135, -138), (35, 43), (76, -87), (43, 222), (147, -120), (127, 200)]
+  expect islet_positions(true, none) == [(2, 1), (2, -1), (2, -1), (-1, 2), (-2, -2), (0, 1)]
+  expect islet_positions(false, 43)
+    == [(-81, -218), (-81, 219), (-3, -218), (-38, 218), (0, -217), (120, 219)]
 }
