@@ -4,6 +4,7 @@
 part proofs/ranks
 
 import ../geometry/dividing { are_together, far_edge_divides_no_row, may_divide }
+import ../geometry/grid { Lines, is_on_grid }
 import ../geometry/index { Index }
 import ../geometry/plane {
   Bounds, Coordinate, Point, circle_is_in_square, max_coordinate, squared_gap,
@@ -50,6 +51,10 @@ pub spec fn Sweep.has(self, point: Point) -> Bool {
   is_room(@land, @district, @site, @ring, point) and is_in_patch(@patch, point)
 }
 
+spec fn Sweep.may_have(self, point: Point) -> Bool {
+  @window.has(point) and is_on_grid(@patch.grid, point)
+}
+
 spec fn Sweep.has_at(self, x: Int, y: Int) -> Bool {
   x.abs() <= max_coordinate and y.abs() <= max_coordinate and @has(Point { x, y })
 }
@@ -80,13 +85,6 @@ pub spec fn Sweep.rank_of(self, point: Point) -> Int {
 }
 
 pub spec fn Sweep.total(self) -> Int { @count_south_of(@window.north + 1) }
-
-// Points side by side in a row, from `start` eastward.
-data Run { start: Point, size: Int }
-
-spec fn Run.has(self, point: Point) -> Bool {
-  point.y == @start.y and @start.x <= point.x < @start.x + @size
-}
 
 pub fn Sweep.new(
   land: Land,
@@ -142,8 +140,9 @@ pub fn Sweep.count(self) -> Int {
     return 0
   }
 
+  rows = @rows()
   var count = 0
-  for y in @window.south..@window.north + 1 { count += @runs_in_row(y).sum(run => run.size) }
+  for row in 0..rows.count { count += @runs_in_row(rows.at(row)).sum(run => run.count) }
 
   count
 }
@@ -156,18 +155,18 @@ pub fn Sweep.point_at(self, rank: Int) -> Point {
     if @has(point) and @rank_of(point) == rank { point == result }
   }
 
+  rows = @rows()
   var left = rank
-  for y in @window.south..@window.north + 1 {
-    invariant 0 <= left == rank - @count_south_of(y)
+  for row in 0..rows.count {
+    invariant 0 <= left == rank - @count_south_of(rows.first + row * rows.grid)
 
+    y = rows.at(row)
     runs = @runs_in_row(y)
     for done, run in runs {
-      invariant 0 <= left == rank - @count_south_of(y) - runs[..done].sum(passed => passed.size)
+      invariant 0 <= left == rank - @count_south_of(y) - runs[..done].sum(passed => passed.count)
 
-      if left < run.size {
-        found = Point { x: run.start.x + left, y }
-        proof count_along(self, run.start.x, found.x, y, true)
-        prove run.has(found)
+      if left < run.count {
+        found = Point { x: run.at(left), y }
         prove every point: Point {
           if @has(point) and point != found { @rank_of(point) != @rank_of(found) }
         } by {
@@ -177,53 +176,39 @@ pub fn Sweep.point_at(self, rank: Int) -> Point {
         return found
       }
 
-      left -= run.size
+      left -= run.count
     }
   }
 
   never
 }
 
-// The points from one cut up to the next are all alike, so the first speaks for them.
-fn Sweep.runs_in_row(self, y: Int) -> List<Run> {
+// Only these rows have points of the grid.
+fn Sweep.rows(self) -> Lines { Lines(@patch.grid, @window.south, @window.north) }
+
+// A run is the grid's points from one cut up to the next. They're all alike, so the first speaks
+// for them.
+fn Sweep.runs_in_row(self, y: Int) -> List<Lines> {
   proved require @window.south <= y <= @window.north
-  claim result.sum(run => run.size) == @count_west_of(@window.east + 1, y)
+  claim result.sum(run => run.count) == @count_west_of(@window.east + 1, y)
   claim every at, run in result {
-    result[..at].sum(passed => passed.size) == @count_west_of(run.start.x, y)
-  }
-
-  claim every run in result {
-    run.start.y == y
-      and 1 <= run.size
-      and @window.west <= run.start.x
-      and run.start.x + run.size <= @window.east + 1
-  }
-
-  claim every run in result {
-    every point: Point {
-      if run.has(point) { @has(point) }
+    every rank in 0..run.count {
+      x = run.first + rank * run.grid
+      @has_at(x, y) and @count_west_of(x, y) == result[..at].sum(passed => passed.count) + rank
     }
   }
 
   cuts = @cuts_in_row(y)
-  var runs = List<Run>()
+  var runs = List<Lines>()
   for at in 1..cuts.size {
-    invariant runs.sum(run => run.size)
+    invariant runs.sum(run => run.count)
       == if cuts.is_empty() { 0 } else { @count_west_of(cuts[at - 1], y) }
 
-    start = Point { x: cuts[at - 1], y }
-
-    // No cut is inside the stretch, so all of its points are permitted if the first is, or else
-    // none.
-    prove every point: Point {
-      if point.y == y and start.x <= point.x < cuts[at] {
-        is_uncut(cuts, start, point) and @has(point) == @has(start)
-      }
-    }
-
-    proof count_along(self, start.x, cuts[at], y, @has(start))
+    run = Lines(@patch.grid, cuts[at - 1], cuts[at] - 1)
+    if run.count == 0 { continue }
+    start = Point { x: run.at(0), y }
     if @ring.has(@site, start) and @patch.has(start) and @land.permits(@district, start) {
-      runs.push(Run { start, size: cuts[at] - start.x })
+      runs.push(run)
     }
   }
 
@@ -250,7 +235,7 @@ fn Sweep.cuts_in_row(self, y: Int) -> List<Int> {
 
   claim every a: Point {
     every b: Point {
-      if a.y == y and @window.has(a) and @window.has(b) and is_uncut(result, a, b) {
+      if a.y == y and @may_have(a) and @may_have(b) and is_uncut(result, a, b) {
         @has(a) == @has(b)
       }
     }
@@ -294,9 +279,7 @@ fn Sweep.cuts_in_row(self, y: Int) -> List<Int> {
   prove every cut in all { cut < row.west or cut > row.east + 1 or cuts.has(cut) }
   prove every a: Point {
     every b: Point {
-      if a.y == y and @window.has(a) and @window.has(b) and is_uncut(cuts, a, b) {
-        @has(a) == @has(b)
-      }
+      if a.y == y and @may_have(a) and @may_have(b) and is_uncut(cuts, a, b) { @has(a) == @has(b) }
     }
   } by {
     prove is_uncut(all, a, b)

@@ -39,6 +39,28 @@ test "a sweep lists just the points that the model permits, or those of them in 
   patch = Patch { bounds: Bounds.around(at(8, 8), rng.below(9)), zones, wanted: rng.below(3) }
   expect Sweep(land, home, site, Ring { inner, outer }, patch).points()
     == expected.filter(point => patch.has(point))
+
+  grid = rng.between(2, 5)
+  for whole in [anywhere, patch] {
+    expect Sweep(land, home, site, Ring { inner, outer }, Patch { ..whole, grid }).points()
+      == expected.filter(point => whole.has(point) and point.x % grid == 0 and point.y % grid == 0)
+  }
+}
+
+test "the largest ring on a coarse grid only has the grid's rows swept" {
+  far = max_coordinate
+  half = far / 2
+  land = Land([District { name: "all", parts: [rectangle(-far, -far, far, far)] }], [])
+  sweep =
+    Sweep(land, 0, at(-1, -1), Ring { inner: half, outer: far }, Patch { ..anywhere, grid: half })
+  expect sweep.points() == [
+    at(-half, -half),
+    at(half, -half),
+    at(half, 0),
+    at(-half, half),
+    at(0, half),
+    at(half, half),
+  ]
 }
 
 test "a ring that hangs over the corner of the map is swept" {
