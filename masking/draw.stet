@@ -1,5 +1,6 @@
 // Draws a position from the permitted part of a ring, with each point of it equally likely.
 
+import ../geometry/grid { Lines }
 import ../geometry/plane { Bounds, Point }
 import ./dice { Dice }
 import ./land { Land }
@@ -29,10 +30,13 @@ pub fn draw(
   }
 
   square = Bounds.around(site, ring.outer)
+  columns = Lines(patch.grid, square.west, square.east)
+  rows = Lines(patch.grid, square.south, square.north)
+  if columns.count == 0 or rows.count == 0 { return none }
   for _ in 0..throws {
     position = Point {
-      x: square.west + dice.below(square.east - square.west + 1),
-      y: square.south + dice.below(square.north - square.south + 1),
+      x: columns.at(dice.below(columns.count)),
+      y: rows.at(dice.below(rows.count)),
     }
 
     if ring.has(site, position) and patch.has(position) and land.permits(district, position) {

@@ -94,3 +94,33 @@ test "nothing is drawn if no point meets the floor" {
 test "each number belongs to one rank of one sweep, and an empty sweep has none" {
   expect List.filled_by(3, number => locate([0, 2, 0, 1, 0], number)) == [(1, 0), (1, 1), (3, 0)]
 }
+
+test "each permitted point of a grid is equally likely, at the ring's very edge too" {
+  land = one_district(rectangle(-99, -99, 99, 99), [rectangle(5, -5, 15, 15)])
+  points = [at(-20, 0), at(20, 0), at(0, -20), at(0, 20), at(-10, -10), at(-10, 10), at(10, -10)]
+  expect_even_draws(land, Ring { inner: 11, outer: 20 }, points, Patch { ..anywhere, grid: 10 })
+}
+
+test "the last points of a grid in a large ring are found, and are equally likely" {
+  land = one_district(rectangle(-8025, -11, -7995, 9), [])
+  points = [
+    at(-8020, -10),
+    at(-8010, -10),
+    at(-8000, -10),
+    at(-8020, 0),
+    at(-8010, 0),
+    at(-8000, 0),
+  ]
+  expect_even_draws(land, Ring { inner: 5000, outer: 10_000 }, points, Patch {
+    ..anywhere,
+    grid: 10,
+  })
+}
+
+test "nothing is drawn if a grid has no column, no row or just no point in the ring" {
+  land = one_district(rectangle(-999, -999, 999, 999), [])
+  ring = Ring { inner: 15, outer: 30 }
+  var dice = Dice([1; 32], at(0, 0), ring)
+  site = each(at(50, 0), at(0, -50), at(5, 5), at(25, 25))
+  expect draw(land, 0, site, ring, edit dice, Patch { ..anywhere, grid: 100 }) is none
+}
