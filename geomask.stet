@@ -9,6 +9,7 @@ pub module
 // No map, site or policy can overflow a sum or put an index out of range.
 must only panic explicitly
 
+import ./geometry/grid
 import ./geometry/plane
 import ./geometry/polygon
 import ./masking/atlas as atlases
@@ -31,6 +32,7 @@ pub type Atlas = atlases.Atlas
 pub type Site = placing.Site
 pub type Distance = ring.Distance
 pub type Floor = ring.Floor
+pub type Grid = grid.Grid
 pub type Policy = ring.Policy
 pub type Memory = memories.Memory
 

@@ -6,7 +6,7 @@ import ../geometry/plane { Bounds, Point }
 import ./atlas { Atlas, crowd_of }
 import ./crowd { Crowd }
 import ./patch { Patch, is_in_patch }
-import ./ring { Policy, could_be_at, size_ring }
+import ./ring { Policy, could_be_at, grid_of, is_round, size_ring }
 import ./zone { Zone, depth_at, far_zones_add_nothing }
 
 pub spec fn candidates_at(atlas: Atlas, policy: Policy, district: Int, position: Point) -> Int {
@@ -62,17 +62,20 @@ pub fn Candidates.are_enough(edit self, district: Size, position: Point) -> Bool
   @count(district, position) >= floor
 }
 
-// The points of `window` that meet the floor.
+// The points of `window` that are on the grid and meet the floor.
 pub fn Candidates.patch(edit self, district: Size, window: Bounds) -> Patch {
   proved require district < @atlas.crowds.size
   claim identical(@atlas, old @atlas) and @policy == old @policy
   claim every point: Point {
     is_in_patch(result, point)
-      == (window.has(point) and meets_floor(@atlas, @policy, district, point))
+      == (window.has(point)
+        and is_round(@policy, point)
+        and meets_floor(@atlas, @policy, district, point))
   }
 
-  wanted = @policy.min_candidates else return Patch { bounds: window }
-  Patch { bounds: window, zones: @zones_near(district, window), wanted }
+  grid = grid_of(@policy)
+  wanted = @policy.min_candidates else return Patch { bounds: window, grid }
+  Patch { bounds: window, grid, zones: @zones_near(district, window), wanted }
 }
 
 // All of the district's rings that have a point of `window`, and some that just come near it.

@@ -2,6 +2,7 @@
 // few known sites would give away how all the others had moved.
 
 import sha256
+import ../geometry/grid { Grid }
 import ../geometry/plane { Point }
 import ./ring { Ring }
 
@@ -9,11 +10,15 @@ pub type Key = [u8; 32]
 
 pub type Dice { seed: [u8; 32], rolls: u64 }
 
-// The same key, site and ring roll the same numbers. The ring is part of the seed so that a site
-// isn't moved in one direction by two distances, which would point straight back at it.
-pub fn Dice.new(key: Key, site: Point, ring: Ring) -> Dice {
+// The same key, site, ring and grid roll the same numbers. The ring and the grid are part of the
+// seed so that a site isn't moved in one direction by two distances, which would point straight
+// back at it.
+pub fn Dice.new(key: Key, site: Point, ring: Ring, grid: Grid = 1) -> Dice {
   var message = List<u8>()
   for number in [site.x, site.y, ring.inner, ring.outer] { message.put_be64(u64.wrap(number)) }
+
+  // Without a grid, a memory rolls what it did before there were any.
+  if grid > 1 { message.put_be64(u64(grid)) }
   Dice { seed: sha256.hmac_bytes(key, message), rolls: 0 }
 }
 

@@ -4,6 +4,7 @@
 import clock
 import json { Json }
 import sha256
+import ../geometry/grid { Grid }
 import ../geometry/plane { Point }
 import ./dice { Dice, Key }
 import ./ring { Distance, Ring }
@@ -135,4 +136,6 @@ internal fn Memory.recognize(edit self, id: Str, place: Point) {
   if @recall(id, place) is some(placement) { @by_id[id] = placement }
 }
 
-internal fn Memory.dice(self, place: Point, ring: Ring) -> Dice { Dice(@key, place, ring) }
+internal fn Memory.dice(self, place: Point, ring: Ring, grid: Grid) -> Dice {
+  Dice(@key, place, ring, grid)
+}

@@ -1,5 +1,6 @@
 // Decides what becomes of one site: where it's released, or why it's withheld.
 
+import ../geometry/grid { grid_has }
 import ../geometry/plane { Bounds, Point, circle_is_in_square }
 import ../geometry/polygon { side_of }
 import ./atlas { Atlas }
@@ -8,7 +9,10 @@ import ./crowd { neighbors_within }
 import ./draw { draw }
 import ./land { belongs_to, home_of, is_permitted }
 import ./memory { Memory, Placement, placement_for }
-import ./ring { Policy, Ring, is_in_ring, more_reach_finds_no_fewer, size_ring, usual_ring }
+import ./patch { Patch, anywhere }
+import ./ring {
+  Policy, Ring, grid_of, is_in_ring, is_round, more_reach_finds_no_fewer, size_ring, usual_ring,
+}
 import ./sweep { is_room }
 
 // A sensitive site at its true place. The id is published, and has to name the same site in every
@@ -18,7 +22,7 @@ pub data Site { id: Text, place: Point }
 pub table Reason                  | explanation: Str {
   outside_districts               | "it's in none of the districts"
   too_few_neighbors               | "its district has too few background sites within max_distance"
-  no_room                         | "no point of its ring is in its district and outside the excluded areas"
+  no_room                         | "no point of its ring is in its district, outside the excluded areas and on the grid, if there is one"
   remembered_position_ruled_out   | "the position that it was released at before is no longer allowed"
   too_few_candidates              | "no permitted point of its ring has min_candidates candidates"
   remembered_position_below_floor | "the position that it was released at before has fewer than min_candidates candidates"
@@ -45,6 +49,7 @@ pub spec fn is_allowed(
     and belongs_to(atlas.land.districts, district, place)
     and is_permitted(atlas.land.districts, atlas.land.excluded.polygons, district, position)
     and neighbors_within(atlas.crowds[district].places(), place, ring.outer) >= policy.neighbors
+    and is_round(policy, position)
     and meets_floor(atlas, policy, district, position)
 }
 
@@ -68,7 +73,8 @@ pub spec fn obstacle(atlas: Atlas, policy: Policy, place: Point, earlier: Placem
   district = home_of(atlas.land.districts, place) else return :outside_districts
   ring = ring_of(atlas, policy, place, district, earlier) else return :too_few_neighbors
   if earlier is some(placement) {
-    if not is_room(atlas.land, district, place, ring, placement.position) {
+    if not (is_room(atlas.land, district, place, ring, placement.position)
+        and is_round(policy, placement.position)) {
       :remembered_position_ruled_out
     } else if not meets_floor(atlas, policy, district, placement.position) {
       :remembered_position_below_floor
@@ -78,10 +84,13 @@ pub spec fn obstacle(atlas: Atlas, policy: Policy, place: Point, earlier: Placem
   } else {
     if any point: Point {
       is_room(atlas.land, district, place, ring, point)
+        and is_round(policy, point)
         and meets_floor(atlas, policy, district, point)
     } {
       none
-    } else if any point: Point { is_room(atlas.land, district, place, ring, point) } {
+    } else if any point: Point {
+      is_room(atlas.land, district, place, ring, point) and is_round(policy, point)
+    } {
       :too_few_candidates
     } else {
       :no_room
@@ -152,6 +161,7 @@ pub fn place_site(
   sized =
     size_ring(atlas.crowds[district], site.place, policy) else return :withheld(:too_few_neighbors)
 
+  grid = grid_of(policy)
   move = if memory.recall(site.id, site.place) is some(placement) {
     // If the background has grown denser, the ring keeps its old reach. The site is no worse hidden
     // for that.
@@ -164,7 +174,10 @@ pub fn place_site(
       sized.outer,
       ring.outer,
     )
+
+    // A position that's off the grid isn't rounded, since that would be a second position.
     if not (ring.has(site.place, placement.position)
+        and grid_has(grid, placement.position)
         and atlas.land.permits(district, placement.position)) {
       return :withheld(:remembered_position_ruled_out)
     }
@@ -175,9 +188,11 @@ pub fn place_site(
 
     Move { district, ring, position: placement.position, was_remembered: true }
   } else {
-    var dice = memory.dice(site.place, sized)
-    var position =
-      draw(atlas.land, district, site.place, sized, edit dice) else return :withheld(:no_room)
+    var dice = memory.dice(site.place, sized, grid)
+    var position = draw(atlas.land, district, site.place, sized, edit dice, Patch {
+      ..anywhere,
+      grid,
+    }) else return :withheld(:no_room)
 
     // The first draw favors none of the points that meet the floor, and nor does the second.
     if not candidates.are_enough(district, position) {

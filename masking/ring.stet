@@ -1,6 +1,7 @@
 // How far a site may move: the user's limits, and the ring that they give for one site.
 
 import json { Json }
+import ../geometry/grid { Grid, is_on_grid }
 import ../geometry/plane { Point, max_coordinate, squared_gap }
 import ./crowd { Crowd, neighbors_within }
 
@@ -18,7 +19,18 @@ pub data Policy is Json {
 
   // The floor. Every released position is in the rings of at least this many background places.
   min_candidates: Floor? = none,
+
+  // Both coordinates of every released position are multiples of this.
+  grid: Grid? = none,
 } where neighbors >= 1 and 2 * min_distance <= max_distance
+
+// Having no grid is the same as having one of 1.
+pub fn grid_of(policy: Policy) -> Grid { policy.grid else 1 }
+
+// Without a grid, every position is round enough.
+pub spec fn is_round(policy: Policy, position: Point) -> Bool {
+  if policy.grid is some(grid) { is_on_grid(grid, position) }
+}
 
 // The points whose distance from a site is from `inner` to `outer`, including both.
 pub data Ring { inner: Distance, outer: Distance } where inner <= outer
