@@ -1,8 +1,8 @@
 // A release the size of a national survey, in meters: 20,000 sites, a million addresses, 400
-// districts with 2,000 corners each, and 50,000 lakes. It takes a floor as its argument, if it's to
-// have one.
+// districts with 2,000 corners each, and 50,000 lakes. Its arguments may set a floor and a grid, as
+// in `floor=25 grid=10`.
 
-import geomask { Atlas, District, Floor, Memory, Point, Policy, Polygon, Site }
+import geomask { Atlas, District, Floor, Grid, Memory, Point, Policy, Polygon, Site }
 import math { tau }
 import random
 
@@ -32,10 +32,19 @@ fn near(town: Point, edit rng: random.Rng) -> Point {
   point_at(F64(town.x) + 500.0 * rng.normal(), F64(town.y) + 500.0 * rng.normal())
 }
 
-fn chosen_floor() -> Floor? {
-  [number] = Env.args() else return none
-  Floor.of(number.to_int() else panic("the floor is a whole number"))
-    else panic("the floor is at least 1")
+fn chosen_policy() -> Policy {
+  var policy = Policy { neighbors: 50, min_distance: 25, max_distance: 10_000 }
+  for arg in Env.args() {
+    (name, value) = arg.cut('=')
+    number = value?.to_int() else panic("a setting is a whole number")
+    match name {
+      "floor" => policy.min_candidates = Floor.of(number) else panic("the floor is at least 1")
+      "grid" => policy.grid = Grid.of(number) else panic("the grid is out of range")
+      else => panic("the settings are floor and grid")
+    }
+  }
+
+  policy
 }
 
 fn main() {
@@ -59,12 +68,7 @@ fn main() {
   })
 
   sites = List.filled_by(20_000, i => Site { id: "{i}", place: addresses[i] })
-  policy = Policy {
-    neighbors: 50,
-    min_distance: 25,
-    max_distance: 10_000,
-    min_candidates: chosen_floor(),
-  }
+  policy = chosen_policy()
 
   start = Clock.monotonic()
   atlas = Atlas(districts, lakes, addresses)
@@ -86,6 +90,11 @@ fn main() {
         panic("a point is below the floor")
       }
     }
+  }
+
+  if policy.grid is some(grid)
+      and first.points.any(point => point.position.x % grid != 0 or point.position.y % grid != 0) {
+    panic("a point is off the grid")
   }
 
   var loaded = Memory.decode(memory.encode())

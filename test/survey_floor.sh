@@ -4,4 +4,4 @@ set -e
 work=$(mktemp -d)
 trap 'rm -rf "$work"' EXIT
 stet build bench/survey.stet -o "$work/survey" >/dev/null
-"$work/survey" 25
+"$work/survey" floor=25

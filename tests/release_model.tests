@@ -2,7 +2,8 @@
 // will be drawn, so it's shown each release, and checks it against those that came before.
 
 import geomask {
-  Atlas, District, Floor, Hiding, MovedPoint, Outcome, Point, Policy, Polygon, Release, Ring, Site,
+  Atlas, District, Floor, Grid, Hiding, MovedPoint, Outcome, Point, Policy, Polygon, Release, Ring,
+  Site,
 }
 import random
 import ./model { at, model_district, model_permits, random_districts, random_polygons, rectangle }
@@ -34,6 +35,10 @@ pub fn random_policy(edit rng: random.Rng) -> Policy {
 
 pub fn random_floor(edit rng: random.Rng) -> Floor? {
   if rng.below(4) == 0 { none } else { rng.between(1, 9) }
+}
+
+pub fn random_grid(edit rng: random.Rng) -> Grid? {
+  if rng.below(5) == 0 { none } else { rng.between(1, 4) }
 }
 
 pub fn World.atlas(self) -> Atlas { Atlas(@districts, @excluded, @background) }
@@ -139,10 +144,14 @@ fn expect_outcome(world: World, policy: Policy, place: Point, earlier: Hiding?, 
     ring.outer = first.ring.outer.clamp(ring.outer, policy.max_distance)
   }
 
-  room = points.filter(
+  var room = points.filter(
     point => F64(ring.inner) <= distance(point, place) <= F64(ring.outer)
       and model_permits(world.districts, world.excluded, home, point)
   )
+  if policy.grid is some(grid) {
+    room.retain(point => point.x / grid * grid == point.x and point.y / grid * grid == point.y)
+  }
+
   if room.is_empty() {
     expect outcome
       == :withheld(if earlier is none { :no_room } else { :remembered_position_ruled_out })

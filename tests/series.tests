@@ -4,14 +4,18 @@ import geomask { District, Memory, Outcome, Policy, Site, new_memory, release }
 import random
 import ./model { at, random_districts, random_polygons, rectangle }
 import ./release_model {
-  History, World, random_floor, random_point, random_policy, random_world, size,
+  History, World, random_floor, random_grid, random_point, random_policy, random_world, size,
 }
 
 // Makes several releases, and returns all that became of their sites. Only one thing changes
 // between two releases, so that a remembered position is often still allowed. The ids and places
 // are few and close together, so that ids meet, move and repeat. With `has_floors`, each release
-// also has a floor of its own, or none.
-fn expect_series_as_modeled(seed: Int, has_floors: Bool = false) -> List<Outcome> {
+// also has a floor of its own, or none, and likewise with `has_grids`.
+fn expect_series_as_modeled(
+  seed: Int,
+  has_floors: Bool = false,
+  has_grids: Bool = false,
+) -> List<Outcome> {
   var rng = random.new(seed), saved = new_memory().encode(), history = History {}
   var world = random_world(edit rng), policy = random_policy(edit rng), outcomes = List<Outcome>()
   world.districts.push(District { name: "the rest", parts: [rectangle(0, 0, size - 1, size - 1)] })
@@ -23,6 +27,7 @@ fn expect_series_as_modeled(seed: Int, has_floors: Bool = false) -> List<Outcome
     })
 
     if has_floors { policy.min_candidates = random_floor(edit rng) }
+    if has_grids { policy.grid = random_grid(edit rng) }
     var memory = Memory.decode(saved)
     result = release(world.atlas(), sites, policy, edit memory)
     saved = memory.encode()
@@ -52,6 +57,13 @@ test "a series of releases under changing floors agrees with the model" (seed: I
   _ = expect_series_as_modeled(seed, has_floors: true)
 }
 
+test "a series of releases under changing grids agrees with the model" (
+  seed: Int,
+  has_floors: Bool,
+) {
+  _ = expect_series_as_modeled(seed, has_floors, has_grids: true)
+}
+
 fn kind(outcome: Outcome) -> Text {
   match outcome {
     :withheld(reason) => reason.name
@@ -66,11 +78,15 @@ fn kind(outcome: Outcome) -> Text {
 test "those series meet every kind of outcome" {
   set_time_limit(120s)
 
-  // Floors withhold more sites, so it takes more series to meet the rarer kinds of release.
-  (has_floors, series, all_kinds) = each((false, 40, 8), (true, 80, 10))
+  // Floors and grids withhold more sites, so it takes more series to meet the rarer kinds of
+  // release.
+  (has_floors, has_grids, series, all_kinds) =
+    each((false, false, 40, 8), (true, false, 80, 10), (true, true, 120, 10))
   var kinds = Map<Text, Int>()
   for seed in 0..series {
-    for outcome in expect_series_as_modeled(seed, has_floors) { kinds.increment(kind(outcome)) }
+    for outcome in expect_series_as_modeled(seed, has_floors, has_grids) {
+      kinds.increment(kind(outcome))
+    }
   }
 
   expect kinds.size == all_kinds and kinds.values().all(count => count >= 5)
