@@ -1,11 +1,11 @@
 // Draws a position from the permitted part of a ring, with each point of it equally likely.
 
 import ../geometry/grid { Lines }
-import ../geometry/plane { Bounds, Point }
+import ../geometry/plane { Bounds, Point, circle_is_in_square }
 import ./dice { Dice }
 import ./land { Land }
 import ./patch { Patch, anywhere, holders_of, is_in_patch }
-import ./ring { Ring }
+import ./ring { Ring, is_in_ring }
 import ./sweep { Sweep, is_room }
 import ./zone { Zone }
 
@@ -30,6 +30,12 @@ pub fn draw(
   }
 
   square = Bounds.around(site, ring.outer)
+  prove every point: Point {
+    if is_in_ring(ring, site, point) { square.has(point) }
+  } by {
+    circle_is_in_square(site, ring.outer, point)
+  }
+
   columns = Lines(patch.grid, square.west, square.east)
   rows = Lines(patch.grid, square.south, square.north)
   if columns.count == 0 or rows.count == 0 { return none }

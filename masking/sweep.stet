@@ -4,7 +4,7 @@
 part proofs/ranks
 
 import ../geometry/dividing { are_together, far_edge_divides_no_row, may_divide }
-import ../geometry/grid { Lines, is_on_grid }
+import ../geometry/grid { Lines, is_on_grid, multiples_are_apart, multiples_in }
 import ../geometry/index { Index }
 import ../geometry/plane {
   Bounds, Coordinate, Point, circle_is_in_square, max_coordinate, squared_gap,
@@ -136,13 +136,18 @@ pub fn Sweep.count(self) -> Int {
       not @window.has(point) or are_together(@edges.items, @window, @window.middle(), point)
     }
 
-    proof no_room_counts_none(self, @window.north + 1)
+    proof empty_rows_count_none(self, @window.south, @window.north + 1)
     return 0
   }
 
   rows = @rows()
   var count = 0
-  for row in 0..rows.count { count += @runs_in_row(rows.at(row)).sum(run => run.count) }
+  for row in 0..rows.count {
+    invariant count == @count_south_of(rows.nth(row))
+
+    proof total_grows(self, rows.nth(row) + 1, @window.north + 1)
+    count += @runs_in_row(rows.at(row)).sum(run => run.count)
+  }
 
   count
 }
@@ -158,7 +163,7 @@ pub fn Sweep.point_at(self, rank: Int) -> Point {
   rows = @rows()
   var left = rank
   for row in 0..rows.count {
-    invariant 0 <= left == rank - @count_south_of(rows.first + row * rows.grid)
+    invariant 0 <= left == rank - @count_south_of(rows.nth(row))
 
     y = rows.at(row)
     runs = @runs_in_row(y)
@@ -184,16 +189,35 @@ pub fn Sweep.point_at(self, rank: Int) -> Point {
 }
 
 // Only these rows have points of the grid.
-fn Sweep.rows(self) -> Lines { Lines(@patch.grid, @window.south, @window.north) }
+fn Sweep.rows(self) -> Lines {
+  claim @count_south_of(result.nth(0)) == 0
+    and @count_south_of(result.nth(result.count)) == @total()
+  claim every row in 0..result.count {
+    @window.south <= result.nth(row) <= @window.north
+      and @count_south_of(result.nth(row + 1)) == @count_south_of(result.nth(row) + 1)
+  }
+
+  rows = Lines(@patch.grid, @window.south, @window.north)
+  proof skipped_rows_count_none(self, @window.south, rows.first)
+  proof empty_rows_count_none(self, @window.north + 1, rows.nth(rows.count))
+  prove every row in 0..rows.count {
+    @count_south_of(rows.nth(row + 1)) == @count_south_of(rows.nth(row) + 1)
+  } by {
+    skipped_rows_count_none(self, rows.nth(row) + 1, rows.nth(row + 1))
+  }
+
+  rows
+}
 
 // A run is the grid's points from one cut up to the next. They're all alike, so the first speaks
 // for them.
 fn Sweep.runs_in_row(self, y: Int) -> List<Lines> {
-  proved require @window.south <= y <= @window.north
+  proved require @window.south <= y <= @window.north and y % @patch.grid == 0
   claim result.sum(run => run.count) == @count_west_of(@window.east + 1, y)
+  claim 0 <= result.sum(run => run.count) <= widest_row
   claim every at, run in result {
     every rank in 0..run.count {
-      x = run.first + rank * run.grid
+      x = run.nth(rank)
       @has_at(x, y) and @count_west_of(x, y) == result[..at].sum(passed => passed.count) + rank
     }
   }
@@ -203,11 +227,40 @@ fn Sweep.runs_in_row(self, y: Int) -> List<Lines> {
   for at in 1..cuts.size {
     invariant runs.sum(run => run.count)
       == if cuts.is_empty() { 0 } else { @count_west_of(cuts[at - 1], y) }
+    invariant every done, run in runs {
+      every rank in 0..run.count {
+        x = run.nth(rank)
+        @has_at(x, y) and @count_west_of(x, y) == runs[..done].sum(passed => passed.count) + rank
+      }
+    }
 
     run = Lines(@patch.grid, cuts[at - 1], cuts[at] - 1)
-    if run.count == 0 { continue }
+    if run.count == 0 {
+      proof count_along(self, cuts[at - 1], cuts[at], y, false)
+      continue
+    }
+
     start = Point { x: run.at(0), y }
+
+    // No cut is inside the stretch, so all of its points of the grid are permitted if the first is,
+    // or else none.
+    prove every point: Point {
+      if point.y == y and cuts[at - 1] <= point.x < cuts[at] and point.x % run.grid == 0 {
+        is_uncut(cuts, start, point) and @has(point) == @has(start)
+      }
+    } by {
+      multiples_are_apart(run.grid, point.x, start.x)
+    }
+
+    proof count_along(self, cuts[at - 1], cuts[at], y, @has(start))
     if @ring.has(@site, start) and @patch.has(start) and @land.permits(@district, start) {
+      prove every rank in 0..run.count {
+        @has_at(run.nth(rank), y)
+          and @count_west_of(run.nth(rank), y) == @count_west_of(cuts[at - 1], y) + rank
+      } by {
+        count_along(self, cuts[at - 1], run.nth(rank), y, true)
+      }
+
       runs.push(run)
     }
   }

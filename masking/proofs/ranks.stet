@@ -22,23 +22,52 @@ proof fn ranks_differ(sweep: Sweep, a: Point, b: Point) {
   }
 }
 
-// A stretch of points that are all alike adds all of them to the count, or none.
+// A stretch whose points of the grid are all alike adds all of them to the count, or none.
 proof fn count_along(sweep: Sweep, from: Int, to: Int, y: Int, is_open: Bool) {
-  require sweep.window.west <= from <= to, every x in from..to { sweep.has_at(x, y) == is_open }
+  spec grid = sweep.patch.grid
+
+  require sweep.window.west <= from <= to
+  require every x in from..to { sweep.has_at(x, y) == (is_open and x % grid == 0) }
+
   claim sweep.count_west_of(to, y)
-    == sweep.count_west_of(from, y) + if is_open { to - from } else { 0 }
+    == sweep.count_west_of(from, y) + if is_open { multiples_in(grid, from, to) } else { 0 }
+
   decreases to - from
 
   if from < to { count_along(sweep, from, to - 1, y, is_open) }
 }
 
-proof fn no_room_counts_none(sweep: Sweep, y: Int) {
-  require every point: Point { not sweep.has(point) }
-  claim sweep.count_south_of(y) == 0
-  decreases max(y - sweep.window.south, 0)
+proof fn empty_rows_count_none(sweep: Sweep, from: Int, to: Int) {
+  require every point: Point { not (from <= point.y < to and sweep.has(point)) }
+  claim if from <= to { sweep.count_south_of(to) == sweep.count_south_of(from) }
+  decreases max(to - from, 0)
 
-  if y <= sweep.window.south { return }
-  no_room_counts_none(sweep, y - 1)
+  if to <= from { return }
+  empty_row_counts_none(sweep, sweep.window.east + 1, to - 1)
+  empty_rows_count_none(sweep, from, to - 1)
+}
+
+proof fn empty_row_counts_none(sweep: Sweep, x: Int, y: Int) {
+  require every point: Point { not (point.y == y and sweep.has(point)) }
+  claim sweep.count_west_of(x, y) == 0
+  decreases max(x - sweep.window.west, 0)
+
+  if x > sweep.window.west { empty_row_counts_none(sweep, x - 1, y) }
+}
+
+// The rows that a sweep skips, just south of one of the grid's, have no points.
+proof fn skipped_rows_count_none(sweep: Sweep, from: Int, to: Int) {
+  spec grid = sweep.patch.grid
+
+  require to % grid == 0, to - grid < from <= to
+
+  claim sweep.count_south_of(to) == sweep.count_south_of(from)
+
+  prove every point: Point { not (from <= point.y < to and sweep.has(point)) } by {
+    multiples_are_apart(grid, point.y, to)
+  }
+
+  empty_rows_count_none(sweep, from, to)
 }
 
 proof fn row_count_grows(sweep: Sweep, from: Int, to: Int, y: Int) {
