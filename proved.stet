@@ -4,8 +4,8 @@
 part proofs/harm
 
 import ./geomask {
-  Atlas, District, Entry, Hiding, Ring, Memory, MovedPoint, Point, Policy, Polygon, Release, Site,
-  release,
+  Atlas, District, Entry, Grid, Hiding, Ring, Memory, MovedPoint, Point, Policy, Polygon, Release,
+  Site, release,
 }
 import ./geometry/plane { squared_gap }
 import ./geometry/polygon { is_inside, touches }
@@ -14,8 +14,9 @@ import ./masking/memory { Placement, has_position, placement_for, position_at }
 import ./masking/placing { is_allowed, obstacle, ring_of }
 import ./masking/rules { is_flagged_rightly, is_remembered, is_renamed, is_sound, stays_at }
 import ./masking/ring { could_be_at, more_reach_finds_no_fewer, usual_ring }
-import ./masking/atlas { background_of, crowd_of }
+import ./masking/atlas { background_of, crowd_of, land_of }
 import ./masking/crowd { has_no_repeats, neighbors_within }
+import ./masking/sweep { is_room }
 
 // No point is published at its true place, too near or too far, in another district or in a lake.
 pub fn publish(
@@ -225,6 +226,45 @@ pub fn report_floor(job: Job, edit memory: Memory) -> List<Entry> {
 
   proof floor_reasons_are_true(job.atlas, job.policy)
   release(job.atlas, job.sites, job.policy, edit memory).report
+}
+
+// With a grid, every point is in round numbers, and its entry in the report has those very numbers.
+pub fn publish_on_grid(job: Job, edit memory: Memory) -> Release {
+  claim every point in result.points {
+    if job.policy.grid is some(grid) { is_in_multiples(point.position, grid) }
+  }
+
+  claim every point in result.points {
+    any entry in result.report {
+      entry.id == point.id
+        and entry.outcome is :released(hiding)
+        and hiding.position == point.position
+    }
+  }
+
+  // That isn't kept by withholding. A site has no room only if its ring has no permitted round
+  // point.
+  claim result.report.size == job.sites.size and every at, site in job.sites {
+    if result.report[at].outcome is :withheld(:no_room) {
+      has_no_round_room(job.atlas, job.policy, site.place)
+    }
+  }
+
+  proof no_room_is_true(job.atlas, job.policy)
+  release(job.atlas, job.sites, job.policy, edit memory)
+}
+
+spec fn is_in_multiples(position: Point, grid: Grid) -> Bool {
+  position.x / grid * grid == position.x and position.y / grid * grid == position.y
+}
+
+spec fn has_no_round_room(atlas: Atlas, policy: Policy, place: Point) -> Bool {
+  home_of(atlas.districts(), place) is some(district)
+    and usual_ring(crowd_of(atlas, district), place, policy) is some(ring)
+    and every point: Point {
+      not (is_room(land_of(atlas), district, place, ring, point)
+        and is_in_multiples(point, policy.grid else 1))
+    }
 }
 
 // No point drops out when a release is made again.

@@ -51,6 +51,8 @@ pub fn Atlas.new(districts: [District], excluded: [Polygon], background: [Point]
 
 pub spec fn Atlas.districts(self) -> [District] { @land.districts }
 
+pub spec fn land_of(atlas: Atlas) -> Land { atlas.land }
+
 pub spec fn background_of(atlas: Atlas) -> [Point] { atlas.background }
 
 // The different background places in a district.

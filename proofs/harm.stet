@@ -97,3 +97,13 @@ proof fn floor_reasons_are_true(atlas: Atlas, policy: Policy) {
     }
   }
 }
+
+proof fn no_room_is_true(atlas: Atlas, policy: Policy) {
+  claim every place: Point {
+    every earlier: Placement? {
+      if obstacle(atlas, policy, place, earlier) == :no_room {
+        has_no_round_room(atlas, policy, place)
+      }
+    }
+  }
+}
