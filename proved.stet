@@ -321,6 +321,8 @@ pub fn publish_many(jobs: [Job], edit memory: Memory) -> List<MovedPoint> {
   var seen = List<MovedPoint>()
   for job in jobs {
     invariant every point in seen { memory.position_of(point.id) == point.position }
+
+    // What was remembered before the series still is.
     invariant memory.keeps_all_of(old memory)
 
     // An id that stays at one place is only ever remembered with that place's position.

@@ -50,12 +50,6 @@ pub fn Lines.new(grid: Grid, low: Coordinate, high: Coordinate) -> Lines {
     multiples_up_to(lines, low, lines.nth(rank), rank)
   }
 
-  prove every n: Coordinate {
-    if low <= n < first { n % grid != 0 }
-  } by {
-    multiples_are_apart(grid, n, first)
-  }
-
   lines
 }
 
@@ -80,7 +74,6 @@ proof fn multiples_up_to(lines: Lines, low: Int, to: Int, rank: Int) {
   if rank > 0 and to - 1 == lines.nth(rank - 1) {
     multiples_up_to(lines, low, to - 1, rank - 1)
   } else {
-    multiples_are_apart(lines.grid, to - 1, lines.nth(rank))
     multiples_up_to(lines, low, to - 1, rank)
   }
 }

@@ -87,6 +87,7 @@ pub fn release(atlas: Atlas, sites: [Site], policy: Policy, edit memory: Memory)
       shares_its_place(sites, sites[at], report[at], old memory, memory)
     }
 
+    // A place's position never changes, so a later site can't make an earlier flag wrong.
     invariant every at in 0..done { is_flagged_rightly(sites[at], report[at], memory) }
     invariant new_places_are_allowed(atlas, policy, old memory, memory)
 

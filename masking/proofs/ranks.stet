@@ -43,16 +43,7 @@ proof fn empty_rows_count_none(sweep: Sweep, from: Int, to: Int) {
   decreases max(to - from, 0)
 
   if to <= from { return }
-  empty_row_counts_none(sweep, sweep.window.east + 1, to - 1)
   empty_rows_count_none(sweep, from, to - 1)
-}
-
-proof fn empty_row_counts_none(sweep: Sweep, x: Int, y: Int) {
-  require every point: Point { not (point.y == y and sweep.has(point)) }
-  claim sweep.count_west_of(x, y) == 0
-  decreases max(x - sweep.window.west, 0)
-
-  if x > sweep.window.west { empty_row_counts_none(sweep, x - 1, y) }
 }
 
 // The rows that a sweep skips, just south of one of the grid's, have no points.
@@ -62,10 +53,6 @@ proof fn skipped_rows_count_none(sweep: Sweep, from: Int, to: Int) {
   require to % grid == 0, to - grid < from <= to
 
   claim sweep.count_south_of(to) == sweep.count_south_of(from)
-
-  prove every point: Point { not (from <= point.y < to and sweep.has(point)) } by {
-    multiples_are_apart(grid, point.y, to)
-  }
 
   empty_rows_count_none(sweep, from, to)
 }
