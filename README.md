@@ -1,5 +1,5 @@
 # geomask
-A Stet package that blurs sensitive places, such as nests or respondents' homes, so that they can be published. It sizes a ring around each site so that enough comparable sites lie within reach, and draws a position from the part of that ring that's in the site's district and outside every excluded area. It remembers that position for later releases, withholds a site that it can't place, and reports privately on how well each one is hidden. You can set a floor on how many places a released point could have come from.
+A Stet package that blurs sensitive places, such as nests or respondents' homes, so that they can be published. It sizes a ring around each site so that enough comparable sites lie within reach, and draws a position from the part of that ring that's in the site's district and outside every excluded area. It remembers that position for later releases, withholds a site that it can't place, and reports privately on how well each one is hidden. You can set a floor on how many places a released point could have come from, and have positions come out in round numbers.
 
 ## Using it
 Add it with `stet add PATH/TO/THIS/FOLDER local/geomask`. Below its entry in your package.stet, grant it `may use Random` and `may reveal`, which it needs to make a secret key and put that in the memory that you save. The example's own limits need `may edit private`.
@@ -70,6 +70,20 @@ Keep a trial's points and report secret, and throw them away. They may differ fr
 - It doesn't guard against someone who knows more than the policy, map and background. With an earlier background or policy, they can rule out the candidates whose rings didn't have a remembered position then. So can someone who knows which homes are empty, or who took part.
 - It can't take back a point that has been published already.
 
+## Round numbers
+`grid` is optional. It's a whole number from 1 to 1,000,000,000, in the map's unit, and any other is refused. With it, both coordinates of every released position are multiples of it, counting from (0, 0). It needn't be a power of ten, and it works with or without a floor. A grid of 1 is the same as none.
+
+```stet
+policy = Policy { neighbors: 20, min_distance: 30, max_distance: 500, grid: 10 }
+```
+Go on giving your sites, outlines and background at their exact places. Rings are sized from those, and the report's distance and counts are for the position that's published. Don't round the points yourself, since that can put one in a lake or outside its ring.
+- **A new site** is drawn evenly from the permitted points of its ring that are on the grid, and that meet any floor. The ring doesn't grow. If no permitted point is on the grid, the site is withheld as `no_room`, and is tried again next time. With a grid of at most `min_distance`, a ring on open land always has room.
+- **A remembered site** is never rounded or drawn again, since that would be a second position. If its position is off the grid, it's withheld as `remembered_position_ruled_out`, and comes back there under a grid that it's on, or none. The memory doesn't keep the grid, so give it in each release. As with the floor, `json.decode_strict` catches a misspelling.
+
+**Choose the grid before the first real release.** A grid of 10 withholds about 99 in 100 of the sites that were first released without one, and so does a grid of 100 after one of 10. Don't start a new memory to get around that, since the old and new positions could be averaged. If one publisher wants tens and another hundreds, release with 100 and give both the same points. In general, use a multiple of every grid that you'll need. You can try it on a copy of the memory, as with a floor.
+
+A coarse grid leaves a small ring few positions, so different places may share one, and some candidates become much likelier than others.
+
 ## The report
 Each site has an entry. A withheld one gives the reason: `outside_districts`, `too_few_neighbors`, `no_room` or `remembered_position_ruled_out`, or else under a floor `too_few_candidates` or `remembered_position_below_floor`. A released one gives its position, district, ring and distance, whether it was remembered, and three counts of the district's other background sites.
 
@@ -91,21 +105,23 @@ A released entry also has `place_has_other_position`. It's true when the entry's
 Proved of `release`, for every call that returns. proved.stet and masking/releasing.stet have the claims.
 - A released point lies within its ring, is from `min_distance` to `max_distance` from its true place, is inside its original district, and touches no excluded area. That ring's outer radius is at least twice its inner one.
 - A released point's ring has within reach at least `neighbors` different places of the background that you passed in, in its district and other than its own. A site that's reported as newly drawn has the ring described above.
+- With a grid, both coordinates of a released point, new or remembered, are multiples of it.
 - Under a floor, a released point, new or remembered, has at least that many candidates. They're different places of the background that you passed in, and the position is among those that a new site at any of them is drawn from.
-- A site is withheld only when it has to be, and the reason is true. `no_room` means that no point of its ring is permitted, and `remembered_position_ruled_out` that the position is now outside its ring or isn't permitted. The floor's two reasons are given only under a floor, and only if no other is true: `too_few_candidates` means that no permitted point of a new site's ring meets it, and `remembered_position_below_floor` that the position doesn't. A withheld site adds no position to the memory, and no point drops out when the same release is made again.
-- Through any series of releases with one memory, whatever else changes, including the floor, an id is released at only one position. A saved memory reads back the same.
+- A site is withheld only when it has to be, and the reason is true. Here, a point that's off the grid counts as not permitted. `no_room` means that no point of its ring is permitted, and `remembered_position_ruled_out` that the position is now outside its ring or isn't permitted. The floor's two reasons are given only under a floor, and only if no other is true: `too_few_candidates` means that no permitted point of a new site's ring meets it, and `remembered_position_below_floor` that the position doesn't. A withheld site adds no position to the memory, and no point drops out when the same release is made again.
+- Through any series of releases with one memory, whatever else changes, including the floor and the grid, an id is released at only one position. A saved memory reads back the same.
 - An id that's given at a remembered place never gets a new position, even if it's withheld there or is given at other places too.
 - A new id that's given at just one place gets that place's position, or is withheld. That's the one that the place had before, or else one that a remembered id brings to it, if there is any. So through any series of releases, ids that are only ever given at one place share one position.
 - Through any series of releases with one memory, all unflagged entries at one place have one position, whatever their ids are and wherever else those are given. An entry is flagged exactly when the memory has a different position for its place, which is then from before the release, or is an unflagged entry's.
-- The points are the report's released entries, with only their ids and positions, in order of id. The report's district, its three counts and its `candidates` are right.
+- The points are the report's released entries, with only their ids and positions, in order of id. The report's district is right, and so are its three counts and its `candidates`, for the position that's published.
 
 It's also proved that in this package's own code no index is out of range and no arithmetic overflows, apart from a 64-bit count of one site's rolls.
 
 Only tested:
-- Each permitted position is equally likely, or under a floor each that meets it. It's proved that the row-by-row search, for a ring with little room, numbers each such point once. Under a floor it searches the ring in patches, and it's proved that each such point is in just one. That its number and the ordinary throws are drawn evenly is tested.
-- A draw comes from HMAC-SHA-256 of the site's place and ring, under the memory's key. That nobody can predict it rests on that, and on your keeping the memory secret.
+- Each permitted position is equally likely, or with a grid or a floor each that's on the grid and meets the floor. It's proved that the row-by-row search, for a ring with little room, numbers each such point once. Under a floor it searches the ring in patches, and it's proved that each such point is in just one. That its number and the ordinary throws are drawn evenly is tested.
+- A draw comes from HMAC-SHA-256 of the site's place, its ring and any grid, under the memory's key. That nobody can predict it rests on that, and on your keeping the memory secret.
 - The report's `distance` and `was_remembered`, which of several remembered ids gives a new place its position (and so which are flagged), which of several remembered places gives a new id its position, and the outer radius of a new id at a remembered place. These are tested against a slow model, through series of releases on small random maps.
-- The JSON of the points and the report, and that a memory is refused if it's damaged, is cut short or has an unknown field. Damage is tried by flipping bits, and by dropping and repeating stretches of the file. That other damage is noticed rests on the checksum, which is an HMAC-SHA-256.
+- A grid of 1 draws the same positions as none, and with none a memory draws what it did before there were grids.
+- The JSON of a policy, the points and the report, and that a memory is refused if it's damaged, is cut short or has an unknown field. Damage is tried by flipping bits, and by dropping and repeating stretches of the file. That other damage is noticed rests on the checksum, which is an HMAC-SHA-256.
 - A memory from before there were checksums opens with all that it holds.
 - The definition of "inside a polygon" that the proofs use, in geometry/polygon.stet, agrees with a different one.
 - A release ends, and has enough stack and memory, up to the size given below.
@@ -113,11 +129,11 @@ Only tested:
 The proofs stop at the package's edge. Saving the memory before you publish, and using it for one release at a time, are up to you, as in the example.
 
 ## Speed
-bench/survey.stet has 20,000 sites, a million background sites, 800,000 corners of districts and 50,000 lakes. On one core, its atlas takes 3 s and a release 6 s, most of it to count lookalikes, in 300 MB. With a floor of 25, a release takes 13 s, in 350 MB, and with one of 60, which withholds most sites, 18 s. A memory of a million sites is saved or read in about a second, in 700 MB.
+bench/survey.stet has 20,000 sites, a million background sites, 800,000 corners of districts and 50,000 lakes. On one core, its atlas takes 3 s and a release 6 s, most of it to count lookalikes, in 300 MB. A grid of 10 or 100 takes no longer. With a floor of 25, a release takes 13 s, in 350 MB, and with one of 60, which withholds most sites, 18 s. A memory of a million sites is saved or read in about a second, in 700 MB.
 
 Some things take longer:
 - Counting a site's lookalikes visits every background site within twice its outer radius. That's about 30 ms for each site with half a million of them so near, as in a city with a `min_distance` of 1 km.
 - That count grows with the square of `neighbors`. One site takes 0.15 s at 1,000, and 4 s at 5,000.
-- A site with almost no room takes about 1.5 µs for each unit of its ring's radius, so don't use a finer unit than you need. It takes more where the ring has many outlines in it: 0.2 s with 10,000 excluded areas over 100 km², and 2 s with 100,000.
+- A site with almost no room takes about 1.5 µs for each unit of its ring's radius, so don't use a finer unit than you need. A grid of 10 cuts that to a tenth. It takes more where the ring has many outlines in it: 0.2 s with 10,000 excluded areas over 100 km², and 2 s with 100,000.
 - Under a floor, each release sizes the ring of every background site in each district that has a site to place. For a million of them that's about 5 s with 50 `neighbors`, and 45 s with 1,000, even for one site.
 - A site whose ring barely meets the floor, or barely misses it, takes longer where very many rings cross its own: 15 s in that city with a `min_distance` of 1 km, and a floor of 94,500. So does one with almost no room, among rings that nearly coincide: 6 s and 600 MB for a radius of 2,000,000.
