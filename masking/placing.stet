@@ -189,10 +189,9 @@ pub fn place_site(
     Move { district, ring, position: placement.position, was_remembered: true }
   } else {
     var dice = memory.dice(site.place, sized, grid)
-    var position = draw(atlas.land, district, site.place, sized, edit dice, Patch {
-      ..anywhere,
-      grid,
-    }) else return :withheld(:no_room)
+    on_grid = Patch { ..anywhere, grid }
+    var position = draw(atlas.land, district, site.place, sized, edit dice, on_grid)
+      else return :withheld(:no_room)
 
     // The first draw favors none of the points that meet the floor, and nor does the second.
     if not candidates.are_enough(district, position) {
