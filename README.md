@@ -102,31 +102,49 @@ A released entry also has `place_has_other_position`. It's true when the entry's
 **Don't publish a release that has a flagged entry.** The entry is still among the points, and someone who knows that the two positions are one place can average them. Take that site out of your list, release again with the same memory, and publish those points. Those that remain keep their positions. If that leaves the place with no point, give it under a new id, which takes the place's first position or is withheld. If both positions have been published already, that can't be undone, so don't let it be known that they're one place.
 
 ## What's proved, and what's tested
-Proved of `release`, for every call that returns. proved.stet and masking/releasing.stet have the claims.
-- A released point lies within its ring, is from `min_distance` to `max_distance` from its true place, is inside its original district, and touches no excluded area. That ring's outer radius is at least twice its inner one.
-- A released point's ring has within reach at least `neighbors` different places of the background that you passed in, in its district and other than its own. A site that's reported as newly drawn has the ring described above.
+These are proved of `release`, for every call that returns. proved.stet and masking/releasing.stet have the claims.
+
+**Where a point goes**
+- A released point is in its ring, is from `min_distance` to `max_distance` from its true place, is inside its original district, and touches no excluded area.
+- Its ring has within reach at least `neighbors` different background places of its district, not counting its own. The outer radius is at least twice the inner one. A site that's reported as newly drawn has exactly the ring described above, and a remembered one may keep a larger outer radius.
 - With a grid, both coordinates of a released point, new or remembered, are multiples of it.
-- Under a floor, a released point, new or remembered, has at least that many candidates. They're different places of the background that you passed in, and the position is among those that a new site at any of them is drawn from.
-- A site is withheld only when it has to be, and the reason is true. Here, a point that's off the grid counts as not permitted. `no_room` means that no point of its ring is permitted, and `remembered_position_ruled_out` that the position is now outside its ring or isn't permitted. The floor's two reasons are given only under a floor, and only if no other is true: `too_few_candidates` means that no permitted point of a new site's ring meets it, and `remembered_position_below_floor` that the position doesn't. A withheld site adds no position to the memory, and no point drops out when the same release is made again.
-- Through any series of releases with one memory, whatever else changes, including the floor and the grid, an id is released at only one position. A saved memory reads back the same.
+- Under a floor, a released point, new or remembered, has at least that many candidates. A new site at any of them could be drawn to the same position.
+
+**Who is withheld**
+
+Here a point is *permitted* if it's in the site's district, outside the excluded areas, on no border or shore, and on the grid if there is one. **The line where two parts of one district meet counts as a border too.** So merge parts that touch, or a grid that runs along those lines can withhold every site.
+- A site is withheld only for one of the report's reasons, and that reason is true. `no_room` means that no point of its ring is permitted. `remembered_position_ruled_out` means that the position is now outside its ring, or isn't permitted. A new id that's given at two places has one position for both, so it can get that reason too.
+- The floor's two reasons are given only under a floor, and only if no other is true. `too_few_candidates` means that no permitted point of a new site's ring meets the floor, and `remembered_position_below_floor` that the position doesn't.
+- A withheld site adds no new position to the memory. No point drops out when the same release is made again.
+
+**What's remembered**
+
+These hold through any series of releases with one memory, whatever else changes, including the floor and the grid. They're about ids and exact places, so they don't cover a site whose id and place both change.
+- An id is released at only one position. A saved memory reads back the same.
 - An id that's given at a remembered place never gets a new position, even if it's withheld there or is given at other places too.
-- A new id that's given at just one place gets that place's position, or is withheld. That's the one that the place had before, or else one that a remembered id brings to it, if there is any. So through any series of releases, ids that are only ever given at one place share one position.
-- Through any series of releases with one memory, all unflagged entries at one place have one position, whatever their ids are and wherever else those are given. An entry is flagged exactly when the memory has a different position for its place, which is then from before the release, or is an unflagged entry's.
-- The points are the report's released entries, with only their ids and positions, in order of id. The report's district is right, and so are its three counts and its `candidates`, for the position that's published.
+- A new id that's given at just one place gets that place's position, or is withheld. So ids that are only ever given at one place share one position.
+- A remembered id that's given at a new place makes its position that place's, **but only if it can be released there.** If it's withheld, as it usually is under a new grid, a new id at that place is drawn afresh and isn't flagged.
+- All unflagged entries at one place have one position. An entry is flagged exactly when its place has a different position, from an earlier release or from an unflagged entry of this one.
 
-It's also proved that in this package's own code no index is out of range and no arithmetic overflows, apart from a 64-bit count of one site's rolls.
+**What's returned**
+- The points are the report's released entries, with only their ids and positions, in order of id.
+- The report's district is right. So are its three counts and its `candidates`, for the position that's published.
 
-Only tested:
-- Each permitted position is equally likely, or with a grid or a floor each that's on the grid and meets the floor. It's proved that the row-by-row search, for a ring with little room, numbers each such point once. Under a floor it searches the ring in patches, and it's proved that each such point is in just one. That its number and the ordinary throws are drawn evenly is tested.
+It's also proved that in this package's own code no index is out of range and no arithmetic overflows, apart from a 64-bit count of the random numbers that one site has used.
+
+**Only tested**
+- A new site is equally likely to go to each permitted point of its ring that meets any floor. It's proved that the search of a ring with little room counts each such point once, but not that the choice among them is even.
 - A draw comes from HMAC-SHA-256 of the site's place, its ring and any grid, under the memory's key. That nobody can predict it rests on that, and on your keeping the memory secret.
-- The report's `distance` and `was_remembered`, which of several remembered ids gives a new place its position (and so which are flagged), which of several remembered places gives a new id its position, and the outer radius of a new id at a remembered place. These are tested against a slow model, through series of releases on small random maps.
+- The report's `distance` and `was_remembered`, and the outer radius of a new id at a remembered place.
+- Which comes first when several remembered ids meet at a new place, and so which are flagged. Likewise, which position a new id takes when it's given at several remembered places.
 - A grid of 1 draws the same positions as none, and with none a memory draws what it did before there were grids.
-- The JSON of a policy, the points and the report, and that a memory is refused if it's damaged, is cut short or has an unknown field. Damage is tried by flipping bits, and by dropping and repeating stretches of the file. That other damage is noticed rests on the checksum, which is an HMAC-SHA-256.
+- The JSON of a policy, the points and the report.
+- A memory is refused if it's damaged, is cut short or has an unknown field. The tests flip bits, and drop and repeat stretches of the file. Noticing other damage rests on the checksum, which is an HMAC-SHA-256.
 - A memory from before there were checksums opens with all that it holds.
 - The definition of "inside a polygon" that the proofs use, in geometry/polygon.stet, agrees with a different one.
 - A release ends, and has enough stack and memory, up to the size given below.
 
-The proofs stop at the package's edge. Saving the memory before you publish, and using it for one release at a time, are up to you, as in the example.
+The proofs stop at the package's edge. It's up to you to save the memory before you publish, and to use it for one release at a time, as the example does. It's also up to you to look for flagged entries, which the example doesn't do.
 
 ## Speed
 bench/survey.stet has 20,000 sites, a million background sites, 800,000 corners of districts and 50,000 lakes. On one core, its atlas takes 3 s and a release 6 s, most of it to count lookalikes, in 300 MB. A grid of 10 or 100 takes no longer. With a floor of 25, a release takes 13 s, in 350 MB, and with one of 60, which withholds most sites, 18 s. A memory of a million sites is saved or read in about a second, in 700 MB.
