@@ -29,3 +29,10 @@ cmp out/private/memory.json damaged.json
 printf '{"key":' >out/private/memory.json
 if ./demo out 2>/dev/null; then exit 1; fi
 cmp out/points.json before.json
+
+# A memory on a drive that isn't mounted stops it too.
+rm out/private/memory.json
+ln -s "$work/drive/memory.json" out/private/memory.json
+mkdir drive
+if ./demo out >/dev/null 2>&1; then exit 1; fi
+cmp out/points.json before.json
