@@ -9,6 +9,12 @@ import ./valley
 
 const policy = Policy { neighbors: 15, min_distance: 50, max_distance: 1000 }
 
+// A memory is only started if that was asked for, and nothing at all is in its place.
+claim before geomask.new_memory() {
+  (any Env.args() returned args { args.size == 2 and args[1] == "--first" })
+    and last io.stat_no_follow(_) returned none
+}
+
 fn main() -> u8 {
   [folder] = Env.args() else return io.report(2, "usage: demo FOLDER")
   private: Path = "{folder}/private"

@@ -1,0 +1,96 @@
+#!/bin/sh
+# Users copy README.md's example and the demo, so this holds both to the same rules, on real files.
+set -e
+work=$(mktemp -d)
+trap 'rm -rf "$work"' EXIT
+project=$PWD
+stet build demo/main.stet -o "$work/demo" >/dev/null
+
+# The example is built as README.md says to, in a project of its own.
+stet new "$work/user" tool empty >/dev/null
+cd "$work/user"
+stet add "$project" local/geomask >add.log 2>&1 || grep -q 'NOT GRANTED' add.log
+sed 's/may run nothing/may edit private/' package.stet >granted
+printf '  may use Random\n  may reveal\n' >>granted
+mv granted package.stet
+awk '/^```/ { fences++; next } fences == 1' "$project/README.md" >src/main.stet
+stet build src/main.stet -o "$work/example" >/dev/null
+
+# Each keeps its secrets in private/, and publishes to points.json.
+demo() { "$work/demo" . "$@" >"$work/printed" 2>"$work/error"; }
+example() {
+  "$work/example" "$@" >"$work/printed" 2>"$work/error" && cp "$work/printed" points.json
+}
+
+# Every file and link here, with what it holds.
+contents() {
+  find . -type f -exec cksum {} + | sort
+  find . -type l -exec ls -l {} +
+}
+
+# Expects a run to fail with a message that has these words, and to save and publish nothing.
+refuses() {
+  words=$1
+  shift
+  before=$(contents)
+  if "$program" "$@"; then return 1; fi
+  grep -q -e "$words" "$work/error"
+  test ! -s "$work/printed"
+  test "$(contents)" = "$before"
+}
+
+# Starts again in an empty folder, and makes a first release there.
+start() {
+  echo "$program: $1"
+  cd "$(mktemp -d "$work/run.XXXXXX")"
+  "$program" --first
+  cp points.json first.json
+}
+
+for program in demo example; do
+  # Whatever is in the memory's place, --first works just if that's nothing, and a plain run works
+  # just if it's a memory.
+  echo "$program: a new folder"
+  cd "$(mktemp -d "$work/run.XXXXXX")"
+  refuses 'no memory'
+  refuses usage --frist
+  refuses usage --first --first
+
+  for state in file link; do
+    start "the memory is a $state"
+    if [ $state = link ]; then
+      mv private/memory.json private/kept.json
+      ln -s kept.json private/memory.json
+    fi
+
+    refuses already --first
+    rm points.json
+    "$program"
+    cmp points.json first.json
+  done
+
+  for state in empty folder broken_link unmounted_link loop; do
+    start "the memory is replaced: $state"
+    rm private/memory.json
+    case $state in
+      empty) : >private/memory.json ;;
+      folder) mkdir private/memory.json ;;
+      broken_link) ln -s ../gone.json private/memory.json ;;
+      unmounted_link) ln -s ../drive/memory.json private/memory.json ;;
+      loop) ln -s memory.json private/memory.json ;;
+    esac
+
+    refuses .
+    refuses already --first
+  done
+
+  start "the memory is gone"
+  rm private/memory.json
+  refuses 'no memory'
+
+  start "the whole private folder is a broken link"
+  rm -r private
+  ln -s drive private
+  refuses 'no memory'
+  refuses . --first
+done
