@@ -21,6 +21,7 @@
 15. With a `grid`, both coordinates of every released point, new or remembered, are multiples of it.
 16. The report describes each point exactly as it's published.
 17. A grid of 1 is the same as none. With either, a given memory releases the same sites at the same positions as it did before there were grids.
+18. README.md's example and the demo never start a memory unasked.
 
 ## Other rules
 - Coordinates are whole numbers on a flat map, in one unit of the user's choice.

@@ -14,7 +14,13 @@ fn square(low: Int, high: Int) -> Polygon {
   Polygon { outline: corners.map(((x, y)) => Point { x, y }) }
 }
 
-fn main() {
+fn main() -> u8 {
+  is_first = match Env.args() {
+    [] => false
+    ["--first"] => true
+    else => return io.report(2, "usage: example [--first]")
+  }
+
   forest = District { name: "Forest", parts: [square(0, 1000)] }
   lake = square(500, 700)
   trees = List.filled_by(400, i => Point { x: i % 20 * 50, y: i / 20 * 50 })
@@ -22,22 +28,31 @@ fn main() {
   nests = [Site { id: "owl-1", place: Point { x: 480, y: 610 } }]
   policy = Policy { neighbors: 20, min_distance: 30, max_distance: 500, min_candidates: 10 }
 
+  // A new memory would move every site again, so one is only started when that's asked for.
+  if not is_first and not io.exists("private/memory.json") {
+    return io.report(1, "there's no memory. Restore it, or give --first for a first release")
+  }
+
   io.make_private_folders("private")
   _lock = io.lock("private/")
-  var memory = Memory.decode(io.read("private/memory.json"))
-    catch io.Error { reason: :missing, .. } { geomask.new_memory() }
+  if is_first and io.stat_no_follow("private/memory.json") is not none {  // Even a broken link.
+    return io.report(1, "there's a memory already, so this isn't a first release")
+  }
 
+  var memory =
+    if is_first { geomask.new_memory() } else { Memory.decode(io.read("private/memory.json")) }
   release = geomask.release(atlas, nests, policy, edit memory)
   io.save_private("private/memory.json", memory.encode())  // Save this before you publish.
   io.save_private("private/report.json", json.encode(release.report))
   Console.print(json.encode(release.points))
+  0
 }
 ```
-Publish `release.points` and nothing else. **Keep the memory, and keep it secret.** It has the true places. If you lose it, every site moves again, and the old and new positions can be averaged.
+Run it with `--first` the first time, and without it after that. Publish `release.points` and nothing else. **Keep the memory, and keep it secret.** It has the true places. If you lose it, every site moves again, and the old and new positions can be averaged.
 
 A saved memory has a checksum. `Memory.decode` fails if the key, an id, a place, a position or a radius has changed since it was saved, or an entry has been lost or added. Spacing and line ends may change. If it's refused, restore a copy of the latest save, and don't start a new memory. **This only guards against accidents.** It doesn't stop someone who can rewrite the file, or put back an older copy. A memory from before there were checksums opens unchecked, and is protected from its next save.
 
-For a larger example, build the demo with `stet build demo/main.stet -o tmp/demo`, and run `tmp/demo tmp/valley`. It releases a made-up survey, and draws it in tmp/valley/private/map.svg.
+For a larger example, build the demo with `stet build demo/main.stet -o tmp/demo`, and run `tmp/demo tmp/valley --first`, leaving out `--first` in later runs. It releases a made-up survey, and draws it in tmp/valley/private/map.svg.
 
 - **Coordinates** are whole numbers from -1,000,000,000 to 1,000,000,000 on a flat map. Meters suit most uses. Project latitude and longitude first, as to UTM or a national grid, and round with `Point.nearest(x, y)`.
 - **A ring's** outer radius is the least that has `neighbors` background sites of the same district within it. It's at least twice `min_distance`, and the inner radius is half of it, rounded down. A narrower ring would give away how far a site moved, so a policy whose `max_distance` is less than twice its `min_distance` is refused: reading it from JSON fails, and making it in code doesn't compile or panics.

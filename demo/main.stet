@@ -1,5 +1,5 @@
-// Releases the homes of a made-up survey's respondents into the folder that it's given. Run it
-// twice, and the points stay where they were.
+// Releases the homes of a made-up survey's respondents into the folder that it's given. Run it with
+// --first after the folder, and then without, and the points stay where they were.
 
 import geomask { Atlas, Entry, Memory, Policy }
 import io
@@ -16,30 +16,42 @@ claim before geomask.new_memory() {
 }
 
 fn main() -> u8 {
-  [folder] = Env.args() else return io.report(2, "usage: demo FOLDER")
+  (folder, is_first) = match Env.args() {
+    [name] if name != "--first" => (name, false)
+    [name, "--first"] => (name, true)
+    else => return io.report(2, "usage: demo FOLDER [--first]")
+  }
+
   private: Path = "{folder}/private"
+  saved: Path = "{private}/memory.json"
+  if not is_first and not io.exists(saved) {
+    return io.report(
+      1,
+      "there's no memory at {saved}. Restore it, or give --first for a first release",
+    )
+  }
+
   io.make_private_folders(private)
   _lock = io.lock("{private}/")  // Two runs at once would each forget the other's sites.
 
+  // A broken link counts, since its memory may be on a drive that isn't mounted.
+  if is_first and io.stat_no_follow(saved) is not none {
+    return io.report(1, "there's a memory at {saved} already, so this isn't a first release")
+  }
+
   land = valley.make()
   atlas = Atlas(land.parishes, land.lakes, land.homes)
-  var memory = load_memory("{private}/memory.json")
+  var memory = if is_first { geomask.new_memory() } else { Memory.decode(io.read(saved)) }
   release = geomask.release(atlas, land.respondents, policy, edit memory)
 
   // The memory is saved first, so that no point is ever published and then forgotten.
-  io.save_private("{private}/memory.json", memory.encode())
+  io.save_private(saved, memory.encode())
   io.save_private("{private}/report.json", json.encode(release.report))
   io.save_private("{private}/map.svg", picture.draw(land, release.report).text())
   io.save("{folder}/points.json", json.encode(release.points))
 
   for entry in release.report { Console.print(summary(entry)) }
   0
-}
-
-// Only a missing file starts a new memory. Doing so for a damaged one would move every site again.
-fn load_memory(file: Path) -> Memory {
-  saved = io.read(file) catch io.Error { reason: :missing, .. } { return geomask.new_memory() }
-  Memory.decode(saved)
 }
 
 fn summary(entry: Entry) -> Text {
