@@ -46,3 +46,14 @@ ln -s "$work/drive/memory.json" out/private/memory.json
 mkdir drive
 if ./demo out >/dev/null 2>&1; then exit 1; fi
 cmp out/points.json before.json
+
+# A flagged release isn't published. R01 keeps its position, but its place has had another.
+./demo flagged --first >/dev/null
+sed -e 's/^{"memory"://' -e 's/,"checksum".*//' \
+  -e 's/\("by_place":\[\[{[^}]*},{"position":{"x":\)/\11/' flagged/private/memory.json >bare.json
+cp bare.json flagged/private/memory.json
+echo earlier >flagged/points.json
+if ./demo flagged >/dev/null 2>error; then exit 1; fi
+grep -q R01 error
+grep -q '^\[{"id":"R01"[^R]*"place_has_other_position":true' flagged/private/report.json
+test "$(cat flagged/points.json)" = earlier
