@@ -15,6 +15,13 @@ claim before geomask.new_memory() {
     and last io.stat_no_follow(_) returned none
 }
 
+// Nothing is saved where others can read it if the release has a flagged entry.
+claim before io.save(_, _, _) {
+  last geomask.release(_, _, _, _) returned release and every entry in release.report {
+    if entry.outcome is :released(hiding) { not hiding.place_has_other_position }
+  }
+}
+
 fn main() -> u8 {
   (folder, is_first) = match Env.args() {
     [name] if name != "--first" => (name, false)

@@ -47,6 +47,23 @@ start() {
   cp points.json first.json
 }
 
+# Gives these places of the memory, counting from 1, another first position. That leaves out the
+# checksum, as early versions did.
+move_places() {
+  sed -e 's/^{"memory"://' -e 's/,"checksum".*//' private/memory.json >bare.json
+  for place in "$@"; do
+    sed 's/},{"position":{"x":/&1/'"$place" bare.json >moved.json
+    mv moved.json bare.json
+  done
+  cp bare.json private/memory.json
+}
+
+# The ids of the released entries that have this flag.
+ids_with_flag() {
+  sed 's/{"id"/\
+/g' private/report.json | grep "\"place_has_other_position\":$1" | cut -d'"' -f2
+}
+
 for program in demo example; do
   # Whatever is in the memory's place, --first works just if that's nothing, and a plain run works
   # just if it's a memory.
@@ -93,4 +110,22 @@ for program in demo example; do
   ln -s drive private
   refuses 'no memory'
   refuses . --first
+
+  # Whichever entries are flagged, the message names just those, and nothing is published.
+  start "flags"
+  cp private/memory.json sound.json
+  count=$(ids_with_flag false | wc -l)
+  for places in $(seq "$count") "$(seq "$count")"; do
+    cp sound.json private/memory.json
+    move_places $places
+    echo earlier >points.json
+    if "$program"; then exit 1; fi
+    test "$(cat points.json)" = earlier
+    test ! -s "$work/printed"
+    grep -q checksum private/memory.json
+    test "$(ids_with_flag true | wc -l)" = "$(echo "$places" | wc -l)"
+
+    # The ids have the message's only digits, so it has no coordinates.
+    test "$(grep -o '[A-Za-z-]*[0-9][0-9]*' "$work/error")" = "$(ids_with_flag true)"
+  done
 done
