@@ -21,7 +21,7 @@
 15. With a `grid`, both coordinates of every released point, new or remembered, are multiples of it.
 16. The report describes each point exactly as it's published.
 17. A grid of 1 is the same as none. With either, a given memory releases the same sites at the same positions as it did before there were grids.
-18. README.md's example and the demo never start a memory unasked.
+18. README.md's example and the demo never start a memory unasked, and never publish a flagged release.
 
 ## Other rules
 - Coordinates are whole numbers on a flat map, in one unit of the user's choice.
@@ -47,4 +47,5 @@
 - A saved memory whose checksum is lost or changed is refused. One whose entries are only in another order opens.
 - A report that was written before there was `place_has_other_position` can still be read, and has no entry flagged.
 - Without a floor, `min_candidates` and `candidates` are left out of the JSON. So is `grid` without a grid, though a grid of 1 is written. One that's missing or null is read as having no value.
+- When a release is flagged, the demo still draws its private map, but prints no summary.
 - The points are sorted by id, and the report is in the order of the sites.

@@ -7,6 +7,7 @@ Add it with `stet add PATH/TO/THIS/FOLDER local/geomask`. Below its entry in you
 ```stet
 import io
 import json
+import system { unquoted_line }
 import local/geomask { Atlas, District, Memory, Point, Policy, Polygon, Site }
 
 fn square(low: Int, high: Int) -> Polygon {
@@ -44,6 +45,15 @@ fn main() -> u8 {
   release = geomask.release(atlas, nests, policy, edit memory)
   io.save_private("private/memory.json", memory.encode())  // Save this before you publish.
   io.save_private("private/report.json", json.encode(release.report))
+
+  // A flagged site's place has had another position, and the two could be averaged.
+  flagged = release.report
+    .filter(entry => entry.outcome is :released(hiding) and hiding.place_has_other_position)
+  if not flagged.is_empty() {
+    ids = unquoted_line(flagged.map(entry => entry.id).join(", "))
+    return io.report(1, "nothing is published, since these sites are flagged: {ids}")
+  }
+
   Console.print(json.encode(release.points))
   0
 }
@@ -159,7 +169,7 @@ It's also proved that in this package's own code no index is out of range and no
 - The definition of "inside a polygon" that the proofs use, in geometry/polygon.stet, agrees with a different one.
 - A release ends, and has enough stack and memory, up to the size given below.
 
-The proofs stop at the package's edge. It's up to you to save the memory before you publish, and to use it for one release at a time, as the example does. It's also up to you to look for flagged entries, which the example doesn't do.
+The proofs stop at the package's edge. It's up to you to start a memory only once, to save it before you publish, to use it for one release at a time, and to publish nothing if an entry is flagged. The example and the demo do all four. It's proved that the demo starts a memory only with `--first`, after finding nothing in its place, and saves no points if an entry is flagged. For the example, that's only tested.
 
 ## Speed
 bench/survey.stet has 20,000 sites, a million background sites, 800,000 corners of districts and 50,000 lakes. On one core, its atlas takes 3 s and a release 6 s, most of it to count lookalikes, in 300 MB. A grid of 10 or 100 takes no longer. With a floor of 25, a release takes 13 s, in 350 MB, and with one of 60, which withholds most sites, 18 s. A memory of a million sites is saved or read in about a second, in 700 MB.

@@ -4,6 +4,7 @@
 import geomask { Atlas, Entry, Memory, Policy }
 import io
 import json
+import system { unquoted_line }
 import ./picture
 import ./valley
 
@@ -55,10 +56,21 @@ fn main() -> u8 {
   io.save_private(saved, memory.encode())
   io.save_private("{private}/report.json", json.encode(release.report))
   io.save_private("{private}/map.svg", picture.draw(land, release.report).text())
+
+  flagged = release.report.filter(is_flagged).map(entry => entry.id)
+  if not flagged.is_empty() {
+    ids = unquoted_line(flagged.join(", "))
+    return io.report(1, "nothing is published, since these sites are flagged: {ids}")
+  }
+
   io.save("{folder}/points.json", json.encode(release.points))
 
   for entry in release.report { Console.print(summary(entry)) }
   0
+}
+
+fn is_flagged(entry: Entry) -> Bool {
+  entry.outcome is :released(hiding) and hiding.place_has_other_position
 }
 
 fn summary(entry: Entry) -> Text {
