@@ -1,6 +1,6 @@
 import random
 import ../tests/model {
-  at, model_district, model_permits, random_districts, random_polygons, rectangle,
+  at, model_district, model_permits, random_districts, random_mosaic, random_polygons, rectangle,
 }
 
 fn district(name: Str, part: Polygon) -> District { District { name, parts: [part] } }
@@ -26,8 +26,11 @@ test "a town that's listed before the county around it is no part of that county
 
 test "the land agrees with the model at every point of a small map" (seed: Int) {
   var rng = random.new(seed)
-  districts = random_districts(edit rng, 10)
-  excluded = random_polygons(edit rng, rng.below(2), 10)
+  (districts, excluded) = each(
+    (random_districts(edit rng, 10), random_polygons(edit rng, rng.below(2), 10)),
+    random_mosaic(edit rng, 10),
+  )
+
   land = Land(districts, excluded)
   for x in 0..10 {
     for y in 0..10 {

@@ -2,7 +2,9 @@ import random
 import ../geometry/plane { max_coordinate }
 import ./land { District }
 import ./zone { Zone }
-import ../tests/model { at, model_permits, random_districts, random_polygons, rectangle }
+import ../tests/model {
+  at, model_permits, random_districts, random_mosaic, random_polygons, rectangle,
+}
 
 fn Sweep.points(self) -> List<Point> { List.filled_by(@count(), rank => @point_at(rank)) }
 
@@ -10,8 +12,11 @@ test "a sweep lists just the points that the model permits, or those of them in 
   seed: Int,
 ) {
   var rng = random.new(seed)
-  districts = random_districts(edit rng, 16)
-  excluded = random_polygons(edit rng, rng.below(3), 16)
+  (districts, excluded) = each(
+    (random_districts(edit rng, 16), random_polygons(edit rng, rng.below(3), 16)),
+    random_mosaic(edit rng, 16),
+  )
+
   home = rng.below(districts.size)
   site = at(rng.below(16), rng.below(16))
   inner = rng.between(1, 5)

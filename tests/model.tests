@@ -32,24 +32,67 @@ pub fn random_districts(edit rng: random.Rng, size: Int) -> List<District> {
   })
 }
 
-fn side_by_angles(corners: [Point], point: Point) -> Side {
+// Triangles that cover a rectangle. They meet at any slant, and some have a corner in the middle of
+// another's side.
+pub fn random_pieces(edit rng: random.Rng, whole: Polygon) -> List<Polygon> {
+  [a, b, c, d] = whole.outline else panic("it's a rectangle")
+  var pieces = [[a, b, c], [a, d, c]].map(outline => Polygon { outline })
+  for _ in 0..rng.below(20) {
+    apex = at(rng.between(a.x, c.x), rng.between(a.y, c.y))
+    cut = pieces.find_where(piece => model_side([piece], apex) != :outside)
+      else panic("it's covered")
+    corners = pieces.remove(cut).outline
+    for i, from in corners {
+      to = corners[(i + 1) % 3]
+      if (from.x - apex.x) * (to.y - apex.y) != (from.y - apex.y) * (to.x - apex.x) {
+        pieces.push(Polygon { outline: [from, to, apex] })
+      }
+    }
+  }
+
+  rng.shuffle(edit pieces)
+  pieces
+}
+
+// Districts and a lake with islands, all made of pieces that meet. Some pieces are left out, and
+// some are holes in others.
+pub fn random_mosaic(edit rng: random.Rng, size: Int) -> (List<District>, List<Polygon>) {
+  whole = rectangle(0, 0, size - 1, size - 1)
+  districts = List.filled_by(rng.between(1, 2), i => {
+    var parts = random_pieces(edit rng, whole)
+    if rng.chance(0.3) {
+      parts[0] = Polygon { ..whole, holes: [parts[0].outline, parts[1].outline] }
+    }
+
+    District { name: "district {i}", parts: parts.filter(_ => rng.chance(0.8)) }
+  })
+
+  lakes = List.filled_by(rng.below(3), _ => Polygon {
+    ..rectangle(1, 1, size - 3, size - 3),
+    holes: random_pieces(edit rng, whole).filter(_ => rng.chance(0.8)).map(piece => piece.outline),
+  })
+
+  (districts, lakes)
+}
+
+fn side_by_angles(corners: [Point], x: F64, y: F64) -> Side {
   var angle = 0.0
   for i, from in corners {
     to = corners[(i + 1) % corners.size]
-    dot = (from.x - point.x) * (to.x - point.x) + (from.y - point.y) * (to.y - point.y)
-    cross = (from.x - point.x) * (to.y - point.y) - (from.y - point.y) * (to.x - point.x)
-    if cross == 0 and dot <= 0 { return :border }
-    angle += F64(cross).atan2(F64(dot))
+    dot = (F64(from.x) - x) * (F64(to.x) - x) + (F64(from.y) - y) * (F64(to.y) - y)
+    cross = (F64(from.x) - x) * (F64(to.y) - y) - (F64(from.y) - y) * (F64(to.x) - x)
+    if cross == 0.0 and dot <= 0.0 { return :border }
+    angle += cross.atan2(dot)
   }
 
   if angle.abs() > pi { :inside } else { :outside }
 }
 
-pub fn model_side(polygons: [Polygon], point: Point) -> Side {
+fn side_at(polygons: [Polygon], x: F64, y: F64) -> Side {
   var side = Side.outside
   for polygon in polygons {
-    outline = side_by_angles(polygon.outline, point)
-    holes = polygon.holes.map(hole => side_by_angles(hole, point))
+    outline = side_by_angles(polygon.outline, x, y)
+    holes = polygon.holes.map(hole => side_by_angles(hole, x, y))
     if outline == :outside or holes.has(:inside) { continue }
     if outline == :inside and not holes.has(:border) { return :inside }
     side = :border
@@ -58,12 +101,40 @@ pub fn model_side(polygons: [Polygon], point: Point) -> Side {
   side
 }
 
+pub fn model_side(polygons: [Polygon], point: Point) -> Side {
+  side_at(polygons, F64(point.x), F64(point.y))
+}
+
+// Several polygons meet at the point, and cover the land right around it. A line from the point can
+// only lead to a corner, so this takes a tiny step between each corner's direction and the next.
+fn model_meet(polygons: [Polygon], point: Point) -> Bool {
+  meeting = polygons.filter(polygon => model_side([polygon], point) != :outside)
+  if meeting.size < 2 { return false }
+
+  corners =
+    meeting.flat_map(polygon => polygon.outline + polygon.holes.flat_map(hole => copy hole[..]))
+  angles = corners.map(corner => F64(corner.y - point.y).atan2(F64(corner.x - point.x)))
+  sorted = (angles + [-pi, pi]).sorted_by(angle => angle)
+  for i in 1..sorted.size {
+    if sorted[i] - sorted[i - 1] < 1e-9 { continue }
+    between = (sorted[i - 1] + sorted[i]) / 2.0
+    (x, y) = (F64(point.x) + 1e-3 * between.cos(), F64(point.y) + 1e-3 * between.sin())
+    if side_at(meeting, x, y) != :inside { return false }
+  }
+
+  true
+}
+
 pub fn model_district(districts: [District], point: Point) -> Int? {
   districts.find_where(district => model_side(district.parts, point) != :outside)
 }
 
 pub fn model_permits(districts: [District], excluded: [Polygon], home: Int, point: Point) -> Bool {
+  parts = districts[home].parts
   model_district(districts, point) == home
-    and model_side(districts[home].parts, point) == :inside
-    and model_side(excluded, point) == :outside
+    and (model_side(parts, point) == :inside or model_meet(parts, point))
+    and excluded.all(
+      area => model_side([area], point) == :outside
+        or model_meet(area.holes.map(outline => Polygon { outline }), point)
+    )
 }

@@ -4,7 +4,10 @@ import geomask {
   Atlas, District, Floor, Outcome, Point, Policy, Polygon, Site, new_memory, release,
 }
 import random
-import ./model { at, rectangle }
+import ./model { at, random_mosaic, random_pieces, rectangle }
+import ./release_model {
+  History, World, random_floor, random_grid, random_point, random_policy, size,
+}
 
 // Its ring is from 15 to 30, and the island's only point of the grid is (120, 100).
 const a = Site { id: "a", place: at(101, 98) }
@@ -105,4 +108,46 @@ test "a wood of squares has room on a grid that runs along their sides" {
   points = release(atlas, nests, hundreds, edit memory).points
   expect points.size == 200
   expect points.all(point => 0 < point.position.x < 5000 and 0 < point.position.y < 5000)
+}
+
+fn random_job(edit rng: random.Rng) -> (List<Point>, List<Site>, Policy) {
+  places = List.filled_by(60, _ => random_point(edit rng))
+  sites = List.filled_by(8, i => Site { id: "{i}", place: places[i] })
+  limits = random_policy(edit rng)
+  (
+    places,
+    sites,
+    Policy { ..limits, min_candidates: random_floor(edit rng), grid: random_grid(edit rng) },
+  )
+}
+
+// So the draws are as even as they are on whole land, too.
+test "however a district and an island are cut up, a memory gives the same points and report" (
+  seed: Int,
+) {
+  var rng = random.new(seed), memory = new_memory()
+  (places, sites, limits) = random_job(edit rng)
+  (plot, islet) = (rectangle(1, 1, 12, 14), rectangle(3, 0, rng.between(5, 15), rng.between(4, 15)))
+  whole = Atlas([District { name: "plot", parts: [plot] }], [sea_around([islet])], places)
+  cut = Atlas(
+    [District { name: "plot", parts: random_pieces(edit rng, plot) }],
+    [sea_around(random_pieces(edit rng, islet))],
+    places,
+  )
+
+  // The sites are new at first, and then remembered.
+  var twin = copy memory
+  for _ in 0..2 {
+    expect release(cut, sites, limits, edit twin) == release(whole, sites, limits, edit memory)
+  }
+}
+
+test "releases on changing mosaics agree with the model" (seed: Int) {
+  var rng = random.new(seed), memory = new_memory(), history = History {}
+  (places, sites, limits) = random_job(edit rng)
+  for _ in 0..2 {
+    (districts, excluded) = random_mosaic(edit rng, size)
+    world = World { districts, excluded, background: places }
+    history.expect_release(world, sites, limits, release(world.atlas(), sites, limits, edit memory))
+  }
 }
