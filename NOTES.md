@@ -22,10 +22,13 @@
 16. The report describes each point exactly as it's published.
 17. A grid of 1 is the same as none. With either, a given memory releases the same sites at the same positions as it did before there were grids.
 18. README.md's example and the demo never start a memory unasked, and never publish a flagged release.
+19. Cutting a district into parts, or an excluded area's hole into holes, without changing the land that they cover, withholds no more sites. No point is released on a true border or shore.
 
 ## Other rules
 - Coordinates are whole numbers on a flat map, in one unit of the user's choice.
-- A point on a border or a shore is never a released position. A site on a district's border belongs to that district.
+- A site on a district's border belongs to that district.
+- A seam takes at least two parts, or two holes. So a slit that one outline draws across its own land is still a border or a shore.
+- Where two holes of a district's part meet, the line between them is still that district's border, and no later district has it.
 - Where districts touch or overlap, the first in the list has the land. So list a town before the county around it, or give the county a hole.
 - A site in an excluded area is moved out of it like any other. A background site in one still counts.
 - Background sites at one place count once, and one at the site's own place doesn't count.

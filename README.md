@@ -66,6 +66,7 @@ For a larger example, build the demo with `stet build demo/main.stet -o tmp/demo
 
 - **Coordinates** are whole numbers from -1,000,000,000 to 1,000,000,000 on a flat map. Meters suit most uses. Project latitude and longitude first, as to UTM or a national grid, and round with `Point.nearest(x, y)`.
 - **A ring's** outer radius is the least that has `neighbors` background sites of the same district within it. It's at least twice `min_distance`, and the inner radius is half of it, rounded down. A narrower ring would give away how far a site moved, so a policy whose `max_distance` is less than twice its `min_distance` is refused: reading it from JSON fails, and making it in code doesn't compile or panics.
+- **Borders and shores** are never released positions, but seams can be. A *seam* is where parts of one district meet, or holes of one excluded area, and together cover all the land right around the point. So you can give a wood as squares, or an island as several holes.
 - **A site is remembered** by its id, and otherwise by its exact place. If its remembered position no longer meets the limits, it's withheld and not drawn again. A site whose id and place have both changed since it was last released is a new one, and gets a second position. That includes one that's corrected while it's withheld, and then renamed. To avoid it, give the new id at the old place too. A new id shares its place's position, but two remembered ids that meet at one place each keep their own, and the report flags that.
 
 NOTES.md has the rules for borders, overlaps and repeats.
@@ -130,14 +131,14 @@ A released entry also has `place_has_other_position`. It's true when the entry's
 These are proved of `release`, for every call that returns. proved.stet and masking/releasing.stet have the claims.
 
 **Where a point goes**
-- A released point is in its ring, is from `min_distance` to `max_distance` from its true place, is inside its original district, and touches no excluded area.
+- A released point is in its ring, is from `min_distance` to `max_distance` from its true place, is inside its original district, and is outside every excluded area. It's on no border or shore, unless that's a seam: in every direction, the land right beside it is its district's and isn't excluded.
 - Its ring has within reach at least `neighbors` different background places of its district, not counting its own. The outer radius is at least twice the inner one. A site that's reported as newly drawn has exactly the ring described above, and a remembered one may keep a larger outer radius.
 - With a grid, both coordinates of a released point, new or remembered, are multiples of it.
 - Under a floor, a released point, new or remembered, has at least that many candidates. A new site at any of them could be drawn to the same position.
 
 **Who is withheld**
 
-Here a point is *permitted* if it's in the site's district, outside the excluded areas, on no border or shore, and on the grid if there is one. **The line where two parts of one district meet counts as a border too.** So merge parts that touch, or a grid that runs along those lines can withhold every site.
+Here a point is *permitted* if it's in the site's district, outside the excluded areas, on no border or shore other than a seam, and on the grid if there is one.
 - A site is withheld only for one of the report's reasons, and that reason is true. `no_room` means that no point of its ring is permitted. `remembered_position_ruled_out` means that the position is now outside its ring, or isn't permitted. A new id that's given at two places has one position for both, so it can get that reason too.
 - The floor's two reasons are given only under a floor, and only if no other is true. `too_few_candidates` means that no permitted point of a new site's ring meets the floor, and `remembered_position_below_floor` that the position doesn't.
 - A withheld site adds no new position to the memory. No point drops out when the same release is made again.
@@ -166,7 +167,8 @@ It's also proved that in this package's own code no index is out of range and no
 - The JSON of a policy, the points and the report.
 - A memory is refused if it's damaged, is cut short or has an unknown field. The tests flip bits, and drop and repeat stretches of the file. Noticing other damage rests on the checksum, which is an HMAC-SHA-256.
 - A memory from before there were checksums opens with all that it holds.
-- The definition of "inside a polygon" that the proofs use, in geometry/polygon.stet, agrees with a different one.
+- The definitions of "inside a polygon" and "right beside a point" that the proofs use, in geometry/polygon.stet and geometry/seam.stet, agree with different ones.
+- Cutting a district into parts, or a hole into holes, changes no point and no report.
 - A release ends, and has enough stack and memory, up to the size given below.
 
 The proofs stop at the package's edge. It's up to you to start a memory only once, to save it before you publish, to use it for one release at a time, and to publish nothing if an entry is flagged. The example and the demo do all four. It's proved that the demo starts a memory only with `--first`, after finding nothing in its place, and saves no points if an entry is flagged. For the example, that's only tested.

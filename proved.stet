@@ -8,7 +8,8 @@ import ./geomask {
   Site, release,
 }
 import ./geometry/plane { squared_gap }
-import ./geometry/polygon { is_inside, touches }
+import ./geometry/polygon { touches }
+import ./geometry/seam { Heading, excludes, is_within, lies_beside }
 import ./masking/land { home_of }
 import ./masking/memory { Placement, has_position, placement_for, position_at }
 import ./masking/placing { is_allowed, obstacle, ring_of }
@@ -28,7 +29,14 @@ pub fn publish(
   edit memory: Memory,
 ) -> List<MovedPoint> {
   claim every point in result {
-    every area in excluded { not touches(area, point.position) }
+    every area in excluded { not excludes(area, point.position) }
+  }
+
+  // Nor is it on a true shore, with excluded land right beside it in any direction.
+  claim every point in result {
+    every area in excluded {
+      every heading: Heading { not lies_beside(area, point.position, heading) }
+    }
   }
 
   claim every point in result {
@@ -59,10 +67,14 @@ spec fn moved_as_allowed(policy: Policy, place: Point, position: Point) -> Bool 
     and squared_gap(place, position) <= policy.max_distance * policy.max_distance
 }
 
+// The position isn't on a true border either, since the district lies beside it in every direction.
 spec fn share_a_district(districts: [District], place: Point, position: Point) -> Bool {
   any district in districts {
     (any part in district.parts { touches(part, place) })
-      and any part in district.parts { is_inside(part, position) }
+      and is_within(district.parts, position)
+      and every heading: Heading {
+        any part in district.parts { lies_beside(part, position, heading) }
+      }
   }
 }
 

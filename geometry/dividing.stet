@@ -6,9 +6,14 @@ import ./polygon {
   Edge, Polygon, edges_of, is_inside, is_on_edge, passes, side_of, side_of_outline, touches,
 }
 
-// For points in one row, this is exact. Any edge may divide points in different rows.
+// For points in one row, this is exact. Any edge may divide points in different rows. An edge's end
+// is divided from the rest of it, since a seam can stop there.
 pub spec fn may_divide(edge: Edge, a: Point, b: Point) -> Bool {
-  a.y != b.y or is_on_edge(edge, a) != is_on_edge(edge, b) or passes(edge, a) != passes(edge, b)
+  a.y != b.y
+    or is_on_edge(edge, a) != is_on_edge(edge, b)
+    or passes(edge, a) != passes(edge, b)
+    or (a == edge.from) != (b == edge.from)
+    or (a == edge.to) != (b == edge.to)
 }
 
 // Both points are in the window, and none of the edges divides them.

@@ -3,9 +3,11 @@
 import ./dividing {
   are_together, is_north, only_near_edges_divide, passes_from_afar, traces_outline,
 }
+import ./fan { Fan }
 import ./index { Index }
 import ./plane { Bounds, Point, max_coordinate }
 import ./polygon { Edge, Side, edge_at, edges_of, is_on_edge, leftness, passes, side_of_outline }
+import ./seam { Heading, turn, winds_beside }
 
 pub type Loop { pub readonly corners: ProofOnly<List<Point>>, edges: Index<Edge> }
   claim @edges.items == edges_of(@corners)
@@ -48,8 +50,24 @@ pub fn Loop.side(self, point: Point) -> Side {
   prove edges.sum(edge => passes(edge, point)) == @edges.items.sum(edge => passes(edge, point))
   prove edges.sum(edge => winding(edge, point)) == edges.sum(edge => passes(edge, point))
 
-  if edges.any(edge => edge.bounds().has(point) and cross(edge, point) == 0) { return :border }
+  if edges.any(edge => has_point(edge, point)) { return :border }
   if edges.sum(edge => winding(edge, point)) != 0 { :inside } else { :outside }
+}
+
+pub fn Loop.fan(self, point: Point) -> Fan {
+  claim every heading: Heading {
+    result.has(heading) == winds_beside(@corners, point, heading)
+  }
+
+  edges = @edges.near(Bounds { ..Bounds.at(point), east: max_coordinate })
+  var leaving = List<Heading>(), arriving = List<Heading>()
+  for edge in edges {
+    if edge.from == edge.to or not has_point(edge, point) { continue }
+    if point != edge.to { leaving.push(Heading.between(edge.from, edge.to)) }
+    if point != edge.from { arriving.push(Heading.between(edge.to, edge.from)) }
+  }
+
+  Fan { winding: edges.sum(edge => winding(edge, point)), leaving, arriving }
 }
 
 pub fn Loop.edges_near(self, window: Bounds) -> List<Edge> {
@@ -73,6 +91,12 @@ fn cross(edge: Edge, point: Point) -> Int {
   claim result == leftness(edge, point)
 
   (edge.from.x - point.x) * (edge.to.y - point.y) - (edge.to.x - point.x) * (edge.from.y - point.y)
+}
+
+fn has_point(edge: Edge, point: Point) -> Bool {
+  claim result == is_on_edge(edge, point)
+
+  edge.bounds().has(point) and cross(edge, point) == 0
 }
 
 fn winding(edge: Edge, point: Point) -> Int {

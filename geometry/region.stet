@@ -2,10 +2,12 @@
 // tests of a point.
 
 import ./dividing { traces_outline, traces_polygon, traces_polygons }
+import ./fan { Wedge, go_all_round }
 import ./index { Finder }
 import ./loop { Loop }
 import ./plane { Bounds, Point }
 import ./polygon { Edge, Polygon, Side, is_inside, side_of, side_of_outline, touches }
+import ./seam { Heading, excludes, holes_of, is_excluded, is_seam, is_within, lies_beside }
 
 type Shape { polygon: ProofOnly<Polygon>, outline: Loop, holes: List<Loop>, hole_finder: Finder }
   claim @outline.corners == @polygon.outline
@@ -31,6 +33,27 @@ fn Shape.side(self, point: Point) -> Side {
   if side == :outside { return :outside }
   sides = @hole_finder.near(Bounds.at(point)).map(at => @holes[at].side(point))
   if sides.has(:inside) { :outside } else if sides.has(:border) { :border } else { side }
+}
+
+fn Shape.wedge(self, point: Point) -> Wedge {
+  claim every heading: Heading { result.has(heading) == lies_beside(@polygon, point, heading) }
+
+  holes = @hole_finder.near(Bounds.at(point)).map(at => @holes[at].fan(point))
+  Wedge { outline: @outline.fan(point), holes }
+}
+
+fn Shape.holes_have_seam(self, point: Point) -> Bool {
+  claim result == is_seam(holes_of(@polygon), point)
+
+  meeting = @hole_finder.near(Bounds.at(point)).filter(at => @holes[at].side(point) != :outside)
+  are_several(meeting) and go_all_round(meeting.map(at => Wedge { outline: @holes[at].fan(point) }))
+}
+
+fn Shape.excludes(self, point: Point) -> Bool {
+  claim result == excludes(@polygon, point)
+
+  side = @side(point)
+  side == :inside or (side == :border and not @holes_have_seam(point))
 }
 
 fn Shape.edges_near(self, window: Bounds) -> List<Edge> {
@@ -85,6 +108,28 @@ pub fn Region.side(self, point: Point) -> Side {
   if sides.has(:inside) { :inside } else if sides.has(:border) { :border } else { :outside }
 }
 
+// Whether the point is inside a district that has these polygons as its parts.
+pub fn Region.surrounds(self, point: Point) -> Bool {
+  claim result == is_within(@polygons, point)
+
+  side = @side(point)
+  side == :inside or (side == :border and @has_seam(point))
+}
+
+fn Region.has_seam(self, point: Point) -> Bool {
+  claim result == is_seam(@polygons, point)
+
+  meeting = @finder.near(Bounds.at(point)).filter(at => @shapes[at].side(point) != :outside)
+  are_several(meeting) and go_all_round(meeting.map(at => @shapes[at].wedge(point)))
+}
+
+// Whether these polygons, as excluded areas, rule the point out.
+pub fn Region.excludes(self, point: Point) -> Bool {
+  claim result == is_excluded(@polygons, point)
+
+  @finder.near(Bounds.at(point)).any(at => @shapes[at].excludes(point))
+}
+
 // The edges, of outlines and holes, whose bounds overlap `window`.
 pub fn Region.edges_near(self, window: Bounds) -> List<Edge> {
   claim traces_polygons(result, window, @polygons)
@@ -103,3 +148,5 @@ pub fn Region.edges_near(self, window: Bounds) -> List<Edge> {
 
   edges
 }
+
+fn are_several(positions: [Size]) -> Bool { positions.any(at => at != positions[0]) }

@@ -5,6 +5,7 @@ import ../geometry/index { Finder }
 import ../geometry/plane { Bounds, Point }
 import ../geometry/polygon { Edge, Polygon, side_of }
 import ../geometry/region { Region }
+import ../geometry/seam { is_excluded, is_within }
 
 // A district has several parts if it has islands or exclaves.
 pub data District { name: Text, parts: List<Polygon> }
@@ -25,7 +26,8 @@ pub spec fn home_of(districts: [District], point: Point) -> Int? {
   districts.find_where(district => side_of(district.parts, point) != :outside)
 }
 
-// A border or a shore isn't permitted, since another program could put it on the wrong side.
+// A border or a shore isn't permitted, since another program could put it on the wrong side. A seam
+// has no wrong side.
 pub spec fn is_permitted(
   districts: [District],
   excluded: [Polygon],
@@ -33,8 +35,8 @@ pub spec fn is_permitted(
   point: Point,
 ) -> Bool {
   belongs_to(districts, district, point)
-    and side_of(districts[district].parts, point) == :inside
-    and side_of(excluded, point) == :outside
+    and is_within(districts[district].parts, point)
+    and not is_excluded(excluded, point)
 }
 
 pub type Land {
@@ -87,8 +89,8 @@ pub fn Land.permits(self, district: Size, point: Point) -> Bool {
   require district < @regions.size
   claim result == is_permitted(@districts, @excluded.polygons, district, point)
 
-  @regions[district].side(point) == :inside
-    and @excluded.side(point) == :outside
+  @regions[district].surrounds(point)
+    and not @excluded.excludes(point)
     and @finder.near(Bounds.at(point))
       .all(at => at >= district or @regions[at].side(point) == :outside)
 }

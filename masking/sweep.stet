@@ -322,7 +322,7 @@ fn Sweep.cuts_in_row(self, y: Int) -> List<Int> {
       }
     }
 
-    cuts.extend(cuts_at(edge, y))
+    add_cuts(edge, y, edit cuts)
   }
 
   spec all = cuts
@@ -379,17 +379,22 @@ fn cuts_of_ring(ring: Ring, site: Point, y: Coordinate) -> List<Int> {
   [site.x - reach, site.x - hole, site.x + hole + 1, site.x + reach + 1]
 }
 
-// The cuts on either side of where an edge meets a row.
-fn cuts_at(edge: Edge, y: Int) -> [Int; 2] {
+// Adds the cuts on either side of where an edge meets a row, or of each end if it runs along it.
+fn add_cuts(edge: Edge, y: Int, edit cuts: List<Int>) {
   proved require edge.bounds().south <= y <= edge.bounds().north
+  claim every cut in old cuts { cuts.has(cut) }
   claim every a: Point {
     every b: Point {
-      if a.y == y and is_uncut(result, a, b) { not may_divide(edge, a, b) }
+      if a.y == y and is_uncut(cuts, a, b) { not may_divide(edge, a, b) }
     }
   }
 
   Edge { from, to } = edge
-  if from.y == to.y { return [min(from.x, to.x), max(from.x, to.x) + 1] }
+  if from.y == to.y {
+    cuts.extend([from.x, from.x + 1, to.x, to.x + 1])
+    return
+  }
+
   x = from.x + ((to.x - from.x) * (y - from.y)).floor_div(to.y - from.y)
   prove every point: Point {
     if point.y == y and point.x != x {
@@ -398,5 +403,5 @@ fn cuts_at(edge: Edge, y: Int) -> [Int; 2] {
     }
   }
 
-  [x, x + 1]
+  cuts.extend([x, x + 1])
 }
