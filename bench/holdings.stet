@@ -1,9 +1,13 @@
-// Makes an atlas of landowners' holdings: districts whose parts are scattered over the whole map.
+// Landowners' holdings are districts whose parts are scattered over the whole map. However the same
+// parcels are dealt out, an atlas and a release should take about as long.
 
-import geomask { Atlas, District, Point, Polygon }
+import geomask { Atlas, District, Point, Policy, Polygon, Site }
 import random
 
 const width = 100_000
+
+// Holdings may take this many times as long as single parcels, which allows for a busy machine.
+const slack = 10
 
 fn parcel(at: Int, across: Int) -> Polygon {
   side = width / across
@@ -24,14 +28,35 @@ fn addresses(count: Size, edit rng: random.Rng) -> List<Point> {
   List.filled_by(count, _ => Point { x: rng.below(width), y: rng.below(width) })
 }
 
+// How long it takes to make the atlas, and then to release some of the addresses.
+fn times(districts: [District], background: [Point]) -> (Duration, Duration) {
+  start = Clock.monotonic()
+  atlas = Atlas(districts, [], background)
+  indexed = Clock.monotonic()
+
+  sites = List.filled_by(10_000, i => Site { id: "{i}", place: background[i] })
+  policy = Policy { neighbors: 1, min_distance: 25, max_distance: 500 }
+  var memory = geomask.new_memory()
+  released = geomask.release(atlas, sites, policy, edit memory).points.size
+  if released < 9000 { panic("too many sites were withheld") }
+  (indexed - start, Clock.monotonic() - indexed)
+}
+
 fn main() {
   var rng = random.new(1), parcels = List.filled_by(40_000, at => parcel(at, 200))
   rng.shuffle(edit parcels)
-  (districts, background) = (deal(parcels, 20), addresses(1_000_000, edit rng))
 
-  start = Clock.monotonic()
-  _ = Atlas(districts, [], background)
-  taken = Clock.monotonic() - start
-  Console.print("2,000 holdings of 20 parcels, and a million addresses: {taken}")
+  background = addresses(200_000, edit rng)
+  (indexing, releasing) = times(deal(parcels, 1), background)
+  for each_gets in [2000, 200, 20, 2, 40_000] {
+    taken = times(deal(parcels, each_gets), background)
+    Console.print("{each_gets} parcels each: {taken}, against {(indexing, releasing)}")
+    if taken.0 > indexing * slack or taken.1 > releasing * slack {
+      panic("holdings took far longer than single parcels")
+    }
+  }
+
+  (taken, _) = times(deal(parcels, 20), addresses(1_000_000, edit rng))
+  Console.print("20 parcels each, and a million addresses: {taken}")
   if taken > 10s { panic("the atlas took too long") }
 }
