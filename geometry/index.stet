@@ -39,6 +39,14 @@ pub fn Index.new(take items: List<T>) -> Index<T> {
   Index { items, root }
 }
 
+// Like `new`, but puts the items in an order that suits it.
+pub fn index_any_order<T: Bounded>(take items: List<T>) -> Index<T> {
+  claim is_permutation(result.items, old items)
+
+  items.sort_by_int(item => item.bounds().middle().curve_order())
+  Index(items)
+}
+
 fn build<T: Bounded>(items: [T], start: Size, end: Size) -> Node {
   proved require start <= end <= items.size
   claim result.start == start and result.end == end and is_sound(result, items)
@@ -144,9 +152,8 @@ pub type Finder { pub readonly boxes: List<Bounds>, slots: Index<Slot> }
 pub fn Finder.new(boxes: [Bounds]) -> Finder {
   claim result.boxes == boxes
 
-  var slots = List.filled_by(boxes.size, at => Slot { box: boxes[at], at })
-  slots.sort_by_int(slot => slot.box.middle().curve_order())
-  Finder { boxes, slots: Index(slots) }
+  slots = List.filled_by(boxes.size, at => Slot { box: boxes[at], at })
+  Finder { boxes, slots: index_any_order(slots) }
 }
 
 // A rectangle around all of the rectangles.

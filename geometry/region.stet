@@ -9,7 +9,12 @@ import ./plane { Bounds, Point }
 import ./polygon { Edge, Polygon, Side, is_inside, side_of, side_of_outline, touches }
 import ./seam { Heading, excludes, holes_of, is_excluded, is_seam, is_within, lies_beside }
 
-type Shape { polygon: ProofOnly<Polygon>, outline: Loop, holes: List<Loop>, hole_finder: Finder }
+pub type Shape {
+  pub readonly polygon: ProofOnly<Polygon>,
+  outline: Loop,
+  holes: List<Loop>,
+  hole_finder: Finder,
+}
   claim @outline.corners == @polygon.outline
   claim @holes.size == @polygon.holes.size
     and @hole_finder.boxes.size == @holes.size
@@ -25,7 +30,14 @@ fn Shape.new(polygon: Polygon) -> Shape {
   Shape { polygon: proof_only(polygon), outline: Loop(polygon.outline), holes, hole_finder }
 }
 
-fn Shape.side(self, point: Point) -> Side {
+// A rectangle around the polygon.
+pub fn Shape.extent(self) -> Bounds {
+  claim every point: Point { result.has(point) or not touches(@polygon, point) }
+
+  @outline.extent()
+}
+
+pub fn Shape.side(self, point: Point) -> Side {
   claim (result == :inside) == is_inside(@polygon, point)
   claim (result != :outside) == touches(@polygon, point)
 
@@ -56,7 +68,7 @@ fn Shape.excludes(self, point: Point) -> Bool {
   side == :inside or (side == :border and not @holes_have_seam(point))
 }
 
-fn Shape.edges_near(self, window: Bounds) -> List<Edge> {
+pub fn Shape.edges_near(self, window: Bounds) -> List<Edge> {
   claim traces_polygon(result, window, @polygon)
 
   var edges = @outline.edges_near(window)
@@ -77,20 +89,20 @@ fn Shape.edges_near(self, window: Bounds) -> List<Edge> {
 
 pub type Region {
   pub readonly polygons: ProofOnly<List<Polygon>>,
-  shapes: List<Shape>,
+  pub readonly shapes: List<Shape>,
   finder: Finder,
 }
   claim @shapes.size == @polygons.size
     and @finder.boxes.size == @shapes.size
     and every at, shape in @shapes {
-      shape.polygon == @polygons[at] and @finder.boxes[at] == shape.outline.extent()
+      shape.polygon == @polygons[at] and @finder.boxes[at] == shape.extent()
     }
 
 pub fn Region.new(polygons: [Polygon]) -> Region {
   claim result.polygons == polygons
 
   shapes = polygons.map(polygon => Shape(polygon))
-  finder = Finder(shapes.map(shape => shape.outline.extent()))
+  finder = Finder(shapes.map(shape => shape.extent()))
   Region { polygons: proof_only(polygons), shapes, finder }
 }
 

@@ -1,10 +1,10 @@
 // The districts and the excluded areas, which say where a site may be put.
 
-import ../geometry/dividing { traces_polygons }
-import ../geometry/index { Finder }
+import ../geometry/dividing { traces_polygon, traces_polygons }
+import ../geometry/index { Bounded, Index, index_any_order }
 import ../geometry/plane { Bounds, Point }
-import ../geometry/polygon { Edge, Polygon, side_of }
-import ../geometry/region { Region }
+import ../geometry/polygon { Edge, Polygon, side_of, touches }
+import ../geometry/region { Region, Shape }
 import ../geometry/seam { is_excluded, is_within }
 
 // A district has several parts if it has islands or exclaves.
@@ -39,24 +39,48 @@ pub spec fn is_permitted(
     and not is_excluded(excluded, point)
 }
 
+// A district's part, by its position in that district's list.
+data Part { box: Bounds, district: Size, at: Size }
+
+Part is Bounded {
+  fn bounds(self) -> Bounds { @box }
+}
+
 pub type Land {
   pub readonly districts: ProofOnly<List<District>>,
   pub readonly excluded: Region,
   regions: List<Region>,
-  finder: Finder,
+
+  // Whole districts aren't indexed, since one with scattered parts would be near to everything.
+  parts: Index<Part>,
 }
-  claim @regions.size == @districts.size
-    and @finder.boxes.size == @regions.size
-    and every at, region in @regions {
-      region.polygons == @districts[at].parts and @finder.boxes[at] == region.extent()
+  claim @regions.size == @districts.size and every district, region in @regions {
+    region.polygons == @districts[district].parts and every at, shape in region.shapes {
+      @parts.items.has(Part { box: shape.extent(), district, at })
     }
+  }
+  claim every part in @parts.items {
+    part.district < @regions.size and part.at < @regions[part.district].shapes.size
+  }
 
 pub fn Land.new(districts: [District], excluded: [Polygon]) -> Land {
   claim result.districts == districts and result.excluded.polygons == excluded
 
   regions = districts.map(district => Region(district.parts))
-  finder = Finder(regions.map(region => region.extent()))
-  Land { districts: proof_only(districts), excluded: Region(excluded), regions, finder }
+  var all = List<Part>()
+  for district, region in regions {
+    for at, shape in region.shapes { all.push(Part { box: shape.extent(), district, at }) }
+  }
+
+  parts = index_any_order(all)
+  Land { districts: proof_only(districts), excluded: Region(excluded), regions, parts }
+}
+
+fn Land.shape_of(self, part: Part) -> read Shape {
+  proved require @parts.items.has(part)
+  claim result.polygon == @districts[part.district].parts[part.at]
+
+  @regions[part.district].shapes[part.at]
 }
 
 // The position, in the list of districts, of the one that a point belongs to.
@@ -66,7 +90,9 @@ pub fn Land.district_of(self, point: Point) -> Size? {
     none => every district in @districts { side_of(district.parts, point) == :outside }
   }
 
-  holders = @finder.near(Bounds.at(point)).filter(at => @regions[at].side(point) != :outside)
+  holders = @parts.near(Bounds.at(point))
+    .filter(part => @shape_of(part).side(point) != :outside)
+    .map(part => part.district)
   prove every at in 0..@districts.size {
     holders.has(at) == (side_of(@districts[at].parts, point) != :outside)
   }
@@ -91,8 +117,8 @@ pub fn Land.permits(self, district: Size, point: Point) -> Bool {
 
   @regions[district].surrounds(point)
     and not @excluded.excludes(point)
-    and @finder.near(Bounds.at(point))
-      .all(at => at >= district or @regions[at].side(point) == :outside)
+    and @parts.near(Bounds.at(point))
+      .all(part => part.district >= district or @shape_of(part).side(point) == :outside)
 }
 
 // The borders and shores near `window`. Inside it, `permits` only changes its answer at one of
@@ -102,17 +128,13 @@ pub fn Land.edges_near(self, window: Bounds) -> List<Edge> {
   claim every district in @districts { traces_polygons(result, window, district.parts) }
 
   var edges = @excluded.edges_near(window)
-  near = @finder.near(window)
-  for done, at in near {
-    invariant every district in near[..done] {
-      traces_polygons(edges, window, @districts[district].parts)
+  near = @parts.near(window)
+  for done, part in near {
+    invariant every seen in near[..done] {
+      traces_polygon(edges, window, @districts[seen.district].parts[seen.at])
     }
 
-    edges.append(@regions[at].edges_near(window))
-  }
-
-  prove every at, district in @districts { traces_polygons(edges, window, district.parts) } by {
-    cases near.has(at)
+    edges.append(@shape_of(part).edges_near(window))
   }
 
   edges
