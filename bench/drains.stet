@@ -1,7 +1,12 @@
-// Releases sites in a reserve that has a branching outline of drains inside it.
+// Releases sites in a reserve that has a branching outline of drains inside it. Whatever shapes the
+// two have, the drains should change no outcome, and cost little.
 
-import geomask { Atlas, District, Point, Policy, Polygon, Release, Site }
+import geomask { Atlas, District, Memory, Point, Policy, Polygon, Release, Site }
+import math { tau }
 import random
+
+type Reserve = square | diamond | round | tiled | with_islet | with_path
+type Ditches = straight | slanting | bent
 
 fn polygon(corners: [(Int, Int)]) -> Polygon {
   Polygon { outline: corners.map(((x, y)) => Point { x, y }) }
@@ -11,39 +16,76 @@ fn rectangle(west: Int, south: Int, east: Int, north: Int) -> Polygon {
   polygon([(west, south), (east, south), (east, north), (west, north)])
 }
 
-// 200 ditches that run north from a canal.
-fn drains() -> Polygon {
+fn areas(reserve: Reserve) -> List<Polygon> {
+  whole = rectangle(2000, 2000, 18_000, 18_000)
+  match reserve {
+    :square => [whole]
+    :diamond => [polygon([(10_000, -2000), (22_000, 10_000), (10_000, 22_000), (-2000, 10_000)])]
+    :round => [
+      Polygon {
+        outline: List.filled_by(2000, i => {
+          angle = tau * F64(i) / 2000.0
+          Point.nearest(10_000.0 + 8500.0 * angle.cos(), 10_000.0 + 8500.0 * angle.sin())
+            else panic("it's on the map")
+        }),
+      },
+    ]
+    :tiled => List.filled_by(64, i => {
+      (x, y) = (2000 + i % 8 * 2000, 2000 + i / 8 * 2000)
+      rectangle(x, y, x + 2000, y + 2000)
+    })
+    :with_islet => [Polygon { ..whole, holes: [rectangle(13_020, 13_000, 13_024, 13_004).outline] }]
+    :with_path => [rectangle(2000, 2000, 14_970, 18_000), rectangle(14_972, 2000, 18_000, 18_000)]
+  }
+}
+
+// 200 ditches that run north from a canal. None crosses the islet or the path.
+fn drains(ditches: Ditches) -> Polygon {
+  bank: List<(Int, Int)> = match ditches {
+    :straight => [(0, 5000), (0, 15_000)]
+    :slanting => [(0, 5000), (-1000, 15_000)]
+    :bent => List.filled_by(201, i => (i % 2 * -7, 5000 + 50 * i))
+  }
+
   var corners: List<(Int, Int)> = [(14_960, 4000), (5000, 4000)]
-  for x in 5000..15_000 by 50 {
-    corners.extend([(x, 5000), (x, 15_000), (x + 10, 15_000), (x + 10, 5000)])
+  for start in 5000..15_000 by 50 {
+    for (x, y) in bank { corners.push((start + x, y)) }
+    for (x, y) in bank.reversed() { corners.push((start + x + 10, y)) }
   }
 
   polygon(corners)
 }
 
-// Releases 20 sites, and says how long that took, with the atlas.
-fn timed_release(excluded: [Polygon]) -> (Release, Duration) {
-  var rng = random.new(1), memory = geomask.new_memory()
+fn release_among(excluded: [Polygon], before: Memory) -> Release {
+  var rng = random.new(1), memory = copy before
+  fen = District { name: "fen", parts: [rectangle(0, 0, 20_000, 20_000)] }
   background = List.filled_by(4000, _ => Point { x: rng.below(20_000), y: rng.below(20_000) })
   sites =
     List.filled_by(20, i => Site { id: "{i}", place: Point { x: 10_000 + 100 * i, y: 10_000 } })
   policy = Policy { neighbors: 20, min_distance: 2500, max_distance: 10_000 }
-
-  start = Clock.monotonic()
-  atlas = Atlas(
-    [District { name: "fen", parts: [rectangle(0, 0, 20_000, 20_000)] }],
-    excluded,
-    background,
-  )
-  release = geomask.release(atlas, sites, policy, edit memory)
-  (release, Clock.monotonic() - start)
+  geomask.release(Atlas([fen], excluded, background), sites, policy, edit memory)
 }
 
 fn main() {
-  if timed_release([drains()]).0.points.size != 20 { panic("drains alone withhold a site") }
+  memory = geomask.new_memory()
+  if release_among([drains(:straight)], memory).points.size != 20 {
+    panic("the drains alone withhold a site")
+  }
 
-  (release, taken) = timed_release([rectangle(2000, 2000, 18_000, 18_000), drains()])
-  Console.print("a reserve and its drains: {taken}")
-  if release.report.any(entry => entry.outcome != :withheld(:no_room)) { panic("there's no room") }
-  if taken > 10s { panic("the release took too long") }
+  for reserve in Reserve.all {
+    expected = release_among(areas(reserve), memory)
+    has_room = reserve is :with_islet | :with_path
+    if expected.report.all(entry => entry.outcome == :withheld(:no_room)) == has_room {
+      panic("the reserve alone gives the wrong outcomes")
+    }
+
+    for ditches in Ditches.all {
+      start = Clock.monotonic()
+      release = release_among([drains(ditches)] + areas(reserve), memory)
+      taken = Clock.monotonic() - start
+      Console.print("a {reserve} reserve, with {ditches} ditches: {taken}")
+      if release != expected { panic("the drains changed the release") }
+      if taken > 10s { panic("the release took too long") }
+    }
+  }
 }
