@@ -23,6 +23,8 @@ pub fn Loop.new(corners: [Point]) -> Loop {
   Loop { corners: proof_only(corners), edges: Index(edges) }
 }
 
+pub fn Loop.corner_count(self) -> Size { @edges.items.size }
+
 // A rectangle around the line, and so around all that's inside it.
 pub fn Loop.extent(self) -> Bounds {
   claim every point: Point {

@@ -1,13 +1,17 @@
 // A group of polygons, such as a district's parts or all of the excluded areas, indexed for quick
 // tests of a point.
 
+import ./cuts { Cuts }
 import ./dividing { traces_outline, traces_polygon, traces_polygons }
 import ./fan { Wedge, go_all_round }
 import ./index { Finder }
 import ./loop { Loop }
-import ./plane { Bounds, Point }
+import ./plane { Bounds, Point, max_coordinate }
 import ./polygon { Edge, Polygon, Side, is_inside, side_of, side_of_outline, touches }
 import ./seam { Heading, excludes, holes_of, is_excluded, is_seam, is_within, lies_beside }
+
+// This only affects speed.
+const first_reach = 32
 
 pub type Shape {
   pub readonly polygon: ProofOnly<Polygon>,
@@ -54,18 +58,19 @@ fn Shape.wedge(self, point: Point) -> Wedge {
   Wedge { outline: @outline.fan(point), holes }
 }
 
-fn Shape.holes_have_seam(self, point: Point) -> Bool {
-  claim result == is_seam(holes_of(@polygon), point)
-
-  meeting = @hole_finder.near(Bounds.at(point)).filter(at => @holes[at].side(point) != :outside)
-  are_several(meeting) and go_all_round(meeting.map(at => Wedge { outline: @holes[at].fan(point) }))
-}
-
 fn Shape.excludes(self, point: Point) -> Bool {
   claim result == excludes(@polygon, point)
 
-  side = @side(point)
-  side == :inside or (side == :border and not @holes_have_seam(point))
+  if @outline.side(point) == :outside { return false }
+  var meeting = List<Size>()
+  for at in @hole_finder.near(Bounds.at(point)) {
+    side = @holes[at].side(point)
+    if side == :inside { return false }
+    if side == :border { meeting.push(at) }
+  }
+
+  not (are_several(meeting)
+    and go_all_round(meeting.map(at => Wedge { outline: @holes[at].fan(point) })))
 }
 
 pub fn Shape.edges_near(self, window: Bounds) -> List<Edge> {
@@ -85,6 +90,18 @@ pub fn Shape.edges_near(self, window: Bounds) -> List<Edge> {
   }
 
   edges
+}
+
+// The x of the next place, due east of the point, where one of the polygon's lines may change
+// anything. This looks farther only as it needs to, since a row may have very many holes.
+fn Shape.next_cut(self, point: Point) -> Int {
+  var reach = first_reach
+  loop {
+    ahead = Bounds { ..Bounds.at(point), east: min(point.x + reach, max_coordinate) }
+    cut = Cuts.at_edges(@edges_near(ahead), point.y).after(point.x, ahead.east + 1)
+    if cut <= ahead.east or ahead.east == max_coordinate { return cut }
+    reach *= 8
+  }
 }
 
 pub type Region {
@@ -113,25 +130,17 @@ pub fn Region.extent(self) -> Bounds {
   @finder.extent()
 }
 
-pub fn Region.side(self, point: Point) -> Side {
-  claim result == side_of(@polygons, point)
-
-  sides = @finder.near(Bounds.at(point)).map(at => @shapes[at].side(point))
-  if sides.has(:inside) { :inside } else if sides.has(:border) { :border } else { :outside }
-}
-
 // Whether the point is inside a district that has these polygons as its parts.
 pub fn Region.surrounds(self, point: Point) -> Bool {
   claim result == is_within(@polygons, point)
 
-  side = @side(point)
-  side == :inside or (side == :border and @has_seam(point))
-}
+  var meeting = List<Size>()
+  for at in @finder.near(Bounds.at(point)) {
+    side = @shapes[at].side(point)
+    if side == :inside { return true }
+    if side == :border { meeting.push(at) }
+  }
 
-fn Region.has_seam(self, point: Point) -> Bool {
-  claim result == is_seam(@polygons, point)
-
-  meeting = @finder.near(Bounds.at(point)).filter(at => @shapes[at].side(point) != :outside)
   are_several(meeting) and go_all_round(meeting.map(at => @shapes[at].wedge(point)))
 }
 
@@ -140,6 +149,22 @@ pub fn Region.excludes(self, point: Point) -> Bool {
   claim result == is_excluded(@polygons, point)
 
   @finder.near(Bounds.at(point)).any(at => @shapes[at].excludes(point))
+}
+
+// If the point is excluded, then so is its row from there up to the x that this returns.
+pub fn Region.excluded_until(self, point: Point) -> Int? {
+  claim (result is not none) == is_excluded(@polygons, point)
+  claim if result is some(until) {
+    until > point.x and every other: Point {
+      if other.y == point.y and point.x <= other.x < until { is_excluded(@polygons, other) }
+    }
+  }
+
+  // The simplest outline is tried first, so that a branching one inside it is never looked at.
+  var near = @finder.near(Bounds.at(point))
+  near.sort_by(at => @shapes[at].outline.corner_count())
+  first = try near.first_where(at => @shapes[at].excludes(point))
+  @shapes[first].next_cut(point)
 }
 
 // The edges, of outlines and holes, whose bounds overlap `window`.

@@ -2,6 +2,11 @@ import random
 import ./plane { max_coordinate }
 import ../tests/model { at, model_side, random_polygons, rectangle }
 
+fn Region.side(self, point: Point) -> Side {
+  sides = @finder.near(Bounds.at(point)).map(at => @shapes[at].side(point))
+  if sides.has(:inside) { :inside } else if sides.has(:border) { :border } else { :outside }
+}
+
 test "a lake has a shore, and an island isn't part of it" {
   lake = Region([Polygon { ..rectangle(0, 0, 10, 10), holes: [rectangle(4, 4, 8, 8).outline] }])
   expect lake.side(at(2, 4)) == :inside

@@ -117,8 +117,36 @@ pub fn Land.permits(self, district: Size, point: Point) -> Bool {
 
   @regions[district].surrounds(point)
     and not @excluded.excludes(point)
-    and @parts.near(Bounds.at(point))
-      .all(part => part.district >= district or @shape_of(part).side(point) == :outside)
+    and not @is_in_earlier(district, point)
+}
+
+// If a point is excluded, then so is its row from there up to the x that's given.
+pub type Verdict = permitted | excluded(until: Int) | not_in_district
+
+// Like `permits`, for going along a row.
+pub fn Land.judge(self, district: Size, point: Point) -> Verdict {
+  require district < @regions.size
+  claim (result == :permitted) == is_permitted(@districts, @excluded.polygons, district, point)
+  claim if result is :excluded(until) {
+    until > point.x and every other: Point {
+      if other.y == point.y and point.x <= other.x < until {
+        is_excluded(@excluded.polygons, other)
+      }
+    }
+  }
+
+  if not @regions[district].surrounds(point) { return :not_in_district }
+  if @excluded.excluded_until(point) is some(until) { return :excluded(until) }
+  if @is_in_earlier(district, point) { :not_in_district } else { :permitted }
+}
+
+fn Land.is_in_earlier(self, district: Size, point: Point) -> Bool {
+  proved require district < @regions.size
+  claim result
+    == any earlier in 0..district { side_of(@districts[earlier].parts, point) != :outside }
+
+  @parts.near(Bounds.at(point))
+    .any(part => part.district < district and @shape_of(part).side(point) != :outside)
 }
 
 // The borders and shores near `window`. Inside it, `permits` only changes its answer at one of

@@ -3,13 +3,14 @@
 
 part proofs/ranks
 
+import ../geometry/cuts { Cuts, is_uncut }
 import ../geometry/dividing { are_together, far_edge_divides_no_row, may_divide }
 import ../geometry/grid { Lines, is_on_grid, multiples_are_apart, multiples_in }
 import ../geometry/index { Index }
 import ../geometry/plane {
   Bounds, Coordinate, Point, circle_is_in_square, max_coordinate, squared_gap,
 }
-import ../geometry/polygon { Edge, leftness }
+import ../geometry/polygon { Edge }
 import ./land { Land, is_permitted }
 import ./patch { Patch, anywhere, is_in_patch }
 import ./ring { Ring, is_in_ring }
@@ -49,10 +50,6 @@ pub spec fn is_room(land: Land, district: Int, site: Point, ring: Ring, point: P
 
 pub spec fn Sweep.has(self, point: Point) -> Bool {
   is_room(@land, @district, @site, @ring, point) and is_in_patch(@patch, point)
-}
-
-spec fn Sweep.may_have(self, point: Point) -> Bool {
-  @window.has(point) and is_on_grid(@patch.grid, point)
 }
 
 spec fn Sweep.has_at(self, x: Int, y: Int) -> Bool {
@@ -210,7 +207,7 @@ fn Sweep.rows(self) -> Lines {
 }
 
 // A run is the grid's points from one cut up to the next. They're all alike, so the first speaks
-// for them.
+// for them. A stretch of an excluded area is passed in one step, whatever lines are inside it.
 fn Sweep.runs_in_row(self, y: Int) -> List<Lines> {
   proved require @window.south <= y <= @window.north and y % @patch.grid == 0
   claim result.sum(run => run.count) == @count_west_of(@window.east + 1, y)
@@ -222,81 +219,44 @@ fn Sweep.runs_in_row(self, y: Int) -> List<Lines> {
     }
   }
 
-  cuts = @cuts_in_row(y)
-  var runs = List<Lines>()
-  for at in 1..cuts.size {
-    invariant runs.sum(run => run.count)
-      == if cuts.is_empty() { 0 } else { @count_west_of(cuts[at - 1], y) }
-    invariant every done, run in runs {
-      every rank in 0..run.count {
-        x = run.nth(rank)
-        @has_at(x, y) and @count_west_of(x, y) == runs[..done].sum(passed => passed.count) + rank
+  grid = @patch.grid
+  end = @window.east + 1
+  rings = @ring_cuts(y)
+  var borders: Cuts? = none, runs = List<Lines>(), from = @window.west
+  while from.round_up(grid) < end {
+    start = Point { x: from.round_up(grid), y }
+    var to = rings.after(start.x, end)
+    if @ring.has(@site, start) and @patch.has(start) {
+      verdict = @land.judge(@district, start)
+      if verdict is :excluded(until) {
+        to = min(until, end)
+      } else {
+        // These are only found if they're needed, since a row may cross very many edges.
+        cuts = borders.take() else @border_cuts(y)
+        to = cuts.after(start.x, to)
+        borders = cuts
+        if verdict == :permitted { runs.push(Lines(grid, from, to - 1)) }
       }
     }
 
-    run = Lines(@patch.grid, cuts[at - 1], cuts[at] - 1)
-    if run.count == 0 {
-      proof count_along(self, cuts[at - 1], cuts[at], y, false)
-      continue
-    }
-
-    start = Point { x: run.at(0), y }
-
-    // No cut is inside the stretch, so all of its points of the grid are permitted if the first is,
-    // or else none.
-    prove every point: Point {
-      if point.y == y and cuts[at - 1] <= point.x < cuts[at] and point.x % run.grid == 0 {
-        is_uncut(cuts, start, point) and @has(point) == @has(start)
-      }
-    } by {
-      multiples_are_apart(run.grid, point.x, start.x)
-    }
-
-    proof count_along(self, cuts[at - 1], cuts[at], y, @has(start))
-    if @ring.has(@site, start) and @patch.has(start) and @land.permits(@district, start) {
-      prove every rank in 0..run.count {
-        @has_at(run.nth(rank), y)
-          and @count_west_of(run.nth(rank), y) == @count_west_of(cuts[at - 1], y) + rank
-      } by {
-        count_along(self, cuts[at - 1], run.nth(rank), y, true)
-      }
-
-      runs.push(run)
-    }
+    from = to
   }
 
   runs
 }
 
-// The points are in one row, from west to east, and no cut is between them. A cut at x is just west
-// of that x.
-spec fn is_uncut(cuts: [Int], a: Point, b: Point) -> Bool {
-  a.y == b.y and a.x <= b.x and every cut in cuts { cut <= a.x or b.x < cut }
-}
-
-// Cuts a row at its ends, and wherever it meets an edge, the site's ring or one of the patch's.
-fn Sweep.cuts_in_row(self, y: Int) -> List<Int> {
-  proved require @window.south <= y <= @window.north
-  claim every cut in result { @window.west <= cut <= @window.east + 1 }
-  claim every i in 0..result.size {
-    every j in i + 1..result.size { result[i] < result[j] }
-  }
-
-  claim if @window.west <= @window.east {
-    result.has(@window.west) and result.has(@window.east + 1)
-  }
-
+// Cuts a row wherever it meets the site's ring or one of the patch's.
+fn Sweep.ring_cuts(self, y: Coordinate) -> Cuts {
   claim every a: Point {
     every b: Point {
-      if a.y == y and @may_have(a) and @may_have(b) and is_uncut(result, a, b) {
-        @has(a) == @has(b)
+      if a.y == y and is_uncut(result.xs, a, b) {
+        is_in_ring(@ring, @site, a) == is_in_ring(@ring, @site, b)
+          and share_zones(@patch.zones, a, b)
       }
     }
   }
 
-  row = Bounds { ..@window, south: y, north: y }
   var cuts = cuts_of_ring(@ring, @site, y)
-  cuts.extend([row.west, row.east + 1])
   for done, zone in @patch.zones {
     invariant every a: Point {
       every b: Point {
@@ -310,41 +270,12 @@ fn Sweep.cuts_in_row(self, y: Int) -> List<Int> {
     cuts.extend(cuts_of_ring(zone.ring, zone.center, y))
   }
 
-  near = @edges.near(row)
-  for done, edge in near {
-    invariant every a: Point {
-      every b: Point {
-        if a.y == y and is_uncut(cuts, a, b) {
-          is_in_ring(@ring, @site, a) == is_in_ring(@ring, @site, b)
-            and share_zones(@patch.zones, a, b)
-            and every seen in near[..done] { not may_divide(seen, a, b) }
-        }
-      }
-    }
+  Cuts(cuts)
+}
 
-    add_cuts(edge, y, edit cuts)
-  }
-
-  spec all = cuts
-  cuts.retain(x => row.west <= x <= row.east + 1)
-  cuts.sort()
-  cuts.dedup()
-  prove every cut in all { cut < row.west or cut > row.east + 1 or cuts.has(cut) }
-  prove every a: Point {
-    every b: Point {
-      if a.y == y and @may_have(a) and @may_have(b) and is_uncut(cuts, a, b) { @has(a) == @has(b) }
-    }
-  } by {
-    prove is_uncut(all, a, b)
-
-    // No ring divides the points, so both meet the floor or neither does.
-    same_zones_same_depth(@patch.zones, a, b)
-    prove every edge in @edges.items { not may_divide(edge, a, b) } by {
-      if not edge.bounds().overlaps(row) { far_edge_divides_no_row(edge, row, a, b) }
-    }
-  }
-
-  cuts
+// Cuts a row wherever it meets an edge.
+fn Sweep.border_cuts(self, y: Coordinate) -> Cuts {
+  Cuts.at_edges(@edges.near(Bounds { ..@window, south: y, north: y }), y)
 }
 
 // The cuts where a row enters and leaves the ring.
@@ -377,31 +308,4 @@ fn cuts_of_ring(ring: Ring, site: Point, y: Coordinate) -> List<Int> {
   }
 
   [site.x - reach, site.x - hole, site.x + hole + 1, site.x + reach + 1]
-}
-
-// Adds the cuts on either side of where an edge meets a row, or of each end if it runs along it.
-fn add_cuts(edge: Edge, y: Int, edit cuts: List<Int>) {
-  proved require edge.bounds().south <= y <= edge.bounds().north
-  claim every cut in old cuts { cuts.has(cut) }
-  claim every a: Point {
-    every b: Point {
-      if a.y == y and is_uncut(cuts, a, b) { not may_divide(edge, a, b) }
-    }
-  }
-
-  Edge { from, to } = edge
-  if from.y == to.y {
-    cuts.extend([from.x, from.x + 1, to.x, to.x + 1])
-    return
-  }
-
-  x = from.x + ((to.x - from.x) * (y - from.y)).floor_div(to.y - from.y)
-  prove every point: Point {
-    if point.y == y and point.x != x {
-      leftness(edge, point) != 0
-        and (leftness(edge, point) > 0) == ((point.x < x) == (from.y < to.y))
-    }
-  }
-
-  cuts.extend([x, x + 1])
 }
