@@ -5,6 +5,9 @@ import ./plane { Bounds, Point }
 import ./polygon {
   Edge, Polygon, edges_of, is_inside, is_on_edge, passes, side_of, side_of_outline, touches,
 }
+import ./seam {
+  Heading, excludes, holes_of, is_excluded, is_seam, is_within, lies_beside, turn, winds_beside,
+}
 
 // For points in one row, this is exact. Any edge may divide points in different rows. An edge's end
 // is divided from the rest of it, since a seam can stop there.
@@ -21,13 +24,28 @@ pub spec fn are_together(edges: [Edge], window: Bounds, a: Point, b: Point) -> B
   window.has(a) and window.has(b) and every edge in edges { not may_divide(edge, a, b) }
 }
 
-// Inside the window, a point only changes sides of the outline at one of these edges.
+// The points are on the same side of the outline, and so is the land beside them.
+pub spec fn look_alike(corners: [Point], a: Point, b: Point) -> Bool {
+  side_of_outline(corners, a) == side_of_outline(corners, b) and every heading: Heading {
+    winds_beside(corners, a, heading) == winds_beside(corners, b, heading)
+  }
+}
+
+// The same, for a polygon with its holes.
+pub spec fn are_alike(polygon: Polygon, a: Point, b: Point) -> Bool {
+  is_inside(polygon, a) == is_inside(polygon, b)
+    and touches(polygon, a) == touches(polygon, b)
+    and excludes(polygon, a) == excludes(polygon, b)
+    and every heading: Heading {
+      lies_beside(polygon, a, heading) == lies_beside(polygon, b, heading)
+    }
+}
+
+// Inside the window, the outline only looks different across one of these edges.
 pub spec fn traces_outline(edges: [Edge], window: Bounds, corners: [Point]) -> Bool {
   every a: Point {
     every b: Point {
-      if are_together(edges, window, a, b) {
-        side_of_outline(corners, a) == side_of_outline(corners, b)
-      }
+      if are_together(edges, window, a, b) { look_alike(corners, a, b) }
     }
   }
 }
@@ -36,21 +54,46 @@ pub spec fn traces_outline(edges: [Edge], window: Bounds, corners: [Point]) -> B
 pub spec fn traces_polygon(edges: [Edge], window: Bounds, polygon: Polygon) -> Bool {
   every a: Point {
     every b: Point {
-      if are_together(edges, window, a, b) {
-        is_inside(polygon, a) == is_inside(polygon, b)
-          and touches(polygon, a) == touches(polygon, b)
-      }
+      if are_together(edges, window, a, b) { are_alike(polygon, a, b) }
     }
   }
 }
 
 // The same, for a group of polygons.
 pub spec fn traces_polygons(edges: [Edge], window: Bounds, polygons: [Polygon]) -> Bool {
-  every a: Point {
-    every b: Point {
-      if are_together(edges, window, a, b) { side_of(polygons, a) == side_of(polygons, b) }
+  every polygon in polygons { traces_polygon(edges, window, polygon) }
+}
+
+pub proof fn polygon_is_alike(polygon: Polygon, a: Point, b: Point) {
+  require look_alike(polygon.outline, a, b), every hole in polygon.holes { look_alike(hole, a, b) }
+  claim are_alike(polygon, a, b)
+
+  seam_has_both(holes_of(polygon), a, b)
+}
+
+pub proof fn far_polygon_is_traced(edges: [Edge], window: Bounds, polygon: Polygon) {
+  require every point: Point { not (window.has(point) and touches(polygon, point)) }
+  claim traces_polygon(edges, window, polygon)
+}
+
+pub proof fn group_is_alike(polygons: [Polygon], a: Point, b: Point) {
+  require every polygon in polygons { are_alike(polygon, a, b) }
+  claim side_of(polygons, a) == side_of(polygons, b)
+  claim is_within(polygons, a) == is_within(polygons, b)
+  claim is_excluded(polygons, a) == is_excluded(polygons, b)
+
+  seam_has_both(polygons, a, b)
+}
+
+proof fn seam_has_both(polygons: [Polygon], a: Point, b: Point) {
+  require every polygon in polygons { touches(polygon, a) == touches(polygon, b) }
+  require every polygon in polygons {
+    every heading: Heading {
+      lies_beside(polygon, a, heading) == lies_beside(polygon, b, heading)
     }
   }
+
+  claim is_seam(polygons, a) == is_seam(polygons, b)
 }
 
 pub spec fn is_north(corner: Point, point: Point) -> Int { Int(corner.y > point.y) }
@@ -77,12 +120,19 @@ pub proof fn only_near_edges_divide(corners: [Point], window: Bounds, a: Point, 
     not (edge.bounds().overlaps(window) and may_divide(edge, a, b))
   }
 
-  claim side_of_outline(corners, a) == side_of_outline(corners, b)
+  claim look_alike(corners, a, b)
 
   edges = edges_of(corners)
   if a.y == b.y {
     prove every edge in edges { not may_divide(edge, a, b) } by {
       if not edge.bounds().overlaps(window) { far_edge_divides_no_row(edge, window, a, b) }
+    }
+
+    prove edges.sum(edge => passes(edge, a)) == edges.sum(edge => passes(edge, b))
+    prove every heading: Heading {
+      edges.sum(edge => turn(edge, a, heading)) == edges.sum(edge => turn(edge, b, heading))
+    } by {
+      prove every edge in edges { turn(edge, a, heading) == turn(edge, b, heading) }
     }
   } else if corners.size > 0 {
     far_passes_cancel(edges, window, a, b)

@@ -1,7 +1,7 @@
 // A closed line with its edges indexed, so that a test of a point looks at only a few of them.
 
 import ./dividing {
-  are_together, is_north, only_near_edges_divide, passes_from_afar, traces_outline,
+  are_together, is_north, look_alike, only_near_edges_divide, passes_from_afar, traces_outline,
 }
 import ./fan { Fan }
 import ./index { Index }
@@ -41,17 +41,37 @@ pub fn Loop.extent(self) -> Bounds {
   extent
 }
 
-pub fn Loop.side(self, point: Point) -> Side {
-  claim result == side_of_outline(@corners, point)
+// The edges that may have the point, or pass due east of it. The others add nothing to the winding.
+fn Loop.edges_east_of(self, point: Point) -> List<Edge> {
+  claim result.sum(edge => winding(edge, point)) == @edges.items.sum(edge => passes(edge, point))
+  claim result.any(edge => has_point(edge, point))
+    == any edge in @edges.items { is_on_edge(edge, point) }
+  claim every heading: Heading {
+    result.sum(edge => turn(edge, point, heading))
+      == @edges.items.sum(edge => turn(edge, point, heading))
+  }
 
   ray = Bounds { ..Bounds.at(point), east: max_coordinate }
   edges = @edges.near(ray)
-
-  // The edges that the index leaves out add nothing to the winding.
   prove every edge in @edges.items { edge.bounds().overlaps(ray) or passes(edge, point) == 0 }
   prove edges.sum(edge => passes(edge, point)) == @edges.items.sum(edge => passes(edge, point))
   prove edges.sum(edge => winding(edge, point)) == edges.sum(edge => passes(edge, point))
+  prove every heading: Heading {
+    edges.sum(edge => turn(edge, point, heading))
+      == @edges.items.sum(edge => turn(edge, point, heading))
+  } by {
+    prove every edge in @edges.items {
+      edge.bounds().overlaps(ray) or turn(edge, point, heading) == 0
+    }
+  }
 
+  edges
+}
+
+pub fn Loop.side(self, point: Point) -> Side {
+  claim result == side_of_outline(@corners, point)
+
+  edges = @edges_east_of(point)
   if edges.any(edge => has_point(edge, point)) { return :border }
   if edges.sum(edge => winding(edge, point)) != 0 { :inside } else { :outside }
 }
@@ -61,12 +81,23 @@ pub fn Loop.fan(self, point: Point) -> Fan {
     result.has(heading) == winds_beside(@corners, point, heading)
   }
 
-  edges = @edges.near(Bounds { ..Bounds.at(point), east: max_coordinate })
+  edges = @edges_east_of(point)
   var leaving = List<Heading>(), arriving = List<Heading>()
-  for edge in edges {
+  for done, edge in edges {
+    invariant every heading: Heading {
+      leaving.count(spoke => spoke.is_crossed_by(heading))
+          - arriving.count(spoke => spoke.is_crossed_by(heading))
+        == edges[..done].sum(seen => turn(seen, point, heading))
+    }
+
     if edge.from == edge.to or not has_point(edge, point) { continue }
     if point != edge.to { leaving.push(Heading.between(edge.from, edge.to)) }
     if point != edge.from { arriving.push(Heading.between(edge.to, edge.from)) }
+  }
+
+  prove every heading: Heading {
+    side_of_outline(@corners, point) == :border
+      or @edges.items.sum(edge => turn(edge, point, heading)) == 0
   }
 
   Fan { winding: edges.sum(edge => winding(edge, point)), leaving, arriving }
@@ -78,9 +109,7 @@ pub fn Loop.edges_near(self, window: Bounds) -> List<Edge> {
   edges = @edges.near(window)
   prove every a: Point {
     every b: Point {
-      if are_together(edges, window, a, b) {
-        side_of_outline(@corners, a) == side_of_outline(@corners, b)
-      }
+      if are_together(edges, window, a, b) { look_alike(@corners, a, b) }
     }
   } by {
     only_near_edges_divide(@corners, window, a, b)

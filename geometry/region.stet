@@ -1,8 +1,11 @@
 // A group of polygons, such as a district's parts or all of the excluded areas, indexed for quick
 // tests of a point.
 
-import ./cuts { Cuts }
-import ./dividing { traces_outline, traces_polygon, traces_polygons }
+import ./cuts { Cuts, is_uncut }
+import ./dividing {
+  are_alike, are_together, far_polygon_is_traced, polygon_is_alike, traces_outline, traces_polygon,
+  traces_polygons,
+}
 import ./fan { Wedge, go_all_round }
 import ./index { Finder }
 import ./loop { Loop }
@@ -62,15 +65,24 @@ fn Shape.excludes(self, point: Point) -> Bool {
   claim result == excludes(@polygon, point)
 
   if @outline.side(point) == :outside { return false }
+  near = @hole_finder.near(Bounds.at(point))
   var meeting = List<Size>()
-  for at in @hole_finder.near(Bounds.at(point)) {
+  for done, at in near {
+    invariant meeting
+      == near[..done].filter(hole => side_of_outline(@polygon.holes[hole], point) == :border)
+    invariant every hole in near[..done] { side_of_outline(@polygon.holes[hole], point) != :inside }
+
     side = @holes[at].side(point)
     if side == :inside { return false }
     if side == :border { meeting.push(at) }
   }
 
-  not (are_several(meeting)
-    and go_all_round(meeting.map(at => Wedge { outline: @holes[at].fan(point) })))
+  prove touches(@polygon, point)
+  prove every at, hole in holes_of(@polygon) { meeting.has(at) == touches(hole, point) }
+  if not are_several(meeting) { return true }
+  wedges = meeting.map(at => Wedge { outline: @holes[at].fan(point) })
+  proof wedges_show_seam(holes_of(@polygon), point, meeting, wedges)
+  not go_all_round(wedges)
 }
 
 pub fn Shape.edges_near(self, window: Bounds) -> List<Edge> {
@@ -89,16 +101,40 @@ pub fn Shape.edges_near(self, window: Bounds) -> List<Edge> {
     cases near.has(at)
   }
 
+  prove every a: Point {
+    every b: Point {
+      if are_together(edges, window, a, b) { are_alike(@polygon, a, b) }
+    }
+  } by {
+    polygon_is_alike(@polygon, a, b)
+  }
+
   edges
 }
 
 // The x of the next place, due east of the point, where one of the polygon's lines may change
 // anything. This looks farther only as it needs to, since a row may have very many holes.
 fn Shape.next_cut(self, point: Point) -> Int {
+  claim point.x < result <= max_coordinate + 1
+  claim every other: Point {
+    if other.y == point.y and point.x <= other.x < result { are_alike(@polygon, point, other) }
+  }
+
   var reach = first_reach
   loop {
+    invariant 1 <= reach <= 16 * max_coordinate
+    decreases 16 * max_coordinate - reach
+
     ahead = Bounds { ..Bounds.at(point), east: min(point.x + reach, max_coordinate) }
-    cut = Cuts.at_edges(@edges_near(ahead), point.y).after(point.x, ahead.east + 1)
+    edges = @edges_near(ahead)
+    cuts = Cuts.at_edges(edges, point.y)
+    cut = cuts.after(point.x, ahead.east + 1)
+    prove every other: Point {
+      if other.y == point.y and point.x <= other.x < cut {
+        is_uncut(cuts.xs, point, other) and are_together(edges, ahead, point, other)
+      }
+    }
+
     if cut <= ahead.east or ahead.east == max_coordinate { return cut }
     reach *= 8
   }
@@ -134,14 +170,25 @@ pub fn Region.extent(self) -> Bounds {
 pub fn Region.surrounds(self, point: Point) -> Bool {
   claim result == is_within(@polygons, point)
 
+  near = @finder.near(Bounds.at(point))
   var meeting = List<Size>()
-  for at in @finder.near(Bounds.at(point)) {
+  for done, at in near {
+    invariant meeting == near[..done].filter(part => touches(@polygons[part], point))
+    invariant every part in near[..done] { not is_inside(@polygons[part], point) }
+
     side = @shapes[at].side(point)
     if side == :inside { return true }
     if side == :border { meeting.push(at) }
   }
 
-  are_several(meeting) and go_all_round(meeting.map(at => @shapes[at].wedge(point)))
+  prove every at, part in @polygons {
+    meeting.has(at) == touches(part, point) and not is_inside(part, point)
+  }
+
+  if not are_several(meeting) { return false }
+  wedges = meeting.map(at => @shapes[at].wedge(point))
+  proof wedges_show_seam(@polygons, point, meeting, wedges)
+  go_all_round(wedges)
 }
 
 // Whether these polygons, as excluded areas, rule the point out.
@@ -180,10 +227,45 @@ pub fn Region.edges_near(self, window: Bounds) -> List<Edge> {
   }
 
   prove every at, polygon in @polygons { traces_polygon(edges, window, polygon) } by {
-    cases near.has(at)
+    if not near.has(at) { far_polygon_is_traced(edges, window, polygon) }
   }
 
   edges
 }
 
-fn are_several(positions: [Size]) -> Bool { positions.any(at => at != positions[0]) }
+fn are_several(positions: [Size]) -> Bool {
+  claim result == any a in positions {
+    any b in positions { a != b }
+  }
+
+  positions.any(at => at != positions[0])
+}
+
+// Only the polygons that meet at a point have any land beside it.
+proof fn wedges_show_seam(polygons: [Polygon], point: Point, meeting: [Size], wedges: [Wedge]) {
+  require every at in meeting { at < polygons.size }
+  require every at, polygon in polygons { meeting.has(at) == touches(polygon, point) }
+  require any a in meeting {
+    any b in meeting { a != b }
+  }
+
+  require wedges.size == meeting.size,
+    every i, wedge in wedges {
+      every heading: Heading {
+        wedge.has(heading) == lies_beside(polygons[meeting[i]], point, heading)
+      }
+    }
+
+  claim is_seam(polygons, point) == every heading: Heading {
+    any wedge in wedges { wedge.has(heading) }
+  }
+
+  prove every heading: Heading {
+    (any wedge in wedges { wedge.has(heading) })
+      == any polygon in polygons { lies_beside(polygon, point, heading) }
+  } by {
+    prove every at, polygon in polygons {
+      meeting.has(at) or not lies_beside(polygon, point, heading)
+    }
+  }
+}

@@ -89,3 +89,38 @@ pub spec fn excludes(area: Polygon, point: Point) -> Bool {
 pub spec fn is_excluded(areas: [Polygon], point: Point) -> Bool {
   any area in areas { excludes(area, point) }
 }
+
+// The last of the spokes that's no later than `heading`, or else due east.
+pub spec fn spoke_before(spokes: [Heading], heading: Heading) -> Heading {
+  claim result == due_east or spokes.has(result)
+  claim result.is_no_later(heading)
+
+  last = spokes.last() else return due_east
+  earlier = spoke_before(spokes[..spokes.size - 1], heading)
+  if last.is_no_later(heading) and earlier.is_no_later(last) { last } else { earlier }
+}
+
+// The way round to a heading crosses just the spokes that the way to the spoke before it does.
+pub proof fn crosses_the_same(spokes: [Heading], heading: Heading) {
+  claim every spoke in spokes {
+    spoke.is_no_later(spoke_before(spokes, heading)) == spoke.is_no_later(heading)
+  }
+
+  last = spokes.last() else return
+  rest = spokes[..spokes.size - 1]
+  crosses_the_same(rest, heading)
+  prove every spoke in spokes {
+    spoke.is_no_later(spoke_before(spokes, heading)) == spoke.is_no_later(heading)
+  } by {
+    order_is_transitive(spoke, spoke_before(spokes, heading), heading)
+    order_is_transitive(spoke, spoke_before(rest, heading), last)
+  }
+}
+
+proof fn order_is_transitive(a: Heading, b: Heading, c: Heading) {
+  claim if a.is_no_later(b) and b.is_no_later(c) { a.is_no_later(c) }
+
+  prove (a.east * c.north - a.north * c.east) * b.north
+    == (a.east * b.north - a.north * b.east) * c.north
+      + (b.east * c.north - b.north * c.east) * a.north
+}

@@ -1,6 +1,8 @@
 // The districts and the excluded areas, which say where a site may be put.
 
-import ../geometry/dividing { traces_polygon, traces_polygons }
+import ../geometry/dividing {
+  are_alike, far_polygon_is_traced, group_is_alike, traces_polygon, traces_polygons,
+}
 import ../geometry/index { Bounded, Index, index_any_order }
 import ../geometry/plane { Bounds, Point }
 import ../geometry/polygon { Edge, Polygon, side_of, touches }
@@ -46,6 +48,20 @@ Part is Bounded {
   fn bounds(self) -> Bounds { @box }
 }
 
+fn parts_of(district: Size, region: Region) -> List<Part> {
+  claim lists_parts(result, district, region)
+  claim every part in result { part.district == district and part.at < region.shapes.size }
+
+  parts =
+    List.filled_by(region.shapes.size, at => Part { box: region.shapes[at].extent(), district, at })
+  prove every at, shape in region.shapes { parts[at] == Part { box: shape.extent(), district, at } }
+  parts
+}
+
+spec fn lists_parts(parts: [Part], district: Size, region: Region) -> Bool {
+  every at, shape in region.shapes { parts.has(Part { box: shape.extent(), district, at }) }
+}
+
 pub type Land {
   pub readonly districts: ProofOnly<List<District>>,
   pub readonly excluded: Region,
@@ -55,9 +71,7 @@ pub type Land {
   parts: Index<Part>,
 }
   claim @regions.size == @districts.size and every district, region in @regions {
-    region.polygons == @districts[district].parts and every at, shape in region.shapes {
-      @parts.items.has(Part { box: shape.extent(), district, at })
-    }
+    region.polygons == @districts[district].parts and lists_parts(@parts.items, district, region)
   }
   claim every part in @parts.items {
     part.district < @regions.size and part.at < @regions[part.district].shapes.size
@@ -69,7 +83,12 @@ pub fn Land.new(districts: [District], excluded: [Polygon]) -> Land {
   regions = districts.map(district => Region(district.parts))
   var all = List<Part>()
   for district, region in regions {
-    for at, shape in region.shapes { all.push(Part { box: shape.extent(), district, at }) }
+    invariant every done in 0..district { lists_parts(all, done, regions[done]) }
+    invariant every part in all {
+      part.district < district and part.at < regions[part.district].shapes.size
+    }
+
+    all.append(parts_of(district, region))
   }
 
   parts = index_any_order(all)
@@ -83,6 +102,25 @@ fn Land.shape_of(self, part: Part) -> read Shape {
   @regions[part.district].shapes[part.at]
 }
 
+fn Land.parts_near(self, window: Bounds) -> List<Part> {
+  claim every part in result { @parts.items.has(part) }
+  claim every district, whole in @districts {
+    every at, polygon in whole.parts {
+      (any part in result { part.district == district and part.at == at })
+        or every point: Point { not (window.has(point) and touches(polygon, point)) }
+    }
+  }
+
+  near = @parts.near(window)
+  prove every district, region in @regions {
+    every at, shape in region.shapes {
+      near.has(Part { box: shape.extent(), district, at }) or not shape.extent().overlaps(window)
+    }
+  }
+
+  near
+}
+
 // The position, in the list of districts, of the one that a point belongs to.
 pub fn Land.district_of(self, point: Point) -> Size? {
   claim match result {
@@ -90,9 +128,23 @@ pub fn Land.district_of(self, point: Point) -> Size? {
     none => every district in @districts { side_of(district.parts, point) == :outside }
   }
 
-  holders = @parts.near(Bounds.at(point))
-    .filter(part => @shape_of(part).side(point) != :outside)
-    .map(part => part.district)
+  parts = @parts_near(Bounds.at(point)).filter(part => @shape_of(part).side(point) != :outside)
+  prove every part in parts {
+    part.district < @districts.size and side_of(@districts[part.district].parts, point) != :outside
+  }
+
+  prove every district, whole in @districts {
+    every at, polygon in whole.parts {
+      not touches(polygon, point)
+        or any part in parts { part.district == district and part.at == at }
+    }
+  }
+
+  holders = parts.map(part => part.district)
+  prove every district, whole in @districts {
+    every polygon in whole.parts { not touches(polygon, point) or holders.has(district) }
+  }
+
   prove every at in 0..@districts.size {
     holders.has(at) == (side_of(@districts[at].parts, point) != :outside)
   }
@@ -145,7 +197,7 @@ fn Land.is_in_earlier(self, district: Size, point: Point) -> Bool {
   claim result
     == any earlier in 0..district { side_of(@districts[earlier].parts, point) != :outside }
 
-  @parts.near(Bounds.at(point))
+  @parts_near(Bounds.at(point))
     .any(part => part.district < district and @shape_of(part).side(point) != :outside)
 }
 
@@ -156,7 +208,7 @@ pub fn Land.edges_near(self, window: Bounds) -> List<Edge> {
   claim every district in @districts { traces_polygons(result, window, district.parts) }
 
   var edges = @excluded.edges_near(window)
-  near = @parts.near(window)
+  near = @parts_near(window)
   for done, part in near {
     invariant every seen in near[..done] {
       traces_polygon(edges, window, @districts[seen.district].parts[seen.at])
@@ -165,5 +217,37 @@ pub fn Land.edges_near(self, window: Bounds) -> List<Edge> {
     edges.append(@shape_of(part).edges_near(window))
   }
 
+  prove every district, whole in @districts {
+    every at, polygon in whole.parts { traces_polygon(edges, window, polygon) }
+  } by {
+    if not any part in near { part.district == district and part.at == at } {
+      far_polygon_is_traced(edges, window, polygon)
+    }
+  }
+
   edges
+}
+
+pub proof fn both_are_permitted(
+  districts: [District],
+  excluded: [Polygon],
+  district: Int,
+  a: Point,
+  b: Point,
+) {
+  require every area in excluded { are_alike(area, a, b) }
+  require every whole in districts {
+    every part in whole.parts { are_alike(part, a, b) }
+  }
+
+  claim is_permitted(districts, excluded, district, a)
+    == is_permitted(districts, excluded, district, b)
+
+  group_is_alike(excluded, a, b)
+  prove every whole in districts {
+    side_of(whole.parts, a) == side_of(whole.parts, b)
+      and is_within(whole.parts, a) == is_within(whole.parts, b)
+  } by {
+    group_is_alike(whole.parts, a, b)
+  }
 }

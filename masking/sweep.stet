@@ -11,7 +11,7 @@ import ../geometry/plane {
   Bounds, Coordinate, Point, circle_is_in_square, max_coordinate, squared_gap,
 }
 import ../geometry/polygon { Edge }
-import ./land { Land, is_permitted }
+import ./land { Land, both_are_permitted, is_permitted }
 import ./patch { Patch, anywhere, is_in_patch }
 import ./ring { Ring, is_in_ring }
 import ./zone { same_zones_same_depth, share_zones }
@@ -106,7 +106,19 @@ pub fn Sweep.new(
   window = Bounds.around(site, ring.outer)
     .intersection(land.extent_of(district))
     .intersection(patch.bounds)
-  Sweep { land, district, site, ring, patch, window, edges: Index(land.edges_near(window)) }
+  edges = land.edges_near(window)
+  prove every a: Point {
+    every b: Point {
+      if are_together(edges, window, a, b) {
+        is_permitted(land.districts, land.excluded.polygons, district, a)
+          == is_permitted(land.districts, land.excluded.polygons, district, b)
+      }
+    }
+  } by {
+    both_are_permitted(land.districts, land.excluded.polygons, district, a, b)
+  }
+
+  Sweep { land, district, site, ring, patch, window, edges: Index(edges) }
 }
 
 // How many points of the ring are permitted, and are in the patch.
@@ -207,7 +219,7 @@ fn Sweep.rows(self) -> Lines {
 }
 
 // A run is the grid's points from one cut up to the next. They're all alike, so the first speaks
-// for them. A stretch of an excluded area is passed in one step, whatever lines are inside it.
+// for them.
 fn Sweep.runs_in_row(self, y: Int) -> List<Lines> {
   proved require @window.south <= y <= @window.north and y % @patch.grid == 0
   claim result.sum(run => run.count) == @count_west_of(@window.east + 1, y)
@@ -224,37 +236,121 @@ fn Sweep.runs_in_row(self, y: Int) -> List<Lines> {
   rings = @ring_cuts(y)
   var borders: Cuts? = none, runs = List<Lines>(), from = @window.west
   while from.round_up(grid) < end {
-    start = Point { x: from.round_up(grid), y }
-    var to = rings.after(start.x, end)
-    if @ring.has(@site, start) and @patch.has(start) {
-      verdict = @land.judge(@district, start)
-      if verdict is :excluded(until) {
-        to = min(until, end)
-      } else {
-        // These are only found if they're needed, since a row may cross very many edges.
-        cuts = borders.take() else @border_cuts(y)
-        to = cuts.after(start.x, to)
-        borders = cuts
-        if verdict == :permitted { runs.push(Lines(grid, from, to - 1)) }
+    invariant @window.west <= from <= max(end, @window.west)
+    invariant if borders is some(cuts) { @are_borders(cuts, y) }
+    invariant runs.sum(run => run.count) == @count_west_of(from, y)
+    invariant every done, run in runs {
+      every rank in 0..run.count {
+        x = run.nth(rank)
+        @has_at(x, y) and @count_west_of(x, y) == runs[..done].sum(passed => passed.count) + rank
       }
+    }
+
+    decreases end - from
+
+    start = Point { x: from.round_up(grid), y }
+    (to, is_open) = @stretch_from(start, rings, edit borders)
+
+    // All of the stretch's points of the grid are permitted if the first is, or else none.
+    prove every x in from..to { @has_at(x, y) == (is_open and x % grid == 0) } by {
+      multiples_are_apart(grid, x, start.x)
+    }
+
+    proof count_along(self, from, to, y, is_open)
+    if is_open {
+      run = Lines(grid, from, to - 1)
+      prove every rank in 0..run.count {
+        @has_at(run.nth(rank), y)
+          and @count_west_of(run.nth(rank), y) == @count_west_of(from, y) + rank
+      } by {
+        count_along(self, from, run.nth(rank), y, true)
+      }
+
+      runs.push(run)
     }
 
     from = to
   }
 
+  prove every x in from..end { not @has_at(x, y) } by {
+    multiples_are_apart(grid, x, from.round_up(grid))
+  }
+
+  prove @count_west_of(end, y) == @count_west_of(from, y) by {
+    if from <= end { count_along(self, from, end, y, false) }
+  }
+
   runs
 }
 
-// Cuts a row wherever it meets the site's ring or one of the patch's.
-fn Sweep.ring_cuts(self, y: Coordinate) -> Cuts {
-  claim every a: Point {
+// Returns where the stretch of like points from `start` ends, and whether the sweep has them. An
+// excluded area is passed in one step, whatever lines are inside it. So the row's `borders`, of
+// which there may be very many, are only found once they're needed.
+fn Sweep.stretch_from(self, start: Point, rings: Cuts, edit borders: Cuts?) -> (Int, Bool) {
+  proved require @window.has(start) and is_on_grid(@patch.grid, start)
+  proved require @are_rings(rings, start.y)
+  proved require if borders is some(cuts) { @are_borders(cuts, start.y) }
+  claim if borders is some(cuts) { @are_borders(cuts, start.y) }
+  claim start.x < result.0 <= @window.east + 1
+  claim every point: Point {
+    if point.y == start.y and start.x <= point.x < result.0 and is_on_grid(@patch.grid, point) {
+      @has(point) == result.1
+    }
+  }
+
+  ring_cut = rings.after(start.x, @window.east + 1)
+  prove every point: Point {
+    if point.y == start.y and start.x <= point.x < ring_cut and is_on_grid(@patch.grid, point) {
+      is_in_ring(@ring, @site, point) == is_in_ring(@ring, @site, start)
+        and is_in_patch(@patch, point) == is_in_patch(@patch, start)
+    }
+  } by {
+    prove is_uncut(rings.xs, start, point)
+
+    // No ring divides the points, so both meet the floor or neither does.
+    same_zones_same_depth(@patch.zones, start, point)
+  }
+
+  if not (@ring.has(@site, start) and @patch.has(start)) { return (ring_cut, false) }
+  verdict = @land.judge(@district, start)
+  if verdict is :excluded(until) { return (min(until, @window.east + 1), false) }
+
+  cuts = borders.take() else @border_cuts(start.y)
+  cut = cuts.after(start.x, ring_cut)
+  prove every point: Point {
+    if point.y == start.y and start.x <= point.x < cut {
+      is_uncut(cuts.xs, start, point) and are_together(@edges.items, @window, start, point)
+    }
+  }
+
+  borders = cuts
+  (cut, verdict == :permitted)
+}
+
+spec fn Sweep.are_rings(self, cuts: Cuts, y: Int) -> Bool {
+  every a: Point {
     every b: Point {
-      if a.y == y and is_uncut(result.xs, a, b) {
+      if a.y == y and is_uncut(cuts.xs, a, b) {
         is_in_ring(@ring, @site, a) == is_in_ring(@ring, @site, b)
           and share_zones(@patch.zones, a, b)
       }
     }
   }
+}
+
+spec fn Sweep.are_borders(self, cuts: Cuts, y: Int) -> Bool {
+  every a: Point {
+    every b: Point {
+      if a.y == y and @window.has(a) and @window.has(b) and is_uncut(cuts.xs, a, b) {
+        are_together(@edges.items, @window, a, b)
+      }
+    }
+  }
+}
+
+// Cuts a row wherever it meets the site's ring or one of the patch's.
+fn Sweep.ring_cuts(self, y: Coordinate) -> Cuts {
+  claim @are_rings(result, y)
 
   var cuts = cuts_of_ring(@ring, @site, y)
   for done, zone in @patch.zones {
@@ -275,7 +371,23 @@ fn Sweep.ring_cuts(self, y: Coordinate) -> Cuts {
 
 // Cuts a row wherever it meets an edge.
 fn Sweep.border_cuts(self, y: Coordinate) -> Cuts {
-  Cuts.at_edges(@edges.near(Bounds { ..@window, south: y, north: y }), y)
+  claim @are_borders(result, y)
+
+  row = Bounds { ..@window, south: y, north: y }
+  cuts = Cuts.at_edges(@edges.near(row), y)
+  prove every a: Point {
+    every b: Point {
+      if row.has(a) and row.has(b) and is_uncut(cuts.xs, a, b) {
+        every edge in @edges.items { not may_divide(edge, a, b) }
+      }
+    }
+  } by {
+    prove every edge in @edges.items { not may_divide(edge, a, b) } by {
+      if not edge.bounds().overlaps(row) { far_edge_divides_no_row(edge, row, a, b) }
+    }
+  }
+
+  cuts
 }
 
 // The cuts where a row enters and leaves the ring.

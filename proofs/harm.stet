@@ -13,6 +13,21 @@ proof fn limits_prevent_harm(atlas: Atlas, policy: Policy, site: Site, entry: En
   }
 }
 
+// At a seam between holes, some hole has the land in each direction.
+proof fn excluded_land_is_apart(areas: [Polygon]) {
+  claim every area in areas {
+    every point: Point {
+      every heading: Heading {
+        excludes(area, point) or not lies_beside(area, point, heading)
+      }
+    }
+  } by {
+    if is_seam(holes_of(area), point) {
+      prove any hole in holes_of(area) { lies_beside(hole, point, heading) }
+    }
+  }
+}
+
 proof fn ring_hides_site(atlas: Atlas, policy: Policy, site: Site, entry: Entry, memory: Memory) {
   require is_sound(atlas, policy, site, entry), is_remembered(atlas, policy, site, entry, memory)
   claim if entry.outcome is :released(hiding) {
