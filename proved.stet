@@ -9,7 +9,7 @@ import ./geomask {
 }
 import ./geometry/plane { squared_gap }
 import ./geometry/polygon { touches }
-import ./geometry/seam { Heading, excludes, holes_of, is_seam, is_within, lies_beside }
+import ./geometry/seam { Heading, excludes, is_within, lies_beside }
 import ./masking/land { home_of }
 import ./masking/memory { Placement, has_position, placement_for, position_at }
 import ./masking/placing { is_allowed, obstacle, ring_of }

@@ -128,7 +128,6 @@ pub proof fn only_near_edges_divide(corners: [Point], window: Bounds, a: Point, 
       if not edge.bounds().overlaps(window) { far_edge_divides_no_row(edge, window, a, b) }
     }
 
-    prove edges.sum(edge => passes(edge, a)) == edges.sum(edge => passes(edge, b))
     prove every heading: Heading {
       edges.sum(edge => turn(edge, a, heading)) == edges.sum(edge => turn(edge, b, heading))
     } by {
@@ -136,7 +135,6 @@ pub proof fn only_near_edges_divide(corners: [Point], window: Bounds, a: Point, 
     }
   } else if corners.size > 0 {
     far_passes_cancel(edges, window, a, b)
-    prove every edge in edges { not is_on_edge(edge, a) and not is_on_edge(edge, b) }
   }
 }
 

@@ -54,13 +54,7 @@ fn Wedge.spokes(self) -> List<Heading> {
   claim @turns_only_at(result)
 
   var spokes = @outline.leaving + @outline.arriving
-  for done, hole in @holes {
-    invariant @outline.turns_only_at(spokes)
-    invariant every seen in @holes[..done] { seen.turns_only_at(spokes) }
-
-    spokes.append(hole.leaving + hole.arriving)
-  }
-
+  for hole in @holes { spokes.append(hole.leaving + hole.arriving) }
   spokes
 }
 
@@ -77,6 +71,7 @@ proof fn wedge_has_both(wedge: Wedge, spokes: [Heading], a: Heading, b: Heading)
   require every spoke in spokes { spoke.is_no_later(a) == spoke.is_no_later(b) }
   claim wedge.has(a) == wedge.has(b)
 
+  // The outline and each hole look the same both ways.
   fan_has_both(wedge.outline, spokes, a, b)
   prove every hole in wedge.holes { hole.has(a) == hole.has(b) } by {
     fan_has_both(hole, spokes, a, b)
@@ -88,6 +83,7 @@ proof fn fan_has_both(fan: Fan, spokes: [Heading], a: Heading, b: Heading) {
   require every spoke in spokes { spoke.is_no_later(a) == spoke.is_no_later(b) }
   claim fan.has(a) == fan.has(b)
 
+  // Both ways round cross the same edges.
   count_same(fan.leaving, spoke => spoke.is_crossed_by(a), spoke => spoke.is_crossed_by(b))
   count_same(fan.arriving, spoke => spoke.is_crossed_by(a), spoke => spoke.is_crossed_by(b))
 }

@@ -54,15 +54,9 @@ fn Loop.edges_east_of(self, point: Point) -> List<Edge> {
   ray = Bounds { ..Bounds.at(point), east: max_coordinate }
   edges = @edges.near(ray)
   prove every edge in @edges.items { edge.bounds().overlaps(ray) or passes(edge, point) == 0 }
-  prove edges.sum(edge => passes(edge, point)) == @edges.items.sum(edge => passes(edge, point))
-  prove edges.sum(edge => winding(edge, point)) == edges.sum(edge => passes(edge, point))
   prove every heading: Heading {
     edges.sum(edge => turn(edge, point, heading))
       == @edges.items.sum(edge => turn(edge, point, heading))
-  } by {
-    prove every edge in @edges.items {
-      edge.bounds().overlaps(ray) or turn(edge, point, heading) == 0
-    }
   }
 
   edges

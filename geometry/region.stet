@@ -3,8 +3,7 @@
 
 import ./cuts { Cuts, is_uncut }
 import ./dividing {
-  are_alike, are_together, far_polygon_is_traced, polygon_is_alike, traces_outline, traces_polygon,
-  traces_polygons,
+  are_alike, are_together, polygon_is_alike, traces_outline, traces_polygon, traces_polygons,
 }
 import ./fan { Wedge, go_all_round }
 import ./index { Finder }
@@ -91,7 +90,6 @@ pub fn Shape.edges_near(self, window: Bounds) -> List<Edge> {
   var edges = @outline.edges_near(window)
   near = @hole_finder.near(window)
   for done, at in near {
-    invariant traces_outline(edges, window, @polygon.outline)
     invariant every hole in near[..done] { traces_outline(edges, window, @polygon.holes[hole]) }
 
     edges.append(@holes[at].edges_near(window))
@@ -122,7 +120,6 @@ fn Shape.next_cut(self, point: Point) -> Int {
 
   var reach = first_reach
   loop {
-    invariant 1 <= reach <= 16 * max_coordinate
     decreases 16 * max_coordinate - reach
 
     ahead = Bounds { ..Bounds.at(point), east: min(point.x + reach, max_coordinate) }
@@ -174,7 +171,6 @@ pub fn Region.surrounds(self, point: Point) -> Bool {
   var meeting = List<Size>()
   for done, at in near {
     invariant meeting == near[..done].filter(part => touches(@polygons[part], point))
-    invariant every part in near[..done] { not is_inside(@polygons[part], point) }
 
     side = @shapes[at].side(point)
     if side == :inside { return true }
@@ -226,10 +222,6 @@ pub fn Region.edges_near(self, window: Bounds) -> List<Edge> {
     edges.append(@shapes[at].edges_near(window))
   }
 
-  prove every at, polygon in @polygons { traces_polygon(edges, window, polygon) } by {
-    if not near.has(at) { far_polygon_is_traced(edges, window, polygon) }
-  }
-
   edges
 }
 
@@ -263,9 +255,5 @@ proof fn wedges_show_seam(polygons: [Polygon], point: Point, meeting: [Size], we
   prove every heading: Heading {
     (any wedge in wedges { wedge.has(heading) })
       == any polygon in polygons { lies_beside(polygon, point, heading) }
-  } by {
-    prove every at, polygon in polygons {
-      meeting.has(at) or not lies_beside(polygon, point, heading)
-    }
   }
 }

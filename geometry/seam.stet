@@ -120,6 +120,7 @@ pub proof fn crosses_the_same(spokes: [Heading], heading: Heading) {
 proof fn order_is_transitive(a: Heading, b: Heading, c: Heading) {
   claim if a.is_no_later(b) and b.is_no_later(c) { a.is_no_later(c) }
 
+  // Within one half, this ties the sign of the third cross product to those of the other two.
   prove (a.east * c.north - a.north * c.east) * b.north
     == (a.east * b.north - a.north * b.east) * c.north
       + (b.east * c.north - b.north * c.east) * a.north

@@ -52,10 +52,7 @@ fn parts_of(district: Size, region: Region) -> List<Part> {
   claim lists_parts(result, district, region)
   claim every part in result { part.district == district and part.at < region.shapes.size }
 
-  parts =
-    List.filled_by(region.shapes.size, at => Part { box: region.shapes[at].extent(), district, at })
-  prove every at, shape in region.shapes { parts[at] == Part { box: shape.extent(), district, at } }
-  parts
+  List.filled_by(region.shapes.size, at => Part { box: region.shapes[at].extent(), district, at })
 }
 
 spec fn lists_parts(parts: [Part], district: Size, region: Region) -> Bool {
@@ -141,10 +138,6 @@ pub fn Land.district_of(self, point: Point) -> Size? {
   }
 
   holders = parts.map(part => part.district)
-  prove every district, whole in @districts {
-    every polygon in whole.parts { not touches(polygon, point) or holders.has(district) }
-  }
-
   prove every at in 0..@districts.size {
     holders.has(at) == (side_of(@districts[at].parts, point) != :outside)
   }
@@ -243,7 +236,6 @@ pub proof fn both_are_permitted(
   claim is_permitted(districts, excluded, district, a)
     == is_permitted(districts, excluded, district, b)
 
-  group_is_alike(excluded, a, b)
   prove every whole in districts {
     side_of(whole.parts, a) == side_of(whole.parts, b)
       and is_within(whole.parts, a) == is_within(whole.parts, b)

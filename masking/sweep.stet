@@ -236,16 +236,7 @@ fn Sweep.runs_in_row(self, y: Int) -> List<Lines> {
   rings = @ring_cuts(y)
   var borders: Cuts? = none, runs = List<Lines>(), from = @window.west
   while from.round_up(grid) < end {
-    invariant @window.west <= from <= max(end, @window.west)
-    invariant if borders is some(cuts) { @are_borders(cuts, y) }
     invariant runs.sum(run => run.count) == @count_west_of(from, y)
-    invariant every done, run in runs {
-      every rank in 0..run.count {
-        x = run.nth(rank)
-        @has_at(x, y) and @count_west_of(x, y) == runs[..done].sum(passed => passed.count) + rank
-      }
-    }
-
     decreases end - from
 
     start = Point { x: from.round_up(grid), y }
@@ -317,12 +308,6 @@ fn Sweep.stretch_from(self, start: Point, rings: Cuts, edit borders: Cuts?) -> (
 
   cuts = borders.take() else @border_cuts(start.y)
   cut = cuts.after(start.x, ring_cut)
-  prove every point: Point {
-    if point.y == start.y and start.x <= point.x < cut {
-      is_uncut(cuts.xs, start, point) and are_together(@edges.items, @window, start, point)
-    }
-  }
-
   borders = cuts
   (cut, verdict == :permitted)
 }

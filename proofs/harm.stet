@@ -21,10 +21,6 @@ proof fn excluded_land_is_apart(areas: [Polygon]) {
         excludes(area, point) or not lies_beside(area, point, heading)
       }
     }
-  } by {
-    if is_seam(holes_of(area), point) {
-      prove any hole in holes_of(area) { lies_beside(hole, point, heading) }
-    }
   }
 }
 
