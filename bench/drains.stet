@@ -4,6 +4,7 @@
 import geomask { Atlas, District, Memory, Point, Policy, Polygon, Release, Site }
 import math { tau }
 import random
+import ./timing { cpu_time }
 
 type Reserve = square | diamond | round | tiled | with_islet | with_path
 type Ditches = straight | slanting | bent
@@ -35,7 +36,7 @@ fn areas(reserve: Reserve) -> List<Polygon> {
       rectangle(x, y, x + 2000, y + 2000)
     })
     :with_islet => [Polygon { ..whole, holes: [rectangle(13_020, 13_000, 13_024, 13_004).outline] }]
-    :with_path => [rectangle(2000, 2000, 14_970, 18_000), rectangle(14_972, 2000, 18_000, 18_000)]
+    :with_path => [Polygon { ..whole, holes: [rectangle(14_970, 9000, 14_972, 11_000).outline] }]
   }
 }
 
@@ -80,9 +81,9 @@ fn main() {
     }
 
     for ditches in Ditches.all {
-      start = Clock.monotonic()
+      start = cpu_time()
       release = release_among([drains(ditches)] + areas(reserve), memory)
-      taken = Clock.monotonic() - start
+      taken = cpu_time() - start
       Console.print("a {reserve} reserve, with {ditches} ditches: {taken}")
       if release != expected { panic("the drains changed the release") }
       if taken > 10s { panic("the release took too long") }

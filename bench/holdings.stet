@@ -3,6 +3,7 @@
 
 import geomask { Atlas, District, Point, Policy, Polygon, Site }
 import random
+import ./timing { cpu_time }
 
 const width = 100_000
 
@@ -30,16 +31,16 @@ fn addresses(count: Size, edit rng: random.Rng) -> List<Point> {
 
 // How long it takes to make the atlas, and then to release some of the addresses.
 fn times(districts: [District], background: [Point]) -> (Duration, Duration) {
-  start = Clock.monotonic()
+  start = cpu_time()
   atlas = Atlas(districts, [], background)
-  indexed = Clock.monotonic()
+  indexed = cpu_time()
 
   sites = List.filled_by(10_000, i => Site { id: "{i}", place: background[i] })
   policy = Policy { neighbors: 1, min_distance: 25, max_distance: 500 }
   var memory = geomask.new_memory()
   released = geomask.release(atlas, sites, policy, edit memory).points.size
   if released < 9000 { panic("too many sites were withheld") }
-  (indexed - start, Clock.monotonic() - indexed)
+  (indexed - start, cpu_time() - indexed)
 }
 
 fn main() {
