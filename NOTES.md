@@ -1,7 +1,7 @@
 # Notes
 
 ## Open questions
-- **What should become of a remembered position that isn't on today's `grid`?** The ticket doesn't say. Rounding it or drawing again would be a second position (rule 4), and releasing it as it is would break rule 15. So it's withheld, as `remembered_position_ruled_out`. That's about 99 in 100 of the sites that were first released without a grid, under a grid of 10, or with 10, under 100. Publishing those in round numbers would take an exception to rule 4.
+- **Should a slit in one outline count as a seam?** If a cut leaves a ring-shaped part that's drawn as a single outline, with a slit to its middle, only that part is at the slit. Rule 19 would permit it. But it's no place where parts meet, and permitting it would change what a memory draws on maps where none do. So it stays a border, and the same goes for a hole's outline. Giving that part a hole avoids it.
 
 ## Rules that must always hold
 1. A released point lies within its ring, so it's never at the true place, nor nearer or farther than I allowed.
@@ -27,8 +27,7 @@
 ## Other rules
 - Coordinates are whole numbers on a flat map, in one unit of the user's choice.
 - A site on a district's border belongs to that district.
-- A seam takes at least two parts, or two holes. So a slit that one outline draws across its own land is still a border or a shore.
-- Where two holes of a district's part meet, the line between them is still that district's border, and no later district has it.
+- Where a hole of a district's part meets another hole, or runs along the outline, that line is still the district's border, and no later district has it.
 - Where districts touch or overlap, the first in the list has the land. So list a town before the county around it, or give the county a hole.
 - A site in an excluded area is moved out of it like any other. A background site in one still counts.
 - Background sites at one place count once, and one at the site's own place doesn't count.

@@ -127,6 +127,15 @@ A released entry also has `place_has_other_position`. It's true when the entry's
 
 **Don't publish a release that has a flagged entry.** The entry is still among the points, and someone who knows that the two positions are one place can average them. Take that site out of your list, release again with the same memory, and publish those points. Those that remain keep their positions. If that leaves the place with no point, give it under a new id, which takes the place's first position or is withheld. If both positions have been published already, that can't be undone, so don't let it be known that they're one place.
 
+## Limits
+- **A site whose id and place both change is new,** and gets a second position. That's so even with its old id listed beside it, if that one is withheld.
+- **Records of one nest that differ by meters can be averaged,** even in one release, since each gets a position of its own. Merge them first.
+- **Who drops out when the policy changes can show how far a site moved.** A remembered one that's released with a `min_distance` of 300, and withheld with 310, probably moved between the two.
+- **On a coarse grid,** a point may land on another site's true place, or have only one position to go to.
+- **A floor may be made up of excluded places,** such as homes under a reservoir. And some sites are always the best guess for their points.
+- **An older copy of the memory opens** with no warning, and can give second positions to the sites that were released since.
+- **A lone site facing a city is slow:** up to 18 s with 1,000 `neighbors`, and 76 s or more with 5,000.
+
 ## What's proved, and what's tested
 These are proved of `release`, for every call that returns. proved.stet and masking/releasing.stet have the claims.
 
@@ -171,14 +180,14 @@ It's also proved that in this package's own code no index is out of range and no
 - Cutting a district into parts, or a hole into holes, changes no point and no report.
 - A release ends, and has enough stack and memory, up to the size given below.
 
-The proofs stop at the package's edge. It's up to you to start a memory only once, to save it before you publish, to use it for one release at a time, and to publish nothing if an entry is flagged. The example and the demo do all four. It's proved that the demo starts a memory only with `--first`, after finding nothing in its place, and saves no points if an entry is flagged. For the example, that's only tested.
+The proofs stop at the package's edge. It's up to you to start a memory only once, to save it before you publish, to use it for one release at a time, and to publish nothing if an entry is flagged. The example and the demo do all four. It's proved that the demo starts a memory only with `--first`, and never reaches the call that publishes if an entry is flagged. The rest of that is only tested, and so is all of the example.
 
 ## Speed
-bench/survey.stet has 20,000 sites, a million background sites, 800,000 corners of districts and 50,000 lakes. On one core, its atlas takes 3 s and a release 6 s, most of it to count lookalikes, in 300 MB. A grid of 10 or 100 takes no longer. With a floor of 25, a release takes 13 s, in 350 MB, and with one of 60, which withholds most sites, 18 s. A memory of a million sites is saved or read in about a second, in 700 MB.
+bench/survey.stet has 20,000 sites, a million background sites, 800,000 corners of districts and 50,000 lakes. On one core, its atlas takes 3 s and a release 6 s, most of it to count lookalikes, in 300 MB. A grid of 10 or 100 takes no longer. With a floor of 25, a release takes 13 s, in 350 MB, and with one of 60, which withholds most sites, 18 s. A memory of a million sites is saved or read in about a second, in 700 MB. An atlas of 40,000 parcels takes about 3 s with a million background sites, however they're scattered among districts.
 
 Some things take longer:
 - Counting a site's lookalikes visits every background site within twice its outer radius. That's about 30 ms for each site with half a million of them so near, as in a city with a `min_distance` of 1 km.
-- That count grows with the square of `neighbors`. One site takes 0.15 s at 1,000, and 4 s at 5,000.
-- A site with almost no room takes about 1.5 µs for each unit of its ring's radius, so don't use a finer unit than you need. A grid of 10 cuts that to a tenth. It takes more where the ring has many outlines in it: 0.2 s with 10,000 excluded areas over 100 km², and 2 s with 100,000.
+- That count grows with the square of `neighbors`. One site among others takes 0.15 s at 1,000, and 4 s at 5,000. A lone one facing a city takes far longer, as Limits says.
+- A site with almost no room takes about 1.5 µs for each unit of its ring's radius, so don't use a finer unit than you need. A grid of 10 cuts that to a tenth. It takes more where the ring has many outlines in it: 0.2 s with 10,000 excluded areas over 100 km², and 1 s with 100,000. An outline that's inside an excluded area adds little, but one that branches 200 times, and itself leaves almost no room, takes 6 s.
 - Under a floor, each release sizes the ring of every background site in each district that has a site to place. For a million of them that's about 5 s with 50 `neighbors`, and 45 s with 1,000, even for one site.
 - A site whose ring barely meets the floor, or barely misses it, takes longer where very many rings cross its own: 15 s in that city with a `min_distance` of 1 km, and a floor of 94,500. So does one with almost no room, among rings that nearly coincide: 6 s and 600 MB for a radius of 2,000,000.
