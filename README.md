@@ -134,6 +134,7 @@ A released entry also has `place_has_other_position`. It's true when the entry's
 - **On a coarse grid,** a point may land on another site's true place, or have only one position to go to.
 - **A floor may be made up of excluded places,** such as homes under a reservoir. And some sites are always the best guess for their points.
 - **An older copy of the memory opens** with no warning, and can give second positions to the sites that were released since.
+- **A slit that one outline draws across its own land is a border,** and so is one in a hole's outline. Give a ring-shaped part a hole instead.
 - **A lone site facing a city is slow:** up to 18 s with 1,000 `neighbors`, and 76 s or more with 5,000.
 
 ## What's proved, and what's tested
