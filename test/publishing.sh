@@ -129,3 +129,20 @@ for program in demo example; do
     test "$(grep -o '[A-Za-z-]*[0-9][0-9]*' "$work/error")" = "$(ids_with_flag true)"
   done
 done
+
+# The demo withholds three of its sites. A flagged run writes its private files again, for their
+# owner alone.
+program=demo
+start "its outcomes and private files"
+test "$(grep -o '"id"' points.json | wc -l)" = 13
+test "$(grep -o '"R[0-9]*","outcome":{"withheld":"[a-z_]*' private/report.json | cut -d'"' -f2,8)" = \
+  "$(printf '%s"%s\n' R02 too_few_neighbors R05 too_few_neighbors R16 outside_districts)"
+rm private/map.svg private/report.json
+move_places 1
+if demo; then exit 1; fi
+test ! -s "$work/printed"
+test "$(ids_with_flag true)" = R01
+for file in map.svg report.json memory.json; do
+  test -s private/$file
+  test "$(ls -l private/$file | cut -c1-10)" = -rw-------
+done

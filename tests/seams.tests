@@ -1,8 +1,6 @@
 // Land where the parts of a district meet, or the holes of an excluded area.
 
-import geomask {
-  Atlas, District, Floor, Outcome, Point, Policy, Polygon, Site, new_memory, release,
-}
+import geomask { Atlas, District, Floor, Point, Policy, Polygon, Site, new_memory, release }
 import random
 import ./model { at, random_mosaic, random_pieces, rectangle }
 import ./release_model {
@@ -44,9 +42,9 @@ fn atlas_of(parts: [Polygon], islands: [Polygon]) -> Atlas {
   Atlas([District { name: "square", parts }], [sea_around(islands)], background)
 }
 
-fn first_outcome(atlas: Atlas) -> Outcome {
+fn expect_no_room(atlas: Atlas) {
   var memory = new_memory()
-  release(atlas, [a], policy, edit memory).report[0].outcome
+  expect release(atlas, [a], policy, edit memory).report[0].outcome == :withheld(:no_room)
 }
 
 fn expect_on_island(atlas: Atlas) {
@@ -73,7 +71,7 @@ test "a site is released where an excluded area's holes meet" {
 
 test "a site isn't released where two districts meet" {
   districts = halves(square).map(part => District { name: "half", parts: [part] })
-  expect first_outcome(Atlas(districts, [sea_around([island])], background)) == :withheld(:no_room)
+  expect_no_room(Atlas(districts, [sea_around([island])], background))
 }
 
 test "a site isn't released where parts or holes leave some of the land around it uncovered" {
@@ -85,13 +83,72 @@ test "a site isn't released where parts or holes leave some of the land around i
     atlas_of([square], [holes[0], holes[2]]),
   )
 
-  expect first_outcome(atlas) == :withheld(:no_room)
+  expect_no_room(atlas)
 }
 
 test "a site isn't released where two excluded areas meet" {
   excluded = [sea_around([island])] + halves(island)
   atlas = Atlas([District { name: "square", parts: [square] }], excluded, background)
-  expect first_outcome(atlas) == :withheld(:no_room)
+  expect_no_room(atlas)
+}
+
+test "the side of a district's hole is a border, until another part fills the hole" {
+  plug = rectangle(120, 90, 130, 110)
+  holed = Polygon { ..square, holes: [plug.outline] }
+  expect_no_room(atlas_of([holed], [island]))
+  expect_on_island(atlas_of([holed, plug], [island]))
+}
+
+test "a slit that one outline draws across its own land is a border" {
+  slit = [at(-1000, -1000), at(120, -1000), at(120, 200), at(120, -1000)]
+  expect_no_room(atlas_of([Polygon { outline: slit.list() + square.outline[1..] }], [island]))
+}
+
+test "another district's corner takes a point of a seam only if that district is listed first" {
+  cut = District { name: "square", parts: halves(square) }
+  triangle = Polygon { outline: [at(120, 100), at(130, 105), at(125, 110)] }
+  other = District { name: "triangle", parts: [triangle] }
+  expect_no_room(Atlas([other, cut], [sea_around([island])], background))
+  expect_on_island(Atlas([cut, other], [sea_around([island])], background))
+}
+
+test "each excluded area has to leave a point free by its own holes" {
+  whole = District { name: "square", parts: [square] }
+  south_and_north = [rectangle(116, 96, 124, 100), rectangle(116, 100, 124, 104)]
+  expect_on_island(
+    Atlas([whole], [sea_around(halves(island)), sea_around(south_and_north)], background)
+  )
+  expect_no_room(Atlas([whole], halves(island).map(half => sea_around([half])), background))
+}
+
+test "a remembered position is ruled out while it's on a border, and is back once that's a seam" {
+  var memory = new_memory()
+  first = release(atlas_of([square], [island]), [a], policy, edit memory).report[0].outcome
+  expect first is :released(hiding) and hiding.position == at(120, 100)
+  saved = memory.encode()
+
+  districts = halves(square).map(part => District { name: "half", parts: [part] })
+  divided = Atlas(districts, [sea_around([island])], background)
+  expect release(divided, [a], policy, edit memory).report[0].outcome
+    == :withheld(:remembered_position_ruled_out)
+  expect memory.encode() == saved
+
+  last = release(atlas_of(halves(square), [island]), [a], policy, edit memory).report[0].outcome
+  expect last is :released(hiding) and hiding.position == at(120, 100) and hiding.was_remembered
+  expect memory.encode() == saved
+}
+
+test "the report keeps the sites' order, and the points are sorted by the bytes of their ids" {
+  var memory = new_memory()
+  ids: List<Text> = ["é", "a", "B", "9", "10", "", "a"]
+  sites = ids.map(id => Site { ..a, id })
+  result = release(atlas_of([square], [island]), sites, policy, edit memory)
+  expect result.report.map(entry => entry.id) == ids
+  expect result.report.all(
+    entry => entry.outcome is :released(hiding) and not hiding.place_has_other_position
+  )
+  expect result.points.map(point => point.id) == ["", "10", "9", "B", "a", "a", "é"]
+  expect result.points.all(point => point.position == at(120, 100))
 }
 
 test "a wood of squares has room on a grid that runs along their sides" {
