@@ -3,11 +3,13 @@
 import ../geometry/dividing {
   are_alike, far_polygon_is_traced, group_is_alike, traces_polygon, traces_polygons,
 }
+import ../geometry/exclusions { Exclusions }
 import ../geometry/index { Bounded, Index, index_any_order }
 import ../geometry/plane { Bounds, Point }
 import ../geometry/polygon { Edge, Polygon, side_of, touches }
-import ../geometry/region { Region, Shape }
-import ../geometry/seam { is_excluded, is_within }
+import ../geometry/region { Piece, Region }
+import ../geometry/seam { excludes, is_excluded, is_within }
+import ../geometry/shape { Shape }
 
 // A district has several parts if it has islands or exclaves.
 pub data District { name: Text, parts: List<Polygon> }
@@ -48,55 +50,55 @@ Part is Bounded {
   fn bounds(self) -> Bounds { @box }
 }
 
-fn parts_of(district: Size, region: Region) -> List<Part> {
+fn parts_of(district: Size, region: Region<Shape>) -> List<Part> {
   claim lists_parts(result, district, region)
-  claim every part in result { part.district == district and part.at < region.shapes.size }
+  claim every part in result { part.district == district and part.at < region.pieces.size }
 
-  List.filled_by(region.shapes.size, at => Part { box: region.shapes[at].extent(), district, at })
+  List.filled_by(region.pieces.size, at => Part { box: region.pieces[at].extent(), district, at })
 }
 
-spec fn lists_parts(parts: [Part], district: Size, region: Region) -> Bool {
-  every at, shape in region.shapes { parts.has(Part { box: shape.extent(), district, at }) }
+spec fn lists_parts(parts: [Part], district: Size, region: Region<Shape>) -> Bool {
+  every at, shape in region.pieces { parts.has(Part { box: shape.extent(), district, at }) }
 }
 
 pub type Land {
   pub readonly districts: ProofOnly<List<District>>,
-  pub readonly excluded: Region,
-  regions: List<Region>,
+  pub readonly excluded: Exclusions,
+  regions: List<Region<Shape>>,
 
   // Whole districts aren't indexed, since one with scattered parts would be near to everything.
   parts: Index<Part>,
 }
   claim @regions.size == @districts.size and every district, region in @regions {
-    region.polygons == @districts[district].parts and lists_parts(@parts.items, district, region)
+    region.polygons() == @districts[district].parts and lists_parts(@parts.items, district, region)
   }
   claim every part in @parts.items {
-    part.district < @regions.size and part.at < @regions[part.district].shapes.size
+    part.district < @regions.size and part.at < @regions[part.district].pieces.size
   }
 
 pub fn Land.new(districts: [District], excluded: [Polygon]) -> Land {
   claim result.districts == districts and result.excluded.polygons == excluded
 
-  regions = districts.map(district => Region(district.parts))
+  regions = districts.map(district => Region(district.parts.map(part => Shape(part))))
   var all = List<Part>()
   for district, region in regions {
     invariant every done in 0..district { lists_parts(all, done, regions[done]) }
     invariant every part in all {
-      part.district < district and part.at < regions[part.district].shapes.size
+      part.district < district and part.at < regions[part.district].pieces.size
     }
 
     all.append(parts_of(district, region))
   }
 
   parts = index_any_order(all)
-  Land { districts: proof_only(districts), excluded: Region(excluded), regions, parts }
+  Land { districts: proof_only(districts), excluded: Exclusions(excluded), regions, parts }
 }
 
 fn Land.shape_of(self, part: Part) -> read Shape {
   proved require @parts.items.has(part)
   claim result.polygon == @districts[part.district].parts[part.at]
 
-  @regions[part.district].shapes[part.at]
+  @regions[part.district].pieces[part.at]
 }
 
 fn Land.parts_near(self, window: Bounds) -> List<Part> {
@@ -110,7 +112,7 @@ fn Land.parts_near(self, window: Bounds) -> List<Part> {
 
   near = @parts.near(window)
   prove every district, region in @regions {
-    every at, shape in region.shapes {
+    every at, shape in region.pieces {
       near.has(Part { box: shape.extent(), district, at }) or not shape.extent().overlaps(window)
     }
   }
@@ -155,34 +157,27 @@ pub fn Land.extent_of(self, district: Size) -> Bounds {
   @regions[district].extent()
 }
 
-// Whether a site from this district may be put at this point.
+// An excluded point comes with the position of an area that rules it out.
+pub type Verdict = permitted | excluded(area: Size) | not_in_district
+
+// Whether a site from this district may be put at this point, and if not, why.
+pub fn Land.judge(self, district: Size, point: Point) -> Verdict {
+  require district < @regions.size
+  claim (result == :permitted) == is_permitted(@districts, @excluded.polygons, district, point)
+  claim if result is :excluded(area) {
+    area < @excluded.polygons.size and excludes(@excluded.polygons[area], point)
+  }
+
+  if not @regions[district].surrounds(point) { return :not_in_district }
+  if @excluded.area_at(point) is some(area) { return :excluded(area) }
+  if @is_in_earlier(district, point) { :not_in_district } else { :permitted }
+}
+
 pub fn Land.permits(self, district: Size, point: Point) -> Bool {
   require district < @regions.size
   claim result == is_permitted(@districts, @excluded.polygons, district, point)
 
-  @regions[district].surrounds(point)
-    and not @excluded.excludes(point)
-    and not @is_in_earlier(district, point)
-}
-
-// If a point is excluded, then so is its row from there up to the x that's given.
-pub type Verdict = permitted | excluded(until: Int) | not_in_district
-
-// Like `permits`, for going along a row.
-pub fn Land.judge(self, district: Size, point: Point) -> Verdict {
-  require district < @regions.size
-  claim (result == :permitted) == is_permitted(@districts, @excluded.polygons, district, point)
-  claim if result is :excluded(until) {
-    until > point.x and every other: Point {
-      if other.y == point.y and point.x <= other.x < until {
-        is_excluded(@excluded.polygons, other)
-      }
-    }
-  }
-
-  if not @regions[district].surrounds(point) { return :not_in_district }
-  if @excluded.excluded_until(point) is some(until) { return :excluded(until) }
-  if @is_in_earlier(district, point) { :not_in_district } else { :permitted }
+  @judge(district, point) == :permitted
 }
 
 fn Land.is_in_earlier(self, district: Size, point: Point) -> Bool {

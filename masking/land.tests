@@ -1,9 +1,65 @@
 import random
+import ../geometry/plane { max_coordinate }
+import ../geometry/polygon { Side }
 import ../tests/model {
-  at, model_district, model_permits, random_districts, random_mosaic, random_polygons, rectangle,
+  at, model_district, model_excludes, model_permits, model_side, model_surrounds, random_districts,
+  random_mosaic, random_polygons, rectangle,
 }
 
 fn district(name: Str, part: Polygon) -> District { District { name, parts: [part] } }
+
+// The same polygons as a district's parts, and as the excluded areas.
+fn land_of(polygons: [Polygon]) -> Land {
+  Land([District { name: "all", parts: polygons }], polygons)
+}
+
+// Expects each question that a release asks about a point to put it on this side. It isn't on a
+// seam.
+fn expect_side(polygons: [Polygon], point: Point, side: Side) {
+  land = land_of(polygons)
+  expect (land.district_of(point) == 0) == (side != :outside)
+  expect land.regions[0].surrounds(point) == (side == :inside)
+  expect (land.excluded.area_at(point) is not none) == (side != :outside)
+}
+
+test "a lake has a shore, and an island isn't part of it" {
+  lake = [Polygon { ..rectangle(0, 0, 10, 10), holes: [rectangle(4, 4, 8, 8).outline] }]
+  expect_side(lake, at(2, 4), :inside)
+  expect_side(lake, each(at(0, 0), at(10, 3), at(4, 6), at(8, 8)), :border)
+  expect_side(lake, each(at(6, 6), at(-1, 0), at(-1, 10), at(11, 5)), :outside)
+}
+
+test "polygons that overlap leave no gap, and nor does an outline that goes round twice" {
+  square = rectangle(0, 0, 10, 10)
+  expect_side([square, rectangle(3, 3, 20, 20)], at(5, 5), :inside)
+  expect_side([Polygon { outline: square.outline + square.outline }], at(5, 5), :inside)
+}
+
+test "a point one unit from an edge as long as the map is on the right side of it" {
+  far = max_coordinate
+  half = [Polygon { outline: [at(-far, -far), at(far, far - 1), at(-far, far)] }]
+  expect_side(half, at(far - 1, far - 2), :outside)
+  expect_side(half, at(-far + 1, -far + 1), :inside)
+  expect_side(half, at(far, -far), :outside)
+}
+
+test "polygons agree with the model at every point of a small map, as parts and as areas" (
+  seed: Int,
+) {
+  var rng = random.new(seed)
+  polygons = random_polygons(edit rng, rng.below(4), 12)
+  land = land_of(polygons)
+  for x in -1..=12 {
+    for y in -1..=12 {
+      point = at(x, y)
+      expect land.regions[0].pieces.map(shape => shape.side(point))
+        == polygons.map(polygon => model_side([polygon], point))
+      expect (land.district_of(point) == 0) == (model_side(polygons, point) != :outside)
+      expect land.regions[0].surrounds(point) == model_surrounds(polygons, point)
+      expect (land.excluded.area_at(point) is not none) == model_excludes(polygons, point)
+    }
+  }
+}
 
 test "a shared border belongs to the first district, and no site is put on it or on a shore" {
   land = Land(

@@ -304,7 +304,9 @@ fn Sweep.stretch_from(self, start: Point, rings: Cuts, edit borders: Cuts?) -> (
 
   if not (@ring.has(@site, start) and @patch.has(start)) { return (ring_cut, false) }
   verdict = @land.judge(@district, start)
-  if verdict is :excluded(until) { return (min(until, @window.east + 1), false) }
+  if verdict is :excluded(area) {
+    return (min(@land.excluded.excluded_until(area, start), @window.east + 1), false)
+  }
 
   cuts = borders.take() else @border_cuts(start.y)
   cut = cuts.after(start.x, ring_cut)

@@ -129,12 +129,20 @@ pub fn model_district(districts: [District], point: Point) -> Int? {
   districts.find_where(district => model_side(district.parts, point) != :outside)
 }
 
+// The point is inside a district that has these parts.
+pub fn model_surrounds(parts: [Polygon], point: Point) -> Bool {
+  model_side(parts, point) == :inside or model_meet(parts, point)
+}
+
+pub fn model_excludes(areas: [Polygon], point: Point) -> Bool {
+  areas.any(
+    area => model_side([area], point) != :outside
+      and not model_meet(area.holes.map(outline => Polygon { outline }), point)
+  )
+}
+
 pub fn model_permits(districts: [District], excluded: [Polygon], home: Int, point: Point) -> Bool {
-  parts = districts[home].parts
   model_district(districts, point) == home
-    and (model_side(parts, point) == :inside or model_meet(parts, point))
-    and excluded.all(
-      area => model_side([area], point) == :outside
-        or model_meet(area.holes.map(outline => Polygon { outline }), point)
-    )
+    and model_surrounds(districts[home].parts, point)
+    and not model_excludes(excluded, point)
 }
