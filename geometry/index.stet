@@ -40,7 +40,7 @@ pub fn Index.new(take items: List<T>) -> Index<T> {
 }
 
 // Like `new`, but puts the items in an order that suits it.
-pub fn index_any_order<T: Bounded>(take items: List<T>) -> Index<T> {
+fn index_any_order<T: Bounded>(take items: List<T>) -> Index<T> {
   claim is_permutation(result.items, old items)
 
   items.sort_by_int(item => item.bounds().middle().curve_order())
@@ -136,11 +136,11 @@ fn count_below(node: Node, points: [Point], disk: Disk, limit: Int) -> Size {
   }
 }
 
-// An index holds one of these in place of something large, such as a polygon. `at` is that thing's
-// position in a list of the caller's.
-pub data Slot { box: Bounds, at: Size }
+// A finder's index holds one of these in place of something large, such as a polygon. `at` is that
+// thing's position in a list of the caller's.
+data Slot { box: Bounds, at: Size }
 
-pub Slot is Bounded {
+Slot is Bounded {
   fn bounds(self) -> Bounds { @box }
 }
 

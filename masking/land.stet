@@ -4,7 +4,7 @@ import ../geometry/dividing {
   are_alike, far_polygon_is_traced, group_is_alike, traces_polygon, traces_polygons,
 }
 import ../geometry/exclusions { Exclusions }
-import ../geometry/index { Bounded, Index, index_any_order }
+import ../geometry/index { Finder }
 import ../geometry/plane { Bounds, Point }
 import ../geometry/polygon { Edge, Polygon, side_of, touches }
 import ../geometry/region { Piece, Region }
@@ -44,22 +44,7 @@ pub spec fn is_permitted(
 }
 
 // A district's part, by its position in that district's list.
-data Part { box: Bounds, district: Size, at: Size }
-
-Part is Bounded {
-  fn bounds(self) -> Bounds { @box }
-}
-
-fn parts_of(district: Size, region: Region<Shape>) -> List<Part> {
-  claim lists_parts(result, district, region)
-  claim every part in result { part.district == district and part.at < region.pieces.size }
-
-  List.filled_by(region.pieces.size, at => Part { box: region.pieces[at].extent(), district, at })
-}
-
-spec fn lists_parts(parts: [Part], district: Size, region: Region<Shape>) -> Bool {
-  every at, shape in region.pieces { parts.has(Part { box: shape.extent(), district, at }) }
-}
+data PartId { district: Size, at: Size }
 
 pub type Land {
   pub readonly districts: ProofOnly<List<District>>,
@@ -67,53 +52,67 @@ pub type Land {
   regions: List<Region<Shape>>,
 
   // Whole districts aren't indexed, since one with scattered parts would be near to everything.
-  parts: Index<Part>,
+  parts: List<PartId>,
+  part_finder: Finder,
 }
   claim @regions.size == @districts.size and every district, region in @regions {
-    region.polygons() == @districts[district].parts and lists_parts(@parts.items, district, region)
+    region.polygons() == @districts[district].parts and lists_parts(@parts, district, region)
   }
-  claim every part in @parts.items {
-    part.district < @regions.size and part.at < @regions[part.district].pieces.size
+  claim @part_finder.boxes.size == @parts.size and every i, part in @parts {
+    is_part_of(@regions, part)
+      and @part_finder.boxes[i] == @regions[part.district].pieces[part.at].extent()
   }
+
+spec fn lists_parts(parts: [PartId], district: Size, region: Region<Shape>) -> Bool {
+  every at in 0..region.pieces.size { parts.has(PartId { district, at }) }
+}
+
+spec fn is_part_of(regions: [Region<Shape>], part: PartId) -> Bool {
+  part.district < regions.size and part.at < regions[part.district].pieces.size
+}
 
 pub fn Land.new(districts: [District], excluded: [Polygon]) -> Land {
   claim result.districts == districts and result.excluded.polygons == excluded
 
   regions = districts.map(district => Region(district.parts.map(part => Shape(part))))
-  var all = List<Part>()
+  var parts = List<PartId>()
   for district, region in regions {
-    invariant every done in 0..district { lists_parts(all, done, regions[done]) }
-    invariant every part in all {
-      part.district < district and part.at < regions[part.district].pieces.size
-    }
+    invariant every done in 0..district { lists_parts(parts, done, regions[done]) }
+    invariant every part in parts { is_part_of(regions, part) }
 
-    all.append(parts_of(district, region))
+    parts.append(List.filled_by(region.pieces.size, at => PartId { district, at }))
   }
 
-  parts = index_any_order(all)
-  Land { districts: proof_only(districts), excluded: Exclusions(excluded), regions, parts }
+  part_finder = Finder(parts.map(part => regions[part.district].pieces[part.at].extent()))
+  Land {
+    districts: proof_only(districts),
+    excluded: Exclusions(excluded),
+    regions,
+    parts,
+    part_finder,
+  }
 }
 
-fn Land.shape_of(self, part: Part) -> read Shape {
-  proved require @parts.items.has(part)
+fn Land.shape_of(self, part: PartId) -> read Shape {
+  proved require is_part_of(@regions, part)
   claim result.polygon == @districts[part.district].parts[part.at]
 
   @regions[part.district].pieces[part.at]
 }
 
-fn Land.parts_near(self, window: Bounds) -> List<Part> {
-  claim every part in result { @parts.items.has(part) }
+fn Land.parts_near(self, window: Bounds) -> List<PartId> {
+  claim every part in result { is_part_of(@regions, part) }
   claim every district, whole in @districts {
     every at, polygon in whole.parts {
-      (any part in result { part.district == district and part.at == at })
+      result.has(PartId { district, at })
         or every point: Point { not (window.has(point) and touches(polygon, point)) }
     }
   }
 
-  near = @parts.near(window)
+  near = @part_finder.near(window).map(i => @parts[i])
   prove every district, region in @regions {
     every at, shape in region.pieces {
-      near.has(Part { box: shape.extent(), district, at }) or not shape.extent().overlaps(window)
+      near.has(PartId { district, at }) or not shape.extent().overlaps(window)
     }
   }
 
@@ -127,24 +126,19 @@ pub fn Land.district_of(self, point: Point) -> Size? {
     none => every district in @districts { side_of(district.parts, point) == :outside }
   }
 
-  parts = @parts_near(Bounds.at(point)).filter(part => @shape_of(part).side(point) != :outside)
+  var parts = @parts_near(Bounds.at(point))
+  parts.retain(part => @shape_of(part).side(point) != :outside)
   prove every part in parts {
     part.district < @districts.size and side_of(@districts[part.district].parts, point) != :outside
   }
 
   prove every district, whole in @districts {
     every at, polygon in whole.parts {
-      not touches(polygon, point)
-        or any part in parts { part.district == district and part.at == at }
+      not touches(polygon, point) or parts.has(PartId { district, at })
     }
   }
 
-  holders = parts.map(part => part.district)
-  prove every at in 0..@districts.size {
-    holders.has(at) == (side_of(@districts[at].parts, point) != :outside)
-  }
-
-  holders.min()
+  parts.min_by(part => part.district)?.district
 }
 
 // A rectangle around a district.
@@ -208,9 +202,7 @@ pub fn Land.edges_near(self, window: Bounds) -> List<Edge> {
   prove every district, whole in @districts {
     every at, polygon in whole.parts { traces_polygon(edges, window, polygon) }
   } by {
-    if not any part in near { part.district == district and part.at == at } {
-      far_polygon_is_traced(edges, window, polygon)
-    }
+    if not near.has(PartId { district, at }) { far_polygon_is_traced(edges, window, polygon) }
   }
 
   edges
