@@ -28,14 +28,18 @@ pub fn Exclusions.new(polygons: [Polygon]) -> Exclusions {
   Exclusions { polygons: proof_only(polygons), shapes, finder }
 }
 
+// Which area to name, where several rule a point out. A sweep asks for the one with the simplest
+// outline, so that it never looks at a branching one inside that. For a single point, the sorting
+// would cost more than it saves.
+pub type AreaChoice = first_found | simplest
+
 // The position of an area that rules the point out, if any does.
-pub fn Exclusions.area_at(self, point: Point) -> Size? {
+pub fn Exclusions.area_at(self, point: Point, choice: AreaChoice = :first_found) -> Size? {
   claim (result is not none) == is_excluded(@polygons, point)
   claim if result is some(area) { area < @polygons.size and excludes(@polygons[area], point) }
 
-  // The simplest outline is tried first, so that a branching one inside it is never looked at.
   var near = @finder.near(Bounds.at(point))
-  near.sort_by(at => @shapes[at].corner_count())
+  if choice == :simplest { near.sort_by(at => @shapes[at].corner_count()) }
   near.first_where(at => @shapes[at].excludes(point))
 }
 

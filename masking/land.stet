@@ -3,7 +3,7 @@
 import ../geometry/dividing {
   are_alike, far_polygon_is_traced, group_is_alike, traces_polygon, traces_polygons,
 }
-import ../geometry/exclusions { Exclusions }
+import ../geometry/exclusions { AreaChoice, Exclusions }
 import ../geometry/index { Finder }
 import ../geometry/plane { Bounds, Point }
 import ../geometry/polygon { Edge, Polygon, side_of, touches }
@@ -155,7 +155,7 @@ pub fn Land.extent_of(self, district: Size) -> Bounds {
 pub type Verdict = permitted | excluded(area: Size) | not_in_district
 
 // Whether a site from this district may be put at this point, and if not, why.
-pub fn Land.judge(self, district: Size, point: Point) -> Verdict {
+pub fn Land.judge(self, district: Size, point: Point, choice: AreaChoice) -> Verdict {
   require district < @regions.size
   claim (result == :permitted) == is_permitted(@districts, @excluded.polygons, district, point)
   claim if result is :excluded(area) {
@@ -163,7 +163,7 @@ pub fn Land.judge(self, district: Size, point: Point) -> Verdict {
   }
 
   if not @regions[district].surrounds(point) { return :not_in_district }
-  if @excluded.area_at(point) is some(area) { return :excluded(area) }
+  if @excluded.area_at(point, choice) is some(area) { return :excluded(area) }
   if @is_in_earlier(district, point) { :not_in_district } else { :permitted }
 }
 
@@ -171,7 +171,7 @@ pub fn Land.permits(self, district: Size, point: Point) -> Bool {
   require district < @regions.size
   claim result == is_permitted(@districts, @excluded.polygons, district, point)
 
-  @judge(district, point) == :permitted
+  @judge(district, point, :first_found) == :permitted
 }
 
 fn Land.is_in_earlier(self, district: Size, point: Point) -> Bool {

@@ -303,7 +303,7 @@ fn Sweep.stretch_from(self, start: Point, rings: Cuts, edit borders: Cuts?) -> (
   }
 
   if not (@ring.has(@site, start) and @patch.has(start)) { return (ring_cut, false) }
-  verdict = @land.judge(@district, start)
+  verdict = @land.judge(@district, start, :simplest)
   if verdict is :excluded(area) {
     return (min(@land.excluded.excluded_until(area, start), @window.east + 1), false)
   }
