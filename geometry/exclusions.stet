@@ -7,7 +7,7 @@ import ./plane { Bounds, Point }
 import ./polygon { Edge, Polygon }
 import ./region { Piece }
 import ./seam { excludes, is_excluded }
-import ./shape { Shape }
+import ./shape { Shape, shapes_of }
 
 pub type Exclusions {
   pub readonly polygons: ProofOnly<List<Polygon>>,
@@ -23,7 +23,7 @@ pub type Exclusions {
 pub fn Exclusions.new(polygons: [Polygon]) -> Exclusions {
   claim result.polygons == polygons
 
-  shapes = polygons.map(polygon => Shape(polygon))
+  shapes = shapes_of(polygons)
   finder = Finder(shapes.map(shape => shape.extent()))
   Exclusions { polygons: proof_only(polygons), shapes, finder }
 }

@@ -1,9 +1,9 @@
 import ./exclusions { Exclusions }
 import ./plane { max_coordinate }
-import ./shape { Shape }
+import ./shape { Shape, shapes_of }
 import ../tests/model { at, rectangle }
 
-fn region_of(parts: [Polygon]) -> Region<Shape> { Region(parts.map(part => Shape(part))) }
+fn region_of(parts: [Polygon]) -> Region<Shape> { Region(shapes_of(parts)) }
 
 test "a line that an outline draws across its own land is a border, until another part meets it" {
   keyhole = Polygon {

@@ -17,11 +17,19 @@ pub type Shape { pub readonly polygon: ProofOnly<Polygon>, outline: Loop, holes:
   claim @holes.pieces.size == @polygon.holes.size
     and every at, hole in @holes.pieces { hole.corners == @polygon.holes[at] }
 
-pub fn Shape.new(polygon: Polygon) -> Shape {
+fn Shape.new(polygon: Polygon) -> Shape {
   claim result.polygon == polygon
 
   holes = Region(polygon.holes.map(hole => Loop(hole)))
   Shape { polygon: proof_only(polygon), outline: Loop(polygon.outline), holes }
+}
+
+pub fn shapes_of(polygons: [Polygon]) -> List<Shape> {
+  claim result.size == polygons.size and every at, shape in result { shape.polygon == polygons[at] }
+
+  var shapes = List<Shape>()
+  for polygon in polygons { shapes.push(Shape(polygon)) }
+  shapes
 }
 
 pub Shape is Piece {

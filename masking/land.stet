@@ -9,7 +9,7 @@ import ../geometry/plane { Bounds, Point }
 import ../geometry/polygon { Edge, Polygon, side_of, touches }
 import ../geometry/region { Piece, Region }
 import ../geometry/seam { excludes, is_excluded, is_within }
-import ../geometry/shape { Shape }
+import ../geometry/shape { Shape, shapes_of }
 
 // A district has several parts if it has islands or exclaves.
 pub data District { name: Text, parts: List<Polygon> }
@@ -74,13 +74,16 @@ spec fn is_part_of(regions: [Region<Shape>], part: PartId) -> Bool {
 pub fn Land.new(districts: [District], excluded: [Polygon]) -> Land {
   claim result.districts == districts and result.excluded.polygons == excluded
 
-  regions = districts.map(district => Region(district.parts.map(part => Shape(part))))
-  var parts = List<PartId>()
-  for district, region in regions {
-    invariant every done in 0..district { lists_parts(parts, done, regions[done]) }
+  var regions = List<Region<Shape>>(), parts = List<PartId>()
+  for district, whole in districts {
+    invariant regions.size == district and every done, region in regions {
+      region.polygons() == districts[done].parts and lists_parts(parts, done, region)
+    }
+
     invariant every part in parts { is_part_of(regions, part) }
 
-    parts.append(List.filled_by(region.pieces.size, at => PartId { district, at }))
+    regions.push(Region(shapes_of(whole.parts)))
+    parts.append(List.filled_by(whole.parts.size, at => PartId { district, at }))
   }
 
   part_finder = Finder(parts.map(part => regions[part.district].pieces[part.at].extent()))
@@ -104,7 +107,7 @@ fn Land.parts_near(self, window: Bounds) -> List<PartId> {
   claim every part in result { is_part_of(@regions, part) }
   claim every district, whole in @districts {
     every at, polygon in whole.parts {
-      result.has(PartId { district, at })
+      (any part in result { part.district == district and part.at == at })
         or every point: Point { not (window.has(point) and touches(polygon, point)) }
     }
   }
@@ -126,15 +129,15 @@ pub fn Land.district_of(self, point: Point) -> Size? {
     none => every district in @districts { side_of(district.parts, point) == :outside }
   }
 
-  var parts = @parts_near(Bounds.at(point))
-  parts.retain(part => @shape_of(part).side(point) != :outside)
+  parts = @parts_near(Bounds.at(point)).filter(part => @shape_of(part).side(point) != :outside)
   prove every part in parts {
     part.district < @districts.size and side_of(@districts[part.district].parts, point) != :outside
   }
 
   prove every district, whole in @districts {
     every at, polygon in whole.parts {
-      not touches(polygon, point) or parts.has(PartId { district, at })
+      not touches(polygon, point)
+        or any part in parts { part.district == district and part.at == at }
     }
   }
 
@@ -202,7 +205,9 @@ pub fn Land.edges_near(self, window: Bounds) -> List<Edge> {
   prove every district, whole in @districts {
     every at, polygon in whole.parts { traces_polygon(edges, window, polygon) }
   } by {
-    if not near.has(PartId { district, at }) { far_polygon_is_traced(edges, window, polygon) }
+    if not any part in near { part.district == district and part.at == at } {
+      far_polygon_is_traced(edges, window, polygon)
+    }
   }
 
   edges
