@@ -8,9 +8,9 @@ import ./geomask {
   Site, release,
 }
 import ./geometry/plane { squared_gap }
-import ./geometry/polygon { touches }
+import ./geometry/polygon { side_of, touches }
 import ./geometry/seam { Heading, excludes, is_within, lies_beside }
-import ./masking/land { home_of }
+import ./masking/land { belongs_to, home_of }
 import ./masking/memory { Placement, has_position, placement_for, position_at }
 import ./masking/placing { is_allowed, obstacle, ring_of }
 import ./masking/rules { is_flagged_rightly, is_remembered, is_renamed, is_sound, stays_at }
@@ -175,6 +175,27 @@ spec fn is_renamed_elsewhere(sites: [Site], site: Site, before: Memory, after: M
   before.position_of(site.id) is none
     and not stays_at(sites, site.id, site.place)
     and is_renamed(sites, site.id, after)
+}
+
+// That isn't kept by finding obstacles that aren't there. The first two mean just what they say.
+pub proof fn first_obstacles_are_true(job: Job, place: Point, earlier: Placement?) {
+  spec reason = obstacle(job.atlas, job.policy, place, earlier)
+  spec districts = job.atlas.districts()
+
+  claim (reason == :outside_districts)
+    == every district in districts { side_of(district.parts, place) == :outside }
+  claim every district in 0..districts.size {
+    if belongs_to(districts, district, place) {
+      (reason == :too_few_neighbors)
+        == (neighbors_within(crowd_of(job.atlas, district), place, job.policy.max_distance)
+          < job.policy.neighbors)
+    }
+  }
+
+  district = home_of(districts, place) else return
+  places = crowd_of(job.atlas, district)
+  usual = usual_ring(places, place, job.policy) else return
+  more_reach_finds_no_fewer(places, place, usual.outer, job.policy.max_distance)
 }
 
 // Under a floor, someone who has the policy and the background can't narrow a point down to fewer

@@ -93,6 +93,24 @@ pub spec fn Memory.keeps_all_of(self, earlier: Memory) -> Bool {
     }
 }
 
+// Since `earlier`, the id and the place have each gained the placement, unless they had one.
+// Nothing else has changed.
+internal spec fn Memory.has_only_added(
+  self,
+  earlier: Memory,
+  id: Str,
+  place: Point,
+  placement: Placement,
+) -> Bool {
+  @keeps_all_of(earlier)
+    and @of_id(id) == (earlier.of_id(id) else placement)
+    and @of_place(place) == (earlier.of_place(place) else placement)
+    and (every other: Text { other == id or @of_id(other) == earlier.of_id(other) })
+    and every other: Point {
+      other == place or @of_place(other) == earlier.of_place(other)
+    }
+}
+
 internal fn Memory.recall(self, id: Str, place: Point) -> Placement? {
   claim result == placement_for(self, id, place)
 
@@ -114,13 +132,7 @@ internal fn Memory.has_other_position(self, place: Point, position: Point) -> Bo
 }
 
 internal fn Memory.remember(edit self, id: Str, place: Point, placement: Placement) {
-  claim @keeps_all_of(old self)
-  claim @of_id(id) == ((old self).of_id(id) else placement)
-  claim @of_place(place) == ((old self).of_place(place) else placement)
-  claim every other: Text { other == id or @of_id(other) == (old self).of_id(other) }
-  claim every other: Point {
-    other == place or @of_place(other) == (old self).of_place(other)
-  }
+  claim @has_only_added(old self, id, place, placement)
 
   if not @by_id.has(id) { @by_id[id] = placement }
   if not @by_place.has(place) { @by_place[place] = placement }

@@ -2,10 +2,10 @@
 
 import ../geometry/grid { grid_has }
 import ../geometry/plane { Bounds, Point, circle_is_in_square }
-import ../geometry/polygon { side_of }
 import ./atlas { Atlas }
 import ./candidates { Candidates, meets_floor }
 import ./crowd { neighbors_within }
+import ./dice { Dice }
 import ./draw { draw }
 import ./land { belongs_to, home_of, is_permitted }
 import ./memory { Memory, Placement, placement_for }
@@ -98,6 +98,27 @@ pub spec fn obstacle(atlas: Atlas, policy: Policy, place: Point, earlier: Placem
   }
 }
 
+// The decision is the one that `obstacle` calls for. A move is within all of the limits, keeps any
+// earlier position, and could be made again once it's remembered.
+pub spec fn is_decided_rightly(
+  atlas: Atlas,
+  policy: Policy,
+  place: Point,
+  earlier: Placement?,
+  decision: Decision,
+) -> Bool {
+  match decision {
+    :withheld(reason) => obstacle(atlas, policy, place, earlier) == reason
+    :moved(move) => obstacle(atlas, policy, place, earlier) is none
+      and ring_of(atlas, policy, place, move.district, earlier) == move.ring
+      and is_allowed(atlas, policy, place, move.district, move.ring, move.position)
+      and move.was_remembered == (earlier is not none)
+      and (earlier is none or earlier?.position == move.position)
+      and obstacle(atlas, policy, place, move.placement()) is none
+  }
+}
+
+// Decides what becomes of a site, and remembers where it's moved to.
 pub fn place_site(
   atlas: Atlas,
   policy: Policy,
@@ -109,107 +130,125 @@ pub fn place_site(
 
   proved require candidates.is_for(atlas, policy)
   claim candidates.is_for(atlas, policy)
-
+  claim is_decided_rightly(atlas, policy, site.place, earlier, result)
   claim match result {
-    :moved(move) => obstacle(atlas, policy, site.place, earlier) is none
-      and ring_of(atlas, policy, site.place, move.district, earlier) == move.ring
-    :withheld(reason) => obstacle(atlas, policy, site.place, earlier) == reason
+    :moved(move) => memory.has_only_added(old memory, site.id, site.place, move.placement())
+    :withheld(_) => identical(memory, old memory)
   }
 
-  claim memory.keeps_all_of(old memory)
-  claim if result is :moved(move) {
-    is_allowed(atlas, policy, site.place, move.district, move.ring, move.position)
-      and memory.of_id(site.id) is some(kept)
-      and kept.position == move.position
-      and memory.of_place(site.place) is not none
-      and move.was_remembered == (earlier is not none)
+  Site { id, place } = site
+  district = atlas.land.district_of(place) else return :withheld(:outside_districts)
+  ring = size_ring(atlas.crowds[district], place, policy) else return :withheld(:too_few_neighbors)
+  origin = Origin { place, district, ring }
+  decision = if memory.recall(id, place) is some(placement) {
+    judge_remembered(atlas, policy, origin, placement, edit candidates)
   } else {
-    identical(memory, old memory)
+    draw_new(atlas, policy, origin, memory, edit candidates)
   }
 
-  claim if result is :moved(move) and earlier is some(placement) {
-    move.position == placement.position
+  if decision is :moved(move) { memory.remember(id, place, move.placement()) }
+  decision
+}
+
+// A site's place, with its district and the ring that a new site gets there.
+data Origin { place: Point, district: Size, ring: Ring }
+
+spec fn Origin.is_in(self, atlas: Atlas, policy: Policy) -> Bool {
+  @district < atlas.crowds.size
+    and home_of(atlas.land.districts, @place) == @district
+    and usual_ring(atlas.crowds[@district].places(), @place, policy) == @ring
+}
+
+// A remembered site is released at its position or not at all. One that's off the grid isn't
+// rounded, since that would be a second position.
+fn judge_remembered(
+  atlas: Atlas,
+  policy: Policy,
+  origin: Origin,
+  placement: Placement,
+  edit candidates: Candidates,
+) -> Decision {
+  proved require candidates.is_for(atlas, policy) and origin.is_in(atlas, policy)
+  claim candidates.is_for(atlas, policy)
+  claim is_decided_rightly(atlas, policy, origin.place, placement, result)
+
+  Origin { place, district, ring: usual } = origin
+  Placement { position, reach } = placement
+
+  // If the background has grown denser, the ring keeps its old reach. The site is no worse hidden
+  // for that, since a wider ring still has enough neighbors within reach.
+  ring = Ring { ..usual, outer: max(usual.outer, min(reach, policy.max_distance)) }
+  proof more_reach_finds_no_fewer(atlas.crowds[district].places(), place, usual.outer, ring.outer)
+
+  if not (ring.has(place, position)
+      and grid_has(grid_of(policy), position)
+      and atlas.land.permits(district, position)) {
+    return :withheld(:remembered_position_ruled_out)
   }
 
-  claim if result is :moved(move) and (old memory).of_place(site.place) is none {
-    memory.of_place(site.place)?.position == move.position
+  if not candidates.are_enough(district, position) {
+    return :withheld(:remembered_position_below_floor)
   }
 
-  // Nothing else is remembered, and what's remembered lets the site be released again.
-  claim every id: Text { id == site.id or memory.of_id(id) == (old memory).of_id(id) }
-  claim every place: Point {
-    place == site.place or memory.of_place(place) == (old memory).of_place(place)
-  }
+  :moved(Move { district, ring, position, was_remembered: true })
+}
 
-  claim if result is :moved(move) {
-    memory.of_id(site.id) == ((old memory).of_id(site.id) else move.placement())
-      and memory.of_place(site.place) == ((old memory).of_place(site.place) else move.placement())
-      and obstacle(atlas, policy, site.place, move.placement()) is none
-  }
+// The first draw ignores the floor, which tells a ring with no room from one with too few
+// candidates. It favors none of the points that meet the floor, and nor does the second.
+fn draw_new(
+  atlas: Atlas,
+  policy: Policy,
+  origin: Origin,
+  memory: Memory,
+  edit candidates: Candidates,
+) -> Decision {
+  proved require candidates.is_for(atlas, policy) and origin.is_in(atlas, policy)
+  claim candidates.is_for(atlas, policy)
+  claim is_decided_rightly(atlas, policy, origin.place, none, result)
 
-  claim (result == :withheld(:outside_districts))
-    == every district in atlas.land.districts { side_of(district.parts, site.place) == :outside }
-  claim every district in 0..atlas.crowds.size {
-    if belongs_to(atlas.land.districts, district, site.place) {
-      (result == :withheld(:too_few_neighbors))
-        == (neighbors_within(atlas.crowds[district].places(), site.place, policy.max_distance)
-          < policy.neighbors)
-    }
-  }
-
-  district = atlas.land.district_of(site.place) else return :withheld(:outside_districts)
-  sized =
-    size_ring(atlas.crowds[district], site.place, policy) else return :withheld(:too_few_neighbors)
-
+  Origin { place, district, ring } = origin
   grid = grid_of(policy)
-  move = if memory.recall(site.id, site.place) is some(placement) {
-    // If the background has grown denser, the ring keeps its old reach. The site is no worse hidden
-    // for that.
-    ring = Ring { ..sized, outer: max(sized.outer, min(placement.reach, policy.max_distance)) }
+  on_grid = Patch { ..anywhere, grid }
+  var dice = memory.dice(place, ring, grid)
+  var position =
+    draw(atlas.land, district, place, ring, edit dice, on_grid) else return :withheld(:no_room)
 
-    // A wider ring still has enough neighbors within reach.
-    proof more_reach_finds_no_fewer(
-      atlas.crowds[district].places(),
-      site.place,
-      sized.outer,
-      ring.outer,
-    )
-
-    // A position that's off the grid isn't rounded, since that would be a second position.
-    if not (ring.has(site.place, placement.position)
-        and grid_has(grid, placement.position)
-        and atlas.land.permits(district, placement.position)) {
-      return :withheld(:remembered_position_ruled_out)
-    }
-
-    if not candidates.are_enough(district, placement.position) {
-      return :withheld(:remembered_position_below_floor)
-    }
-
-    Move { district, ring, position: placement.position, was_remembered: true }
-  } else {
-    var dice = memory.dice(site.place, sized, grid)
-    on_grid = Patch { ..anywhere, grid }
-    var position = draw(atlas.land, district, site.place, sized, edit dice, on_grid)
-      else return :withheld(:no_room)
-
-    // The first draw favors none of the points that meet the floor, and nor does the second.
-    if not candidates.are_enough(district, position) {
-      square = Bounds.around(site.place, sized.outer)
-      prove every point: Point {
-        if is_in_ring(sized, site.place, point) { square.has(point) }
-      } by {
-        circle_is_in_square(site.place, sized.outer, point)
-      }
-
-      patch = candidates.patch(district, square)
-      position = draw(atlas.land, district, site.place, sized, edit dice, patch)
-        else return :withheld(:too_few_candidates)
-    }
-
-    Move { district, ring: sized, position, was_remembered: false }
+  if not candidates.are_enough(district, position) {
+    position = draw_above_floor(atlas, policy, origin, edit dice, edit candidates)
+      else return :withheld(:too_few_candidates)
   }
 
-  memory.remember(site.id, site.place, move.placement())
-  :moved(move)
+  :moved(Move { district, ring, position, was_remembered: false })
+}
+
+// A new site may be drawn to this point.
+spec fn Origin.may_go_to(self, atlas: Atlas, policy: Policy, point: Point) -> Bool {
+  is_room(atlas.land, @district, @place, @ring, point)
+    and is_round(policy, point)
+    and meets_floor(atlas, policy, @district, point)
+}
+
+fn draw_above_floor(
+  atlas: Atlas,
+  policy: Policy,
+  origin: Origin,
+  edit dice: Dice,
+  edit candidates: Candidates,
+) -> Point? {
+  proved require candidates.is_for(atlas, policy) and origin.is_in(atlas, policy)
+  claim candidates.is_for(atlas, policy)
+  claim match result {
+    some(position) => origin.may_go_to(atlas, policy, position)
+    none => every point: Point { not origin.may_go_to(atlas, policy, point) }
+  }
+
+  Origin { place, district, ring } = origin
+  square = Bounds.around(place, ring.outer)
+  prove every point: Point {
+    if is_in_ring(ring, place, point) { square.has(point) }
+  } by {
+    circle_is_in_square(place, ring.outer, point)
+  }
+
+  draw(atlas.land, district, place, ring, edit dice, candidates.patch(district, square))
 }
