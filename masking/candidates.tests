@@ -8,8 +8,8 @@ const village = [Point { x: 1000, y: 0 }, Point { x: 1000, y: 10 }, Point { x: 1
 fn count_on_moor(background: [Point], max_distance: Int, position: Point) -> Int {
   moor = District { name: "moor", parts: [rectangle(-5000, -5000, 5000, 5000)] }
   atlas = Atlas([moor], [rectangle(-9, -9, 9, 9)], background)
-  var candidates = Candidates(atlas, Policy { neighbors: 2, min_distance: 5, max_distance })
-  candidates.count(0, position)
+  var context = Context(atlas, Policy { neighbors: 2, min_distance: 5, max_distance })
+  count_candidates(edit context, 0, position)
 }
 
 test "a distant farm in an excluded area is a candidate, unless it has too few neighbors" {
@@ -25,11 +25,11 @@ test "each point has the candidates that the model finds, in each district" (see
   world = random_world(edit rng)
   policy = random_policy(edit rng)
   atlas = world.atlas()
-  var candidates = Candidates(atlas, policy)
+  var context = Context(atlas, policy)
   for home in 0..world.districts.size {
     expected = world.candidates(home, policy)
     for point in all_points() {
-      expect candidates.count(home, point) == (expected.get(point) else 0)
+      expect count_candidates(edit context, home, point) == (expected.get(point) else 0)
     }
   }
 }

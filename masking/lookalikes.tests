@@ -1,4 +1,6 @@
+import ./atlas { Atlas }
 import ./land { District }
+import ./ring { size_ring }
 import ../tests/model { at, rectangle }
 
 const policy = Policy { neighbors: 2, min_distance: 5, max_distance: 2000 }
@@ -9,8 +11,8 @@ fn count_for_farm(background: [Point], position: Point) -> Int {
   atlas =
     Atlas([District { name: "moor", parts: [rectangle(-5000, -5000, 5000, 5000)] }], [], background)
   ring = size_ring(atlas.crowds[0], farm, policy) else panic("the village is within reach")
-  var counter = Lookalikes(atlas, policy)
-  counter.count(farm, Move { district: 0, ring, position, was_remembered: false })
+  var context = Context(atlas, policy)
+  count_lookalikes(edit context, farm, Move { district: 0, ring, position, was_remembered: false })
 }
 
 test "a village doesn't hide a lone farm, even when it's nearer to the position" {

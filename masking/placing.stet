@@ -3,7 +3,8 @@
 import ../geometry/grid { grid_has }
 import ../geometry/plane { Bounds, Point, circle_is_in_square }
 import ./atlas { Atlas }
-import ./candidates { Candidates, meets_floor }
+import ./candidates { has_enough_candidates, meets_floor, patch_above_floor }
+import ./context { Context }
 import ./crowd { neighbors_within }
 import ./dice { Dice }
 import ./draw { draw }
@@ -119,74 +120,65 @@ pub spec fn is_decided_rightly(
 }
 
 // Decides what becomes of a site, and remembers where it's moved to.
-pub fn place_site(
-  atlas: Atlas,
-  policy: Policy,
-  site: Site,
-  edit memory: Memory,
-  edit candidates: Candidates,
-) -> Decision {
+pub fn place_site(edit context: Context, site: Site, edit memory: Memory) -> Decision {
   spec earlier = placement_for(old memory, site.id, site.place)
 
-  proved require candidates.is_for(atlas, policy)
-  claim candidates.is_for(atlas, policy)
-  claim is_decided_rightly(atlas, policy, site.place, earlier, result)
+  claim is_decided_rightly(context.atlas, context.policy, site.place, earlier, result)
   claim match result {
     :moved(move) => memory.has_only_added(old memory, site.id, site.place, move.placement())
     :withheld(_) => identical(memory, old memory)
   }
 
   Site { id, place } = site
-  district = atlas.land.district_of(place) else return :withheld(:outside_districts)
-  ring = size_ring(atlas.crowds[district], place, policy) else return :withheld(:too_few_neighbors)
-  origin = Origin { place, district, ring }
+  district = context.atlas.land.district_of(place) else return :withheld(:outside_districts)
+  ring = size_ring(context.atlas.crowds[district], place, context.policy)
+    else return :withheld(:too_few_neighbors)
+  start = Start { place, district, ring }
   decision = if memory.recall(id, place) is some(placement) {
-    judge_remembered(atlas, policy, origin, placement, edit candidates)
+    judge_remembered(edit context, start, placement)
   } else {
-    draw_new(atlas, policy, origin, memory, edit candidates)
+    draw_new(edit context, start, memory)
   }
 
   if decision is :moved(move) { memory.remember(id, place, move.placement()) }
   decision
 }
 
-// A site's place, with its district and the ring that a new site gets there.
-data Origin { place: Point, district: Size, ring: Ring }
+// Where a move starts: a site's place, its district, and the ring that a new site gets there.
+data Start { place: Point, district: Size, ring: Ring }
 
-spec fn Origin.is_in(self, atlas: Atlas, policy: Policy) -> Bool {
-  @district < atlas.crowds.size
-    and home_of(atlas.land.districts, @place) == @district
-    and usual_ring(atlas.crowds[@district].places(), @place, policy) == @ring
+spec fn Start.agrees_with(self, context: Context) -> Bool {
+  @district < context.atlas.crowds.size
+    and home_of(context.atlas.land.districts, @place) == @district
+    and usual_ring(context.atlas.crowds[@district].places(), @place, context.policy) == @ring
 }
 
 // A remembered site is released at its position or not at all. One that's off the grid isn't
 // rounded, since that would be a second position.
-fn judge_remembered(
-  atlas: Atlas,
-  policy: Policy,
-  origin: Origin,
-  placement: Placement,
-  edit candidates: Candidates,
-) -> Decision {
-  proved require candidates.is_for(atlas, policy) and origin.is_in(atlas, policy)
-  claim candidates.is_for(atlas, policy)
-  claim is_decided_rightly(atlas, policy, origin.place, placement, result)
+fn judge_remembered(edit context: Context, start: Start, placement: Placement) -> Decision {
+  proved require start.agrees_with(context)
+  claim is_decided_rightly(context.atlas, context.policy, start.place, placement, result)
 
-  Origin { place, district, ring: usual } = origin
+  Start { place, district, ring: usual } = start
   Placement { position, reach } = placement
 
   // If the background has grown denser, the ring keeps its old reach. The site is no worse hidden
   // for that, since a wider ring still has enough neighbors within reach.
-  ring = Ring { ..usual, outer: max(usual.outer, min(reach, policy.max_distance)) }
-  proof more_reach_finds_no_fewer(atlas.crowds[district].places(), place, usual.outer, ring.outer)
+  ring = Ring { ..usual, outer: max(usual.outer, min(reach, context.policy.max_distance)) }
+  proof more_reach_finds_no_fewer(
+    context.atlas.crowds[district].places(),
+    place,
+    usual.outer,
+    ring.outer,
+  )
 
   if not (ring.has(place, position)
-      and grid_has(grid_of(policy), position)
-      and atlas.land.permits(district, position)) {
+      and grid_has(grid_of(context.policy), position)
+      and context.atlas.land.permits(district, position)) {
     return :withheld(:remembered_position_ruled_out)
   }
 
-  if not candidates.are_enough(district, position) {
+  if not has_enough_candidates(edit context, district, position) {
     return :withheld(:remembered_position_below_floor)
   }
 
@@ -195,54 +187,40 @@ fn judge_remembered(
 
 // The first draw ignores the floor, which tells a ring with no room from one with too few
 // candidates. It favors none of the points that meet the floor, and nor does the second.
-fn draw_new(
-  atlas: Atlas,
-  policy: Policy,
-  origin: Origin,
-  memory: Memory,
-  edit candidates: Candidates,
-) -> Decision {
-  proved require candidates.is_for(atlas, policy) and origin.is_in(atlas, policy)
-  claim candidates.is_for(atlas, policy)
-  claim is_decided_rightly(atlas, policy, origin.place, none, result)
+fn draw_new(edit context: Context, start: Start, memory: Memory) -> Decision {
+  proved require start.agrees_with(context)
+  claim is_decided_rightly(context.atlas, context.policy, start.place, none, result)
 
-  Origin { place, district, ring } = origin
-  grid = grid_of(policy)
+  Start { place, district, ring } = start
+  grid = grid_of(context.policy)
   on_grid = Patch { ..anywhere, grid }
   var dice = memory.dice(place, ring, grid)
-  var position =
-    draw(atlas.land, district, place, ring, edit dice, on_grid) else return :withheld(:no_room)
+  var position = draw(context.atlas.land, district, place, ring, edit dice, on_grid)
+    else return :withheld(:no_room)
 
-  if not candidates.are_enough(district, position) {
-    position = draw_above_floor(atlas, policy, origin, edit dice, edit candidates)
-      else return :withheld(:too_few_candidates)
+  if not has_enough_candidates(edit context, district, position) {
+    position =
+      draw_above_floor(edit context, start, edit dice) else return :withheld(:too_few_candidates)
   }
 
   :moved(Move { district, ring, position, was_remembered: false })
 }
 
 // A new site may be drawn to this point.
-spec fn Origin.may_go_to(self, atlas: Atlas, policy: Policy, point: Point) -> Bool {
-  is_room(atlas.land, @district, @place, @ring, point)
-    and is_round(policy, point)
-    and meets_floor(atlas, policy, @district, point)
+spec fn Start.may_go_to(self, context: Context, point: Point) -> Bool {
+  is_room(context.atlas.land, @district, @place, @ring, point)
+    and is_round(context.policy, point)
+    and meets_floor(context.atlas, context.policy, @district, point)
 }
 
-fn draw_above_floor(
-  atlas: Atlas,
-  policy: Policy,
-  origin: Origin,
-  edit dice: Dice,
-  edit candidates: Candidates,
-) -> Point? {
-  proved require candidates.is_for(atlas, policy) and origin.is_in(atlas, policy)
-  claim candidates.is_for(atlas, policy)
+fn draw_above_floor(edit context: Context, start: Start, edit dice: Dice) -> Point? {
+  proved require start.agrees_with(context)
   claim match result {
-    some(position) => origin.may_go_to(atlas, policy, position)
-    none => every point: Point { not origin.may_go_to(atlas, policy, point) }
+    some(position) => start.may_go_to(context, position)
+    none => every point: Point { not start.may_go_to(context, point) }
   }
 
-  Origin { place, district, ring } = origin
+  Start { place, district, ring } = start
   square = Bounds.around(place, ring.outer)
   prove every point: Point {
     if is_in_ring(ring, place, point) { square.has(point) }
@@ -250,5 +228,6 @@ fn draw_above_floor(
     circle_is_in_square(place, ring.outer, point)
   }
 
-  draw(atlas.land, district, place, ring, edit dice, candidates.patch(district, square))
+  patch = patch_above_floor(edit context, district, square)
+  draw(context.atlas.land, district, place, ring, edit dice, patch)
 }

@@ -17,8 +17,8 @@ fn grid_atlas(spacing: Int, excluded: [Polygon] = []) -> Atlas {
 }
 
 fn decide(atlas: Atlas, limits: Policy, site: Site, edit sites_seen: Memory) -> Decision {
-  var candidates = Candidates(atlas, limits)
-  place_site(atlas, limits, site, edit sites_seen, edit candidates)
+  var context = Context(atlas, limits)
+  place_site(edit context, site, edit sites_seen)
 }
 
 fn moved(atlas: Atlas, site: Site, edit sites_seen: Memory) -> Move {

@@ -3,8 +3,7 @@
 import json { Json }
 import ../geometry/plane { Point }
 import ./atlas { Atlas }
-import ./candidates { Candidates }
-import ./lookalikes { Lookalikes }
+import ./context { Context }
 import ./memory { Memory, has_position, position_at }
 import ./placing { Site, place_site }
 import ./report { Entry, describe }
@@ -67,14 +66,21 @@ pub fn release(atlas: Atlas, sites: [Site], policy: Policy, edit memory: Memory)
   // An entry is flagged exactly when it isn't at its place's position.
   claim every at, site in sites { is_flagged_rightly(site, result.report[at], memory) }
 
-  var candidates = Candidates(atlas, policy)
-  remember_new_places(atlas, sites, policy, edit memory, edit candidates)
+  var context = Context(atlas, policy)
+  remember_new_places(edit context, sites, edit memory)
   remember_new_ids(sites, edit memory)
   spec recognized = memory
 
-  var report = List<Entry>(), lookalikes = Lookalikes(atlas, policy)
+  // Each id at a remembered place has its position by now, and the loop only adds to the memory.
+  prove every site in sites {
+    if position_at(old memory, site.place) is not none {
+      recognized.position_of(site.id) is some(position) and has_position(old memory, position)
+    }
+  }
+
+  var report = List<Entry>()
   for done, site in sites {
-    invariant report.size == done
+    invariant report.size == done and memory.keeps_all_of(recognized)
     invariant every at in 0..done { is_sound(atlas, policy, sites[at], report[at]) }
     invariant every at in 0..done { is_remembered(atlas, policy, sites[at], report[at], memory) }
     invariant every at in 0..done {
@@ -91,8 +97,8 @@ pub fn release(atlas: Atlas, sites: [Site], policy: Policy, edit memory: Memory)
     invariant every at in 0..done { is_flagged_rightly(sites[at], report[at], memory) }
     invariant new_places_are_allowed(atlas, policy, old memory, memory)
 
-    decision = place_site(atlas, policy, site, edit memory, edit candidates)
-    report.push(describe(atlas, site, decision, memory, edit lookalikes, edit candidates))
+    decision = place_site(edit context, site, edit memory)
+    report.push(describe(edit context, site, decision, memory))
   }
 
   var points = report.filter_map(entry => published(entry))
@@ -102,15 +108,10 @@ pub fn release(atlas: Atlas, sites: [Site], policy: Policy, edit memory: Memory)
 
 // A remembered site brings its position to a new place before anything is drawn. Otherwise a new id
 // that's listed earlier would give that place a second position.
-fn remember_new_places(
-  atlas: Atlas,
-  sites: [Site],
-  policy: Policy,
-  edit memory: Memory,
-  edit candidates: Candidates,
-) {
-  proved require candidates.is_for(atlas, policy)
-  claim candidates.is_for(atlas, policy)
+fn remember_new_places(edit context: Context, sites: [Site], edit memory: Memory) {
+  spec atlas = old context.atlas
+  spec policy = old context.policy
+
   claim memory.keeps_all_of(old memory)
   claim every id: Text { memory.of_id(id) == (old memory).of_id(id) }
   claim new_places_are_allowed(atlas, policy, old memory, memory)
@@ -123,9 +124,7 @@ fn remember_new_places(
   }
 
   for site in sites {
-    if memory.is_relocated(site.id, site.place) {
-      _ = place_site(atlas, policy, site, edit memory, edit candidates)
-    }
+    if memory.is_relocated(site.id, site.place) { _ = place_site(edit context, site, edit memory) }
   }
 }
 

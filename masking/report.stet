@@ -4,9 +4,10 @@
 import json { Json }
 import ../geometry/plane { Point, squared_gap }
 import ./atlas { Atlas, crowd_of }
-import ./candidates { Candidates, candidates_at }
+import ./candidates { candidates_at, count_candidates }
+import ./context { Context }
 import ./crowd { neighbors_within }
-import ./lookalikes { Lookalikes, lookalikes_among }
+import ./lookalikes { count_lookalikes, lookalikes_among }
 import ./memory { Memory }
 import ./placing { Decision, Move, Reason, Site }
 import ./ring { Policy, Ring }
@@ -58,19 +59,8 @@ pub spec fn is_measured(
     }
 }
 
-pub fn describe(
-  atlas: Atlas,
-  site: Site,
-  decision: Decision,
-  memory: Memory,
-  edit lookalikes: Lookalikes,
-  edit candidates: Candidates,
-) -> Entry {
-  proved require candidates.is_for(atlas, lookalikes.policy)
-  proved require identical(lookalikes.atlas, atlas)
-  proved require if decision is :moved(move) { move.district < atlas.crowds.size }
-  claim identical(lookalikes.atlas, atlas) and lookalikes.policy == old lookalikes.policy
-  claim candidates.is_for(atlas, lookalikes.policy)
+pub fn describe(edit context: Context, site: Site, decision: Decision, memory: Memory) -> Entry {
+  proved require if decision is :moved(move) { move.district < context.atlas.crowds.size }
   claim result.id == site.id
   claim match decision {
     :moved(move) => result.outcome is :released(hiding)
@@ -78,45 +68,39 @@ pub fn describe(
       and hiding.ring == move.ring
       and hiding.was_remembered == move.was_remembered
       and hiding.place_has_other_position == memory.has_other_position(site.place, move.position)
-      and is_measured(atlas, lookalikes.policy, move.district, site.place, hiding)
+      and is_measured(context.atlas, context.policy, move.district, site.place, hiding)
     :withheld(reason) => result.outcome is :withheld(given) and given == reason
   }
 
   outcome: Outcome = match decision {
-    :moved(move) =>
-      :released(measure(atlas, site.place, move, memory, edit lookalikes, edit candidates))
+    :moved(move) => :released(measure(edit context, site.place, move, memory))
     :withheld(reason) => :withheld(reason)
   }
 
   Entry { id: site.id, outcome }
 }
 
-fn measure(
-  atlas: Atlas,
-  place: Point,
-  move: Move,
-  memory: Memory,
-  edit lookalikes: Lookalikes,
-  edit candidates: Candidates,
-) -> Hiding {
-  proved require identical(candidates.atlas, atlas)
-  proved require identical(lookalikes.atlas, atlas) and move.district < atlas.crowds.size
+fn measure(edit context: Context, place: Point, move: Move, memory: Memory) -> Hiding {
+  proved require move.district < context.atlas.crowds.size
 
-  crowd = atlas.crowds[move.district]
+  lookalikes = count_lookalikes(edit context, place, move)
+  candidates: Size? = if context.policy.min_candidates is none {
+    none
+  } else {
+    count_candidates(edit context, move.district, move.position)
+  }
+
+  crowd = context.atlas.crowds[move.district]
   Hiding {
     position: move.position,
-    district: atlas.names[move.district],
+    district: context.atlas.names[move.district],
     ring: move.ring,
     distance: F64(place.squared_distance(move.position)).sqrt(),
     was_remembered: move.was_remembered,
     within_reach: crowd.count_within(place, move.ring.outer),
     as_near: crowd.count_as_near(place, move.position),
-    lookalikes: lookalikes.count(place, move),
+    lookalikes,
     place_has_other_position: memory.has_other_position(place, move.position),
-    candidates: if candidates.policy.min_candidates is none {
-      none
-    } else {
-      candidates.count(move.district, move.position)
-    },
+    candidates,
   }
 }
