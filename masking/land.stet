@@ -129,19 +129,23 @@ pub fn Land.district_of(self, point: Point) -> Size? {
     none => every district in @districts { side_of(district.parts, point) == :outside }
   }
 
-  parts = @parts_near(Bounds.at(point)).filter(part => @shape_of(part).side(point) != :outside)
-  prove every part in parts {
-    part.district < @districts.size and side_of(@districts[part.district].parts, point) != :outside
-  }
-
-  prove every district, whole in @districts {
-    every at, polygon in whole.parts {
-      not touches(polygon, point)
-        or any part in parts { part.district == district and part.at == at }
+  near = @parts_near(Bounds.at(point))
+  var first: Size? = none
+  for done, part in near {
+    invariant if first is some(district) {
+      district < @districts.size and side_of(@districts[district].parts, point) != :outside
     }
+
+    invariant every seen in near[..done] {
+      not touches(@districts[seen.district].parts[seen.at], point)
+        or (first is some(district) and district <= seen.district)
+    }
+
+    if first is some(district) and district <= part.district { continue }
+    if @shape_of(part).side(point) != :outside { first = part.district }
   }
 
-  parts.min_by(part => part.district)?.district
+  first
 }
 
 // A rectangle around a district.
