@@ -1,7 +1,7 @@
 import ./exclusions { Exclusions }
 import ./plane { max_coordinate }
 import ./shape { Shape, shapes_of }
-import ../tests/model { at, rectangle }
+import ../tests/maps { at, rectangle }
 
 fn region_of(parts: [Polygon]) -> Region<Shape> { Region(shapes_of(parts)) }
 

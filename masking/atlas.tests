@@ -1,4 +1,4 @@
-import ../tests/model { at, rectangle }
+import ../tests/maps { at, rectangle }
 
 test "a background site counts in its own district alone, even if it's in an excluded area" {
   atlas = Atlas(

@@ -1,4 +1,4 @@
-import ../tests/model { at }
+import ../tests/maps { at }
 
 const usual = Ring { inner: 5, outer: 10 }
 

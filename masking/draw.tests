@@ -1,6 +1,6 @@
 import ./land { District }
 import ../geometry/polygon { Polygon }
-import ../tests/model { at, rectangle }
+import ../tests/maps { at, rectangle }
 
 fn one_district(part: Polygon, excluded: [Polygon]) -> Land {
   Land([District { name: "all", parts: [part] }], excluded)

@@ -1,10 +1,9 @@
 import random
 import ../geometry/plane { max_coordinate }
 import ../geometry/polygon { Side }
-import ../tests/model {
-  at, model_district, model_excludes, model_permits, model_side, model_surrounds, random_districts,
-  random_mosaic, random_polygons, rectangle,
-}
+import ../tests/maps { at, rectangle }
+import ../tests/model { model_district, model_excludes, model_permits, model_side, model_surrounds }
+import ../tests/random_maps { random_districts, random_mosaic, random_polygons }
 
 fn district(name: Str, part: Polygon) -> District { District { name, parts: [part] } }
 

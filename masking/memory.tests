@@ -1,6 +1,6 @@
 import random
-import ../tests/model { at }
-import ../tests/release_model { random_point }
+import ../tests/maps { at }
+import ../tests/random_maps { random_point }
 
 const first = Placement { position: at(5, 6), reach: 10 }
 const second = Placement { position: at(70, 80), reach: 20 }

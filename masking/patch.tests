@@ -1,7 +1,7 @@
 import random
 import ../geometry/plane { max_coordinate }
 import ./ring { Ring }
-import ../tests/model { at }
+import ../tests/maps { at }
 
 fn random_zone(edit rng: random.Rng) -> Zone {
   inner = rng.between(1, 6)

@@ -1,5 +1,5 @@
 import random
-import ../tests/model { at }
+import ../tests/maps { at }
 
 const policy = Policy { neighbors: 3, min_distance: 2, max_distance: 100 }
 

@@ -2,9 +2,9 @@ import random
 import ../geometry/plane { max_coordinate }
 import ./land { District }
 import ./zone { Zone }
-import ../tests/model {
-  at, model_permits, random_districts, random_mosaic, random_polygons, rectangle,
-}
+import ../tests/maps { at, rectangle }
+import ../tests/model { model_permits }
+import ../tests/random_maps { random_districts, random_mosaic, random_polygons }
 
 fn Sweep.points(self) -> List<Point> { List.filled_by(@count(), rank => @point_at(rank)) }
 

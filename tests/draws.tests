@@ -2,8 +2,8 @@
 
 import geomask { Atlas, District, Floor, Memory, Point, Policy, Polygon, Site, new_memory, release }
 import random
-import ./model { at, rectangle }
-import ./release_model { random_point, random_policy, random_world }
+import ./maps { at, rectangle }
+import ./random_maps { random_point, random_policy, random_world }
 
 // Every ring has radii of 1 and 2, and so has twelve points.
 const small_rings = Policy { neighbors: 1, min_distance: 1, max_distance: 2 }

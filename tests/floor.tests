@@ -6,7 +6,7 @@ import geomask {
 import json
 import sim
 import tasks
-import ./model { at, rectangle }
+import ./maps { at, rectangle }
 
 // Each house's ring is from 1 to 2, and the farm's is from 9 to 19.
 const houses: List<Point> = [at(50, 50), at(52, 50), at(50, 52), at(52, 52)]

@@ -1,30 +1,28 @@
 // Positions in round numbers, for two sites that mirror each other through (0, 0).
 
 import geomask {
-  Atlas, District, Floor, Grid, Memory, MovedPoint, Outcome, Point, Policy, Polygon, Release, Ring,
-  Site, new_memory, release,
+  Atlas, District, Floor, Grid, Memory, MovedPoint, Outcome, Point, Policy, Release, Ring, Site,
+  new_memory, release,
 }
 import json
 import sim
 import tasks
-import ./model { at, rectangle }
+import ./island { a, background, island, island_atlas, no_grid, square }
+import ./maps { at, rectangle }
 
-// Each has the ring from 15 to 30.
-const a = Site { id: "a", place: at(101, 98) }
+// Like `a`, it has the ring from 15 to 30.
 const b = Site { id: "b", place: at(-101, -98) }
-const square = District { name: "square", parts: [rectangle(-1000, -1000, 1000, 1000)] }
-const background: List<Point> = [at(110, 100), at(140, 100), at(-110, -100), at(-140, -100)]
-const no_grid = Policy { neighbors: 1, min_distance: 15, max_distance: 200 }
 
 fn with_grid(grid: Int, floor: Floor? = none) -> Policy {
   Policy { ..no_grid, grid, min_candidates: floor }
 }
 
-fn open_land() -> Atlas { Atlas([square], [], background) }
+fn open_land() -> Atlas {
+  Atlas([District { name: "square", parts: [square] }], [], background)
+}
 
 fn islands() -> Atlas {
-  holes = [rectangle(116, 96, 124, 104).outline, rectangle(-124, -104, -116, -96).outline]
-  Atlas([square], [Polygon { ..square.parts[0], holes }], background)
+  island_atlas([square], [island, rectangle(-124, -104, -116, -96)])
 }
 
 const island_points: List<MovedPoint> = [

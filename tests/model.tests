@@ -1,79 +1,10 @@
-// A slow model of the map, and makers of small maps to try it on. The model adds up angles where
-// the package counts crossings, so that the two don't share a mistake.
+// A slow model of the map. It adds up angles where the package counts crossings, so that the two
+// don't share a mistake.
 
 import math { pi }
-import random
 import ../geometry/plane { Point }
-import ../geometry/polygon { Outline, Polygon, Side }
+import ../geometry/polygon { Polygon, Side }
 import ../masking/land { District }
-
-pub fn at(x: Int, y: Int) -> Point { Point { x, y } }
-
-pub fn rectangle(west: Int, south: Int, east: Int, north: Int) -> Polygon {
-  Polygon { outline: [at(west, south), at(east, south), at(east, north), at(west, north)] }
-}
-
-// The corners are in no order, so the line often crosses itself, doubles back or repeats a corner.
-pub fn random_outline(edit rng: random.Rng, size: Int) -> Outline {
-  List.filled_by(rng.between(3, 12), _ => at(rng.below(size), rng.below(size)))
-}
-
-pub fn random_polygons(edit rng: random.Rng, count: Size, size: Int) -> List<Polygon> {
-  List.filled_by(count, _ => Polygon {
-    outline: random_outline(edit rng, size),
-    holes: List.filled_by(rng.below(3), _ => random_outline(edit rng, size / 2)),
-  })
-}
-
-pub fn random_districts(edit rng: random.Rng, size: Int) -> List<District> {
-  List.filled_by(rng.between(1, 3), i => District {
-    name: "district {i}",
-    parts: random_polygons(edit rng, rng.between(1, 2), size),
-  })
-}
-
-// Triangles that cover a rectangle. They meet at any slant, and some have a corner in the middle of
-// another's side.
-pub fn random_pieces(edit rng: random.Rng, whole: Polygon) -> List<Polygon> {
-  [a, b, c, d] = whole.outline else panic("it's a rectangle")
-  var pieces = [[a, b, c], [a, d, c]].map(outline => Polygon { outline })
-  for _ in 0..rng.below(20) {
-    apex = at(rng.between(a.x, c.x), rng.between(a.y, c.y))
-    cut = pieces.find_where(piece => model_side([piece], apex) != :outside)
-      else panic("it's covered")
-    corners = pieces.remove(cut).outline
-    for i, from in corners {
-      to = corners[(i + 1) % 3]
-      if (from.x - apex.x) * (to.y - apex.y) != (from.y - apex.y) * (to.x - apex.x) {
-        pieces.push(Polygon { outline: [from, to, apex] })
-      }
-    }
-  }
-
-  rng.shuffle(edit pieces)
-  pieces
-}
-
-// Districts and a lake with islands, all made of pieces that meet. Some pieces are left out, and
-// some are holes in others.
-pub fn random_mosaic(edit rng: random.Rng, size: Int) -> (List<District>, List<Polygon>) {
-  whole = rectangle(0, 0, size - 1, size - 1)
-  districts = List.filled_by(rng.between(1, 2), i => {
-    var parts = random_pieces(edit rng, whole)
-    if rng.chance(0.3) {
-      parts[0] = Polygon { ..whole, holes: [parts[0].outline, parts[1].outline] }
-    }
-
-    District { name: "district {i}", parts: parts.filter(_ => rng.chance(0.8)) }
-  })
-
-  lakes = List.filled_by(rng.below(3), _ => Polygon {
-    ..rectangle(1, 1, size - 3, size - 3),
-    holes: random_pieces(edit rng, whole).filter(_ => rng.chance(0.8)).map(piece => piece.outline),
-  })
-
-  (districts, lakes)
-}
 
 fn side_by_angles(corners: [Point], x: F64, y: F64) -> Side {
   var angle = 0.0

@@ -5,8 +5,10 @@ import geomask {
 }
 import json
 import random
-import ./model { at, rectangle }
-import ./release_model { History, World, random_point, random_policy, random_world }
+import ./island { a, island, island_atlas, square, tens }
+import ./maps { at, rectangle }
+import ./random_maps { World, random_point, random_policy, random_world }
+import ./release_model { History }
 
 // A field with room for one position, at (1, 1). The other background sites are on its border.
 fn tiny_atlas() -> Atlas {
@@ -39,6 +41,19 @@ test "the points have only ids and positions, in order of id, and the report has
       + `"ring":{"inner":1,"outer":2},"distance":1,"was_remembered":false,"within_reach":2,"as_near":1,"lookalikes":3,`
       + `"place_has_other_position":false}}}`,
   ]
+}
+
+test "the report keeps the sites' order, and the points are sorted by the bytes of their ids" {
+  var memory = new_memory()
+  ids: List<Text> = ["é", "a", "B", "9", "10", "", "a"]
+  sites = ids.map(id => Site { ..a, id })
+  result = release(island_atlas([square], [island]), sites, tens, edit memory)
+  expect result.report.map(entry => entry.id) == ids
+  expect result.report.all(
+    entry => entry.outcome is :released(hiding) and not hiding.place_has_other_position
+  )
+  expect result.points.map(point => point.id) == ["", "10", "9", "B", "a", "a", "é"]
+  expect result.points.all(point => point.position == at(120, 100))
 }
 
 test "a report from before there were flags and floors can still be read" {

@@ -1,55 +1,17 @@
 // A slow model of a series of releases, written from README.md and NOTES.md. It can't know what
 // will be drawn, so it's shown each release, and checks it against those that came before.
 
-import geomask {
-  Atlas, District, Floor, Grid, Hiding, MovedPoint, Outcome, Point, Policy, Polygon, Release, Ring,
-  Site,
-}
-import random
-import ./model { at, model_district, model_permits, random_districts, random_polygons, rectangle }
+import geomask { Hiding, MovedPoint, Outcome, Point, Policy, Release, Ring, Site }
+import ./model { model_district, model_permits }
+import ./random_maps { World, all_points }
 
-pub const size = 16
-
-pub data World { districts: List<District>, excluded: List<Polygon>, background: List<Point> }
-
-pub fn random_point(edit rng: random.Rng) -> Point { at(rng.below(size), rng.below(size)) }
-
-pub fn all_points() -> List<Point> { List.filled_by(size * size, i => at(i % size, i / size)) }
-
-pub fn random_world(edit rng: random.Rng) -> World {
-  World {
-    districts: random_districts(edit rng, size),
-    excluded: random_polygons(edit rng, rng.below(3), size),
-    background: List.filled_by(rng.below(150), _ => random_point(edit rng)),
-  }
-}
-
-pub fn random_policy(edit rng: random.Rng) -> Policy {
-  least = rng.between(1, 3)
-  Policy {
-    neighbors: rng.between(1, 6),
-    min_distance: least,
-    max_distance: 2 * least + rng.below(9),
-  }
-}
-
-pub fn random_floor(edit rng: random.Rng) -> Floor? {
-  if rng.below(4) == 0 { none } else { rng.between(1, 9) }
-}
-
-pub fn random_grid(edit rng: random.Rng) -> Grid? {
-  if rng.below(5) == 0 { none } else { rng.between(1, 4) }
-}
-
-pub fn World.atlas(self) -> Atlas { Atlas(@districts, @excluded, @background) }
-
-fn World.places_in(self, home: Int) -> List<Point> {
-  Set.of(@background).filter(place => model_district(@districts, place) == home).keys()
+fn model_places(world: World, home: Int) -> List<Point> {
+  Set.of(world.background).filter(place => model_district(world.districts, place) == home).keys()
 }
 
 // How many candidates a district's places give each point of the map. Those with none are left out.
-pub fn World.candidates(self, home: Int, policy: Policy) -> Map<Point, Int> {
-  places = @places_in(home)
+pub fn model_candidates(world: World, home: Int, policy: Policy) -> Map<Point, Int> {
+  places = model_places(world, home)
   var counts = Map<Point, Int>()
   for place in places {
     own = model_ring(places, place, policy) else continue
@@ -59,12 +21,6 @@ pub fn World.candidates(self, home: Int, policy: Policy) -> Map<Point, Int> {
   }
 
   counts
-}
-
-// One square district, with background sites every 100.
-pub fn forest_atlas(lakes: [Polygon] = []) -> Atlas {
-  forest = District { name: "forest", parts: [rectangle(0, 0, 1000, 1000)] }
-  Atlas([forest], lakes, List.filled_by(121, i => at(i % 11 * 100, i / 11 * 100)))
 }
 
 data Sighting { site: Site, hiding: Hiding }
@@ -132,7 +88,7 @@ fn expect_outcome(world: World, policy: Policy, place: Point, earlier: Hiding?, 
     return
   }
 
-  places = world.places_in(home)
+  places = model_places(world, home)
   var ring = model_ring(places, place, policy) else {
     expect outcome is :withheld(:too_few_neighbors)
     return
@@ -160,7 +116,7 @@ fn expect_outcome(world: World, policy: Policy, place: Point, earlier: Hiding?, 
 
   var choices = room, counts = Map<Point, Int>()
   if policy.min_candidates is some(floor) {
-    counts = world.candidates(home, policy)
+    counts = model_candidates(world, home, policy)
     choices.retain(point => counts.get(point) is some(count) and count >= floor)
   }
 

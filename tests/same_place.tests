@@ -2,8 +2,7 @@
 
 import geomask { Memory, Point, Policy, Polygon, Site, new_memory, release }
 import json
-import ./model { at, rectangle }
-import ./release_model { forest_atlas }
+import ./maps { at, forest_atlas, rectangle }
 
 const policy = Policy { neighbors: 8, min_distance: 5, max_distance: 400 }
 
@@ -11,7 +10,7 @@ fn site(id: Str, place: Point) -> Site { Site { id, place } }
 
 // Releases the sites in the forest, and returns each one's position.
 fn positions(sites: [Site], edit memory: Memory, lakes: [Polygon] = []) -> List<Point?> {
-  points = release(forest_atlas(lakes), sites, policy, edit memory).points
+  points = release(forest_atlas(lakes: lakes), sites, policy, edit memory).points
   sites.map(each_site => points.first_where(point => point.id == each_site.id)?.position)
 }
 

@@ -2,18 +2,13 @@
 
 import geomask { Atlas, District, Floor, Point, Policy, Polygon, Site, new_memory, release }
 import random
-import ./model { at, random_mosaic, random_pieces, rectangle }
-import ./release_model {
-  History, World, random_floor, random_grid, random_point, random_policy, size,
+import ./island { a, background, island, island_atlas, sea_around, square, tens }
+import ./maps { at, rectangle }
+import ./random_maps {
+  World, random_floor, random_grid, random_mosaic, random_pieces, random_point, random_policy,
+  world_size,
 }
-
-// Its ring is from 15 to 30, and the island's only point of the grid is (120, 100).
-const a = Site { id: "a", place: at(101, 98) }
-const background: List<Point> = [at(110, 100), at(140, 100), at(-110, -100), at(-140, -100)]
-const policy = Policy { neighbors: 1, min_distance: 15, max_distance: 200, grid: 10 }
-
-const square = rectangle(-1000, -1000, 1000, 1000)
-const island = rectangle(116, 96, 124, 104)
+import ./release_model { History }
 
 // A rectangle cut at x = 120.
 fn halves(whole: Polygon) -> List<Polygon> {
@@ -34,17 +29,9 @@ fn slanting_halves() -> List<Polygon> {
   ]
 }
 
-fn sea_around(islands: [Polygon]) -> Polygon {
-  Polygon { ..square, holes: islands.map(hole => hole.outline) }
-}
-
-fn atlas_of(parts: [Polygon], islands: [Polygon]) -> Atlas {
-  Atlas([District { name: "square", parts }], [sea_around(islands)], background)
-}
-
 fn expect_no_room(atlas: Atlas) {
   var memory = new_memory()
-  expect release(atlas, [a], policy, edit memory).report[0].outcome == :withheld(:no_room)
+  expect release(atlas, [a], tens, edit memory).report[0].outcome == :withheld(:no_room)
 }
 
 fn expect_on_island(atlas: Atlas) {
@@ -52,21 +39,25 @@ fn expect_on_island(atlas: Atlas) {
   is_remembered = each(false, true)
   var memory = new_memory()
   if is_remembered {
-    _ = release(atlas_of([square], [island]), [a], policy, edit memory)
+    _ = release(island_atlas([square], [island]), [a], tens, edit memory)
   }
 
-  result = release(atlas, [a], Policy { ..policy, min_candidates: floor }, edit memory)
+  result = release(atlas, [a], Policy { ..tens, min_candidates: floor }, edit memory)
   expect result.report[0].outcome is :released(hiding)
     and hiding.position == at(120, 100)
     and hiding.was_remembered == is_remembered
 }
 
 test "a site is released where its district's parts meet" {
-  expect_on_island(atlas_of(each(halves(square), quarters(square), slanting_halves()), [island]))
+  expect_on_island(island_atlas(each(halves(square), quarters(square), slanting_halves()), [
+    island,
+  ]))
 }
 
 test "a site is released where an excluded area's holes meet" {
-  expect_on_island(atlas_of(each([square], halves(square)), each(halves(island), quarters(island))))
+  expect_on_island(
+    island_atlas(each([square], halves(square)), each(halves(island), quarters(island)))
+  )
 }
 
 test "a site isn't released where two districts meet" {
@@ -78,9 +69,9 @@ test "a site isn't released where parts or holes leave some of the land around i
   apart = [halves(square)[0], rectangle(121, -1000, 1000, 1000)]
   (parts, holes) = (quarters(square), quarters(island))
   atlas = each(
-    atlas_of(apart, [island]),
-    atlas_of([parts[0], parts[1], parts[3]], [island]),
-    atlas_of([square], [holes[0], holes[2]]),
+    island_atlas(apart, [island]),
+    island_atlas([parts[0], parts[1], parts[3]], [island]),
+    island_atlas([square], [holes[0], holes[2]]),
   )
 
   expect_no_room(atlas)
@@ -95,13 +86,13 @@ test "a site isn't released where two excluded areas meet" {
 test "the side of a district's hole is a border, until another part fills the hole" {
   plug = rectangle(120, 90, 130, 110)
   holed = Polygon { ..square, holes: [plug.outline] }
-  expect_no_room(atlas_of([holed], [island]))
-  expect_on_island(atlas_of([holed, plug], [island]))
+  expect_no_room(island_atlas([holed], [island]))
+  expect_on_island(island_atlas([holed, plug], [island]))
 }
 
 test "a slit that one outline draws across its own land is a border" {
   slit = [at(-1000, -1000), at(120, -1000), at(120, 200), at(120, -1000)]
-  expect_no_room(atlas_of([Polygon { outline: slit.list() + square.outline[1..] }], [island]))
+  expect_no_room(island_atlas([Polygon { outline: slit.list() + square.outline[1..] }], [island]))
 }
 
 test "another district's corner takes a point of a seam only if that district is listed first" {
@@ -123,32 +114,19 @@ test "each excluded area has to leave a point free by its own holes" {
 
 test "a remembered position is ruled out while it's on a border, and is back once that's a seam" {
   var memory = new_memory()
-  first = release(atlas_of([square], [island]), [a], policy, edit memory).report[0].outcome
+  first = release(island_atlas([square], [island]), [a], tens, edit memory).report[0].outcome
   expect first is :released(hiding) and hiding.position == at(120, 100)
   saved = memory.encode()
 
   districts = halves(square).map(part => District { name: "half", parts: [part] })
   divided = Atlas(districts, [sea_around([island])], background)
-  expect release(divided, [a], policy, edit memory).report[0].outcome
+  expect release(divided, [a], tens, edit memory).report[0].outcome
     == :withheld(:remembered_position_ruled_out)
   expect memory.encode() == saved
 
-  last = release(atlas_of(halves(square), [island]), [a], policy, edit memory).report[0].outcome
+  last = release(island_atlas(halves(square), [island]), [a], tens, edit memory).report[0].outcome
   expect last is :released(hiding) and hiding.position == at(120, 100) and hiding.was_remembered
   expect memory.encode() == saved
-}
-
-test "the report keeps the sites' order, and the points are sorted by the bytes of their ids" {
-  var memory = new_memory()
-  ids: List<Text> = ["é", "a", "B", "9", "10", "", "a"]
-  sites = ids.map(id => Site { ..a, id })
-  result = release(atlas_of([square], [island]), sites, policy, edit memory)
-  expect result.report.map(entry => entry.id) == ids
-  expect result.report.all(
-    entry => entry.outcome is :released(hiding) and not hiding.place_has_other_position
-  )
-  expect result.points.map(point => point.id) == ["", "10", "9", "B", "a", "a", "é"]
-  expect result.points.all(point => point.position == at(120, 100))
 }
 
 test "a wood of squares has room on a grid that runs along their sides" {
@@ -203,7 +181,7 @@ test "releases on changing mosaics agree with the model" (seed: Int) {
   var rng = random.new(seed), memory = new_memory(), history = History {}
   (places, sites, limits) = random_job(edit rng)
   for _ in 0..2 {
-    (districts, excluded) = random_mosaic(edit rng, size)
+    (districts, excluded) = random_mosaic(edit rng, world_size)
     world = World { districts, excluded, background: places }
     history.expect_release(world, sites, limits, release(world.atlas(), sites, limits, edit memory))
   }

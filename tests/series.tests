@@ -2,10 +2,12 @@
 
 import geomask { District, Memory, Outcome, Policy, Site, new_memory, release }
 import random
-import ./model { at, random_districts, random_polygons, rectangle }
-import ./release_model {
-  History, World, random_floor, random_grid, random_point, random_policy, random_world, size,
+import ./maps { at, rectangle }
+import ./random_maps {
+  World, random_districts, random_floor, random_grid, random_point, random_policy, random_polygons,
+  random_world, world_size,
 }
+import ./release_model { History }
 
 // Makes several releases, and returns all that became of their sites. Only one thing changes
 // between two releases, so that a remembered position is often still allowed. The ids and places
@@ -18,7 +20,11 @@ fn expect_series_as_modeled(
 ) -> List<Outcome> {
   var rng = random.new(seed), saved = new_memory().encode(), history = History {}
   var world = random_world(edit rng), policy = random_policy(edit rng), outcomes = List<Outcome>()
-  world.districts.push(District { name: "the rest", parts: [rectangle(0, 0, size - 1, size - 1)] })
+  world.districts.push(District {
+    name: "the rest",
+    parts: [rectangle(0, 0, world_size - 1, world_size - 1)],
+  })
+
   middle = random_point(edit rng)
   for round in 0..6 {
     sites = List.filled_by(5, _ => Site {
@@ -43,8 +49,8 @@ fn change_one_thing(edit world: World, edit policy: Policy, edit rng: random.Rng
   match rng.below(7) {
     0 => world.background.extend(List.filled_by(80, _ => random_point(edit rng)))
     1 => world.background.truncate(world.background.size / 2)
-    2 => world.excluded = random_polygons(edit rng, rng.below(3), size)
-    3 => world.districts[0] = random_districts(edit rng, size)[0]
+    2 => world.excluded = random_polygons(edit rng, rng.below(3), world_size)
+    3 => world.districts[0] = random_districts(edit rng, world_size)[0]
     4 => policy = random_policy(edit rng)
     5 => policy.max_distance = max(2 * policy.min_distance, policy.max_distance - 2)
     else => {}

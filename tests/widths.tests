@@ -4,8 +4,7 @@ import geomask { Distance, Memory, Policy, Ring, Site, release }
 import json
 import sim
 import tasks
-import ./model { at }
-import ./release_model { forest_atlas }
+import ./maps { at, forest_atlas }
 
 fn is_read(least: Distance, most: Distance) -> Bool {
   text = "\{\"neighbors\":8,\"min_distance\":{least},\"max_distance\":{most}}"
