@@ -1,20 +1,22 @@
 import ./land { District }
 import ../geometry/polygon { Polygon }
+import ../tests/checks { expect_even }
 import ../tests/maps { at, rectangle }
 
 fn one_district(part: Polygon, excluded: [Polygon]) -> Land {
   Land([District { name: "all", parts: [part] }], excluded)
 }
 
-// Expects that many draws around (0, 0) hit just these points, and each about equally often.
-fn expect_even_draws(land: Land, ring: Ring, points: [Point], patch: Patch = anywhere) {
-  var dice = Dice([1; 32], at(0, 0), ring), hits = Map<Point, Int>()
-  for _ in 0..100 * points.size {
-    hits.increment(draw(land, 0, at(0, 0), ring, edit dice, patch) else panic("there's room"))
-  }
+fn draws_around_zero(land: Land, ring: Ring, count: Size, patch: Patch = anywhere) -> List<Point> {
+  var dice = Dice([1; 32], at(0, 0), ring)
+  List.filled_by(
+    count,
+    _ => draw(land, 0, at(0, 0), ring, edit dice, patch) else panic("there's room"),
+  )
+}
 
-  expect Set.of(hits.keys()) == Set.of(points)
-  expect hits.all((_, count) => 60 < count < 140)
+fn expect_even_draws(land: Land, ring: Ring, points: [Point], patch: Patch = anywhere) {
+  expect_even(draws_around_zero(land, ring, 100 * points.size, patch), points)
 }
 
 test "each permitted point of a ring is equally likely" {
@@ -56,14 +58,11 @@ test "the last three points of a large ring are found, and are equally likely" {
 
 test "a long strip that throws never hit is drawn from evenly, along it and across it" {
   land = one_district(rectangle(0, -1, 4001, 2), [])
-  ring = Ring { inner: 1, outer: 1_000_000 }
-  var dice = Dice([1; 32], at(0, 0), ring), hits = Map<Point, Int>()
-  for _ in 0..400 {
-    position = draw(land, 0, at(0, 0), ring, edit dice) else panic("there's room")
-    hits.increment(at((position.x - 1) / 2000, position.y))
-  }
+  quarters = draws_around_zero(land, Ring { inner: 1, outer: 1_000_000 }, 400)
+    .map(position => at((position.x - 1) / 2000, position.y))
 
-  expect hits.size == 4 and hits.all((_, count) => 65 < count < 135)
+  // With only four counts, each has a standard deviation of under 8.7.
+  expect_even(quarters, [at(0, 0), at(0, 1), at(1, 0), at(1, 1)], margin: 35)
 }
 
 // The four points next to (70, 0) are in six zones, and so is (-60, 0), where wide rings touch. No

@@ -2,9 +2,7 @@
 
 import geomask { Memory }
 import json
-
-// This was saved before memories had a checksum.
-const two_apart: [u8] = embed "two_apart.json"
+import ./memories { sealed, two_apart }
 
 const id_b = `,"b":{"position":{"x":503,"y":400},"reach":144}`
 const place_b = `,[{"x":503,"y":500},{"position":{"x":503,"y":400},"reach":144}]`
@@ -41,9 +39,6 @@ test "a saved memory is refused if an entry is lost, repeated or added" {
   text = changed(saved_again(), entry, each("", entry + entry, entry + other))
   expect Memory.decode(text) fails json.Error { .. }
 }
-
-// The same memory, in another order. Its checksum is from Python's hmac module.
-const sealed: [u8] = embed "sealed.json"
 
 test "a memory that was saved with a checksum opens, whatever order its entries are in" {
   expect Memory.decode(sealed) == Memory.decode(two_apart)

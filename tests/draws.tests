@@ -2,7 +2,9 @@
 
 import geomask { Atlas, District, Floor, Memory, Point, Policy, Polygon, Site, new_memory, release }
 import random
+import ./checks { expect_even }
 import ./maps { at, rectangle }
+import ./memories { two_apart }
 import ./random_maps { random_point, random_policy, random_world }
 
 // Every ring has radii of 1 and 2, and so has twelve points.
@@ -20,29 +22,26 @@ fn offsets(places: [Point], policy: Policy, take memory: Memory) -> List<Point> 
   )
 }
 
-// Of 1200 moves, each of the twelve should have about 100. The limits are over four standard
-// deviations from that.
-fn expect_even(moves: [Point]) {
-  var hits = Map<Point, Int>()
-  for move in moves { hits.increment(move) }
-  expect hits.size == 12 and hits.all((_, count) => 60 < count < 140)
+fn small_moves() -> List<Point> {
+  List
+    .filled_by(25, i => at(i % 5 - 2, i / 5 - 2))
+    .filter(move => 1 <= move.x * move.x + move.y * move.y <= 4)
 }
 
 test "how some sites moved doesn't tell how the others of that release did" {
   places = List.filled_by(1200, i => at(i % 40 * 10, i / 40 * 10))
-  expect_even(offsets(places, small_rings, new_memory()))
+  expect_even(offsets(places, small_rings, new_memory()), small_moves())
 }
 
 test "how a site moved under one memory doesn't tell how it will under another" {
-  expect_even(List.filled_by(1200, _ => offsets([at(0, 0)], small_rings, new_memory())[0]))
+  moves = List.filled_by(1200, _ => offsets([at(0, 0)], small_rings, new_memory())[0])
+  expect_even(moves, small_moves())
 }
-
-const saved_memory: [u8] = embed "two_apart.json"
 
 // The move is from Python's hmac module, with the saved key, the place and the radii 50 and 100.
 test "a draw comes from the saved key, the site's place and its ring" {
   policy = Policy { neighbors: 1, min_distance: 50, max_distance: 400 }
-  expect offsets([at(300, 700)], policy, Memory.decode(saved_memory)) == [at(71, 42)]
+  expect offsets([at(300, 700)], policy, Memory.decode(two_apart)) == [at(71, 42)]
 }
 
 test "a first release's points don't show what order its sites came in" (seed: Int) {
@@ -64,7 +63,7 @@ fn islet_positions(is_flooded: Bool, floor: Floor?) -> List<(Int, Int)> {
   atlas = Atlas([plain], if is_flooded { [sea] } else { [] }, addresses)
   sites = List.filled_by(6, i => Site { id: "islet-{i}", place: at(i * 30 - 70, i % 2 * 190 - 90) })
   policy = Policy { neighbors: 40, min_distance: 10, max_distance: 400, min_candidates: floor }
-  var memory = Memory.decode(saved_memory)
+  var memory = Memory.decode(two_apart)
   release(atlas, sites, policy, edit memory).points
     .map(point => (point.position.x, point.position.y))
 }

@@ -6,6 +6,7 @@ import geomask {
 import json
 import sim
 import tasks
+import ./checks { expect_even, read_with }
 import ./maps { at, rectangle }
 
 // Each house's ring is from 1 to 2, and the farm's is from 9 to 19.
@@ -38,16 +39,14 @@ fn is_at(outcome: Outcome, position: Point, candidates: Int?) -> Bool {
 
 // Expects that new memories put a site at just these positions, each about equally often. In these
 // tests, (51, 51) has four candidates, and the others have three.
-fn expect_even(atlas: Atlas, place: Point, floor: Int, positions: [Point]) {
-  var hits = Map<Point, Int>()
-  for _ in 0..100 * positions.size {
+fn expect_spread(atlas: Atlas, place: Point, floor: Int, positions: [Point]) {
+  draws = List.filled_by(100 * positions.size, _ => {
     :released(hiding) = first_outcome(atlas, place, floor) else panic("it can be placed")
-    hits.increment(hiding.position)
     expect hiding.candidates == if hiding.position == at(51, 51) { 4 } else { 3 }
-  }
+    hiding.position
+  })
 
-  expect Set.of(hits.keys()) == Set.of(positions)
-  expect hits.all((_, count) => 60 < count < 140)
+  expect_even(draws, positions)
 }
 
 // A memory that has "a" and the place (50, 50) at this position.
@@ -83,8 +82,8 @@ test "the one point that meets a floor is found, and a floor that none meets lea
 }
 
 test "the points that meet a floor are equally likely" {
-  expect_even(hamlet(), house, 3, [at(51, 50), at(52, 50), at(51, 51)])
-  expect_even(hamlet(), farm, 3, [at(51, 50), at(52, 50), at(52, 51), at(52, 52), at(53, 51)])
+  expect_spread(hamlet(), house, 3, [at(51, 50), at(52, 50), at(51, 51)])
+  expect_spread(hamlet(), farm, 3, [at(51, 50), at(52, 50), at(52, 51), at(52, 52), at(53, 51)])
 }
 
 test "a site that isn't in the background has the same floor" {
@@ -96,7 +95,7 @@ test "a site that isn't in the background has the same floor" {
 test "an excluded point doesn't meet the floor, and having no room comes first" {
   pond = hamlet([Polygon { outline: [at(51, 51), at(51, 52), at(52, 52)] }])
   expect first_outcome(pond, house, 4) == :withheld(:too_few_candidates)
-  expect_even(pond, house, 3, [at(51, 50), at(52, 50)])
+  expect_spread(pond, house, 3, [at(51, 50), at(52, 50)])
 
   lake = hamlet([rectangle(40, 40, 60, 60)])
   for floor in [3, 4] {
@@ -106,7 +105,7 @@ test "an excluded point doesn't meet the floor, and having no room comes first" 
 
 test "a place in another district isn't a candidate" {
   east = District { name: "east", parts: [rectangle(60, 0, 100, 100)] }
-  expect_even(Atlas([east, parish], [], homes), house, 3, [at(51, 51)])
+  expect_spread(Atlas([east, parish], [], homes), house, 3, [at(51, 51)])
 }
 
 test "a remembered position below the floor is withheld, and comes back with a lower one" {
@@ -161,15 +160,9 @@ test "the highest floor withholds a site" {
   expect first_outcome(hamlet(), house, Int.max_value()) == :withheld(:too_few_candidates)
 }
 
-fn read_with(floor: Str) -> Policy? {
-  json.try_decode<Policy>(
-    `{"neighbors":2,"min_distance":1,"max_distance":40,"min_candidates":` + floor + "}"
-  )
-}
-
 test "a floor under 1 is refused, in code and from JSON" {
   floor = each(0, -1)
-  expect read_with("{floor}") is none
+  expect read_with(no_floor, [("min_candidates", "{floor}")]) is none
   sim.allow_panics(1)
   expect tasks.isolated(() => with_floor(floor)) fails
 }
@@ -177,8 +170,8 @@ test "a floor under 1 is refused, in code and from JSON" {
 test "a policy's JSON has a floor only if one is set, and that's a whole number" {
   expect json.decode<Policy>(`{"neighbors": 2, "min_distance": 1, "max_distance": 40}`) == no_floor
   expect json.encode(no_floor) == `{"neighbors":2,"min_distance":1,"max_distance":40}`
-  expect read_with("1") == with_floor(1)
-    and read_with("null") == no_floor
-    and read_with("2.5") is none
+  expect read_with(no_floor, [("min_candidates", "1")]) == with_floor(1)
+    and read_with(no_floor, [("min_candidates", "null")]) == no_floor
+    and read_with(no_floor, [("min_candidates", "2.5")]) is none
   expect json.decode<Policy>(json.encode(with_floor(3))) == with_floor(3)
 }

@@ -7,6 +7,7 @@ import geomask {
 import json
 import sim
 import tasks
+import ./checks { expect_even, read_with }
 import ./island { a, background, island, island_atlas, no_grid, square }
 import ./maps { at, rectangle }
 
@@ -82,15 +83,16 @@ test "a remembered position that's off the grid is withheld, and is neither roun
 
 test "on open land, new memories give each of a ring's round points about equally often" {
   atlas = open_land()
-  var hits = Map<Point, Int>()
+  var draws = List<Point>()
   for _ in 0..2000 {
-    points = first_release(atlas, [a, b], with_grid(10)).points
-    for point in points { hits.increment(point.position) }
+    draws.extend(first_release(atlas, [a, b], with_grid(10)).points.map(point => point.position))
   }
 
   // Each ring has 20 such points.
-  expect hits.size == 40 and hits.all((_, count) => 60 < count < 140)
-  expect hits.all((position, _) => position.x % 10 == 0 and position.y % 10 == 0)
+  around_a = List
+    .filled_by(49, i => at(70 + i % 7 * 10, 70 + i / 7 * 10))
+    .filter(point => 15 * 15 <= point.squared_distance(a.place) <= 30 * 30)
+  expect_even(draws, around_a + around_a.map(point => at(-point.x, -point.y)))
 }
 
 test "a grid needn't be a power of ten" {
@@ -140,15 +142,9 @@ test "a floor is met at a round point, or the site is withheld" {
     == [:withheld(:too_few_candidates)]
 }
 
-fn read_with(grid: Str) -> Policy? {
-  json.try_decode<Policy>(
-    `{"neighbors":1,"min_distance":15,"max_distance":200,"grid":` + grid + "}"
-  )
-}
-
 test "a grid that's out of range is refused, in code and from JSON" {
   grid = each(0, -10, 1_000_000_001)
-  expect read_with("{grid}") is none and Grid.of(grid) is none
+  expect read_with(no_grid, [("grid", "{grid}")]) is none and Grid.of(grid) is none
   sim.allow_panics(1)
   expect tasks.isolated(() => with_grid(grid)) fails
 }
@@ -156,9 +152,10 @@ test "a grid that's out of range is refused, in code and from JSON" {
 test "a policy's JSON has a grid only if one is set, and that's a whole number" {
   expect json.decode<Policy>(`{"neighbors": 1, "min_distance": 15, "max_distance": 200}`) == no_grid
   expect json.encode(no_grid) == `{"neighbors":1,"min_distance":15,"max_distance":200}`
-  expect read_with("null") == no_grid and read_with("2.5") is none
+  expect read_with(no_grid, [("grid", "null")]) == no_grid
+    and read_with(no_grid, [("grid", "2.5")]) is none
 
   grid = each(1, 10, 1_000_000_000)
-  expect read_with("{grid}") == with_grid(grid)
+  expect read_with(no_grid, [("grid", "{grid}")]) == with_grid(grid)
   expect json.decode<Policy>(json.encode(with_grid(grid))) == with_grid(grid)
 }

@@ -3,6 +3,7 @@
 import geomask { Memory, Point, Policy, Polygon, Site, new_memory, release }
 import json
 import ./maps { at, forest_atlas, rectangle }
+import ./memories { two_apart }
 
 const policy = Policy { neighbors: 8, min_distance: 5, max_distance: 400 }
 
@@ -14,10 +15,7 @@ fn positions(sites: [Site], edit memory: Memory, lakes: [Polygon] = []) -> List<
   sites.map(each_site => points.first_where(point => point.id == each_site.id)?.position)
 }
 
-// A memory from a release of "a" at (500, 500) and "b" at (503, 500). It's written out, so that
-// both positions are in the rings of both places.
-const two_apart: [u8] = embed "two_apart.json"
-
+// Where `two_apart` has its sites.
 const position_a = Point { x: 500, y: 600 }
 const position_b = Point { x: 503, y: 400 }
 
