@@ -2,39 +2,20 @@
 // two have, the drains should change no outcome, and cost little.
 
 import geomask { Atlas, District, Memory, Point, Policy, Polygon, Release, Site }
-import math { tau }
 import random
+import ./shapes { anywhere, circle, polygon, rectangle, tiles }
 import ./timing { cpu_time }
 
 type Reserve = square | diamond | round | tiled | with_islet | with_path
 type Ditches = straight | slanting | bent
-
-fn polygon(corners: [(Int, Int)]) -> Polygon {
-  Polygon { outline: corners.map(((x, y)) => Point { x, y }) }
-}
-
-fn rectangle(west: Int, south: Int, east: Int, north: Int) -> Polygon {
-  polygon([(west, south), (east, south), (east, north), (west, north)])
-}
 
 fn areas(reserve: Reserve) -> List<Polygon> {
   whole = rectangle(2000, 2000, 18_000, 18_000)
   match reserve {
     :square => [whole]
     :diamond => [polygon([(10_000, -2000), (22_000, 10_000), (10_000, 22_000), (-2000, 10_000)])]
-    :round => [
-      Polygon {
-        outline: List.filled_by(2000, i => {
-          angle = tau * F64(i) / 2000.0
-          Point.nearest(10_000.0 + 8500.0 * angle.cos(), 10_000.0 + 8500.0 * angle.sin())
-            else panic("it's on the map")
-        }),
-      },
-    ]
-    :tiled => List.filled_by(64, i => {
-      (x, y) = (2000 + i % 8 * 2000, 2000 + i / 8 * 2000)
-      rectangle(x, y, x + 2000, y + 2000)
-    })
+    :round => [circle(Point { x: 10_000, y: 10_000 }, 8500.0, 2000)]
+    :tiled => tiles(8, 2000, start: 2000)
     :with_islet => [Polygon { ..whole, holes: [rectangle(13_020, 13_000, 13_024, 13_004).outline] }]
     :with_path => [Polygon { ..whole, holes: [rectangle(14_970, 9000, 14_972, 11_000).outline] }]
   }
@@ -60,7 +41,7 @@ fn drains(ditches: Ditches) -> Polygon {
 fn release_among(excluded: [Polygon], before: Memory) -> Release {
   var rng = random.new(1), memory = copy before
   fen = District { name: "fen", parts: [rectangle(0, 0, 20_000, 20_000)] }
-  background = List.filled_by(4000, _ => Point { x: rng.below(20_000), y: rng.below(20_000) })
+  background = List.filled_by(4000, _ => anywhere(20_000, edit rng))
   sites =
     List.filled_by(20, i => Site { id: "{i}", place: Point { x: 10_000 + 100 * i, y: 10_000 } })
   policy = Policy { neighbors: 20, min_distance: 2500, max_distance: 10_000 }

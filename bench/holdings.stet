@@ -3,30 +3,20 @@
 
 import geomask { Atlas, District, Point, Policy, Polygon, Site }
 import random
+import ./shapes { anywhere, tiles }
 import ./timing { cpu_time }
 
 const width = 100_000
 
-// Holdings may take this many times as long as single parcels, which allows for a busy machine.
+// Holdings may take this many times as long as single parcels.
 const slack = 10
-
-fn parcel(at: Int, across: Int) -> Polygon {
-  side = width / across
-  corners = [(0, 0), (1, 0), (1, 1), (0, 1)]
-  Polygon {
-    outline: corners.map(((x, y)) => Point {
-      x: (at % across + x) * side,
-      y: (at / across + y) * side,
-    }),
-  }
-}
 
 fn deal(parcels: [Polygon], each_gets: Size) -> List<District> {
   parcels.chunks(each_gets).map(parts => District { name: "holding", parts })
 }
 
 fn addresses(count: Size, edit rng: random.Rng) -> List<Point> {
-  List.filled_by(count, _ => Point { x: rng.below(width), y: rng.below(width) })
+  List.filled_by(count, _ => anywhere(width, edit rng))
 }
 
 // How long it takes to make the atlas, and then to release some of the addresses.
@@ -44,7 +34,7 @@ fn times(districts: [District], background: [Point]) -> (Duration, Duration) {
 }
 
 fn main() {
-  var rng = random.new(1), parcels = List.filled_by(40_000, at => parcel(at, 200))
+  var rng = random.new(1), parcels = tiles(200, width / 200)
   rng.shuffle(edit parcels)
 
   background = addresses(200_000, edit rng)

@@ -2,34 +2,23 @@
 // districts with 2,000 corners each, and 50,000 lakes. Its arguments may set a floor and a grid, as
 // in `floor=25 grid=10`.
 
-import geomask { Atlas, District, Floor, Grid, Memory, Point, Policy, Polygon, Site }
-import math { tau }
+import geomask { Atlas, District, Floor, Grid, Memory, Point, Policy, Site }
 import random
+import ./shapes { anywhere, circle, point_near }
+import ./timing { cpu_time }
 
 const district_width = 20_000
 const districts_across = 20
 const width = district_width * districts_across
 
-// A release may take this many times as long as its atlas. That's about a minute, and more on a
-// busy machine.
+// How far the districts' borders and the lakes' shores wave in and out.
+const ripple = 0.05
+
+// A release may take this many times as long as its atlas. That's about a minute.
 const slack = 25
 
-fn point_at(x: F64, y: F64) -> Point { Point.nearest(x, y) else panic("it's on the map") }
-
-fn blob(center: Point, radius: F64, corners: Size) -> Polygon {
-  Polygon {
-    outline: List.filled_by(corners, i => {
-      angle = tau * F64(i) / F64(corners)
-      reach = radius * (1.0 + 0.05 * (angle * 37.0).sin())
-      point_at(F64(center.x) + reach * angle.cos(), F64(center.y) + reach * angle.sin())
-    }),
-  }
-}
-
-fn anywhere(edit rng: random.Rng) -> Point { Point { x: rng.below(width), y: rng.below(width) } }
-
 fn near(town: Point, edit rng: random.Rng) -> Point {
-  point_at(F64(town.x) + 500.0 * rng.normal(), F64(town.y) + 500.0 * rng.normal())
+  point_near(F64(town.x) + 500.0 * rng.normal(), F64(town.y) + 500.0 * rng.normal())
 }
 
 fn chosen_policy() -> Policy {
@@ -55,14 +44,19 @@ fn main() {
       y: i / districts_across * district_width + district_width / 2,
     }
 
-    District { name: "district {i}", parts: [blob(center, 0.6 * F64(district_width), 2000)] }
+    District {
+      name: "district {i}",
+      parts: [circle(center, 0.6 * F64(district_width), 2000, ripple)],
+    }
   })
 
-  lakes =
-    List.filled_by(50_000, i => blob(anywhere(edit rng), if i < 200 { 4000.0 } else { 200.0 }, 40))
-  towns = List.filled_by(300, _ => anywhere(edit rng))
+  lakes = List.filled_by(
+    50_000,
+    i => circle(anywhere(width, edit rng), if i < 200 { 4000.0 } else { 200.0 }, 40, ripple),
+  )
+  towns = List.filled_by(300, _ => anywhere(width, edit rng))
   addresses = List.filled_by(1_000_000, i => if i % 4 == 0 {
-    anywhere(edit rng)
+    anywhere(width, edit rng)
   } else {
     near(towns[i % 299], edit rng)
   })
@@ -70,12 +64,12 @@ fn main() {
   sites = List.filled_by(20_000, i => Site { id: "{i}", place: addresses[i] })
   policy = chosen_policy()
 
-  start = Clock.monotonic()
+  start = cpu_time()
   atlas = Atlas(districts, lakes, addresses)
-  indexed = Clock.monotonic()
+  indexed = cpu_time()
   var memory = geomask.new_memory()
   first = geomask.release(atlas, sites, policy, edit memory)
-  released = Clock.monotonic()
+  released = cpu_time()
   Console.print(
     "indexed in {indexed - start}, and released {first.points.size} of {sites.size} in {released - indexed}"
   )
