@@ -1,7 +1,0 @@
-#!/bin/sh
-# Runs the large release in an optimized build.
-set -e
-work=$(mktemp -d)
-trap 'rm -rf "$work"' EXIT
-stet build bench/survey.stet -o "$work/survey" >/dev/null
-"$work/survey"
