@@ -3,19 +3,16 @@
 import ./dividing {
   are_together, is_north, look_alike, only_near_edges_divide, passes_from_afar, traces_outline,
 }
-import ./fan { Fan, Wedge }
+import ./fan { Fan }
 import ./index { Index }
 import ./plane { Bounds, Point, max_coordinate }
-import ./polygon {
-  Edge, Outline, Polygon, Side, edge_at, edges_of, is_on_edge, leftness, passes, side_of_outline,
-}
-import ./region { Piece }
+import ./polygon { Edge, Side, edge_at, edges_of, is_on_edge, leftness, passes, side_of_outline }
 import ./seam { Heading, turn, winds_beside }
 
-pub type Loop { pub readonly corners: ProofOnly<Outline>, edges: Index<Edge> }
+pub type Loop { pub readonly corners: ProofOnly<List<Point>>, edges: Index<Edge> }
   claim @edges.items == edges_of(@corners)
 
-pub fn Loop.new(corners: Outline) -> Loop {
+pub fn Loop.new(corners: [Point]) -> Loop {
   claim result.corners == corners
 
   edges = List.filled_by(corners.size, at => Edge {
@@ -113,14 +110,6 @@ pub fn Loop.edges_near(self, window: Bounds) -> List<Edge> {
   }
 
   edges
-}
-
-// A hole is a piece of land with no holes of its own.
-pub Loop is Piece {
-  spec fn land(self) -> Polygon { Polygon { outline: @corners } }
-  fn extent(self) -> Bounds { @extent() }
-  fn side(self, point: Point) -> Side { @side(point) }
-  fn wedge(self, point: Point) -> Wedge { Wedge { outline: @fan(point) } }
 }
 
 fn cross(edge: Edge, point: Point) -> Int {

@@ -1,75 +1,72 @@
-// A polygon with its outline and holes indexed, for quick tests of a point.
+// Polygons with their outlines and holes indexed, for quick tests of a point.
 
 import ./cuts { Cuts, is_uncut }
 import ./dividing { are_alike, are_together, polygon_is_alike, traces_outline, traces_polygon }
 import ./fan { Wedge }
+import ./index { Finder }
 import ./loop { Loop }
 import ./plane { Bounds, Point, max_coordinate }
-import ./polygon { Edge, Polygon, Side }
-import ./region { Piece, Region }
-import ./seam { excludes, holes_of }
+import ./polygon { Edge, Polygon, Side, is_inside, side_of, touches }
+import ./seam { Heading, lies_beside }
 
 // This only affects speed.
 const first_reach = 32
 
-pub type Shape { pub readonly polygon: ProofOnly<Polygon>, outline: Loop, holes: Region<Loop> }
+pub type Shape {
+  pub readonly polygon: ProofOnly<Polygon>,
+  internal readonly outline: Loop,
+  internal readonly holes: List<Loop>,
+  internal readonly hole_finder: Finder,
+}
   claim @outline.corners == @polygon.outline
-  claim @holes.pieces.size == @polygon.holes.size
-    and every at, hole in @holes.pieces { hole.corners == @polygon.holes[at] }
+  claim @holes.size == @polygon.holes.size
+    and @hole_finder.boxes.size == @holes.size
+    and every at, hole in @holes {
+      hole.corners == @polygon.holes[at] and @hole_finder.boxes[at] == hole.extent()
+    }
 
 fn Shape.new(polygon: Polygon) -> Shape {
   claim result.polygon == polygon
 
-  holes = Region(polygon.holes.map(hole => Loop(hole)))
-  Shape { polygon: proof_only(polygon), outline: Loop(polygon.outline), holes }
+  holes = polygon.holes.map(hole => Loop(hole))
+  hole_finder = Finder(holes.map(hole => hole.extent()))
+  Shape { polygon: proof_only(polygon), outline: Loop(polygon.outline), holes, hole_finder }
 }
 
-pub fn shapes_of(polygons: [Polygon]) -> List<Shape> {
-  claim result.size == polygons.size and every at, shape in result { shape.polygon == polygons[at] }
+// A rectangle around the polygon.
+pub fn Shape.extent(self) -> Bounds {
+  claim every point: Point { result.has(point) or not touches(@polygon, point) }
 
-  var shapes = List<Shape>()
-  for polygon in polygons { shapes.push(Shape(polygon)) }
-  shapes
+  @outline.extent()
 }
 
-pub Shape is Piece {
-  spec fn land(self) -> Polygon { @polygon }
+pub fn Shape.side(self, point: Point) -> Side {
+  claim (result == :inside) == is_inside(@polygon, point)
+  claim (result != :outside) == touches(@polygon, point)
 
-  fn extent(self) -> Bounds { @outline.extent() }
-
-  fn side(self, point: Point) -> Side {
-    side = @outline.side(point)
-    if side == :outside { return :outside }
-    sides = @holes.near(Bounds.at(point)).map(at => @holes.pieces[at].side(point))
-    if sides.has(:inside) { :outside } else if sides.has(:border) { :border } else { side }
-  }
-
-  fn wedge(self, point: Point) -> Wedge {
-    holes = @holes.near(Bounds.at(point)).map(at => @holes.pieces[at].fan(point))
-    Wedge { outline: @outline.fan(point), holes }
-  }
+  side = @outline.side(point)
+  if side == :outside { return :outside }
+  sides = @hole_finder.near(Bounds.at(point)).map(at => @holes[at].side(point))
+  if sides.has(:inside) { :outside } else if sides.has(:border) { :border } else { side }
 }
 
-// How many corners the outline has, without the holes.
-pub fn Shape.corner_count(self) -> Size { @outline.corner_count() }
+// The land that the polygon has right around the point.
+pub fn Shape.wedge(self, point: Point) -> Wedge {
+  claim every heading: Heading { result.has(heading) == lies_beside(@polygon, point, heading) }
 
-// Whether the polygon, as an excluded area, rules the point out.
-pub fn Shape.excludes(self, point: Point) -> Bool {
-  claim result == excludes(@polygon, point)
-
-  prove @holes.polygons() == holes_of(@polygon)
-  @outline.side(point) != :outside and not @holes.surrounds(point)
+  holes = @hole_finder.near(Bounds.at(point)).map(at => @holes[at].fan(point))
+  Wedge { outline: @outline.fan(point), holes }
 }
 
 pub fn Shape.edges_near(self, window: Bounds) -> List<Edge> {
   claim traces_polygon(result, window, @polygon)
 
   var edges = @outline.edges_near(window)
-  near = @holes.near(window)
+  near = @hole_finder.near(window)
   for done, at in near {
     invariant every hole in near[..done] { traces_outline(edges, window, @polygon.holes[hole]) }
 
-    edges.append(@holes.pieces[at].edges_near(window))
+    edges.append(@holes[at].edges_near(window))
   }
 
   prove every at, hole in @polygon.holes { traces_outline(edges, window, hole) } by {
@@ -112,4 +109,40 @@ pub fn Shape.next_cut(self, point: Point) -> Int {
     if cut <= ahead.east or ahead.east == max_coordinate { return cut }
     reach *= 8
   }
+}
+
+// A list of shapes, and a quick way to find those that are near a place.
+pub type Shapes {
+  pub readonly polygons: ProofOnly<List<Polygon>>,
+  pub readonly items: List<Shape>,
+  finder: Finder,
+}
+  claim @items.size == @polygons.size
+    and @finder.boxes.size == @items.size
+    and every at, shape in @items {
+      shape.polygon == @polygons[at] and @finder.boxes[at] == shape.extent()
+    }
+
+pub fn Shapes.new(polygons: [Polygon]) -> Shapes {
+  claim result.polygons == polygons
+
+  var items = List<Shape>()
+  for polygon in polygons { items.push(Shape(polygon)) }
+  finder = Finder(items.map(shape => shape.extent()))
+  Shapes { polygons: proof_only(polygons), items, finder }
+}
+
+// A rectangle around all of the polygons.
+pub fn Shapes.extent(self) -> Bounds {
+  claim every point: Point { result.has(point) or side_of(@polygons, point) == :outside }
+
+  @finder.extent()
+}
+
+// The positions of the shapes that may have a point of `window`.
+pub fn Shapes.near(self, window: Bounds) -> List<Size> {
+  claim every at in result { at < @items.size }
+  claim every at, shape in @items { result.has(at) == shape.extent().overlaps(window) }
+
+  @finder.near(window)
 }

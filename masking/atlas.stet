@@ -25,7 +25,7 @@ pub type Atlas {
 // nest. It may include the sensitive sites themselves. Where districts overlap, the one that's
 // listed first has the land.
 pub fn Atlas.new(districts: [District], excluded: [Polygon], background: [Point]) -> Atlas {
-  claim result.land.districts == districts and result.land.excluded.polygons == excluded
+  claim result.land.districts == districts and result.land.excluded.polygons() == excluded
   claim result.background == background
 
   land = Land(districts, excluded)

@@ -7,9 +7,9 @@ import ../geometry/exclusions { AreaChoice, Exclusions }
 import ../geometry/index { Finder }
 import ../geometry/plane { Bounds, Point }
 import ../geometry/polygon { Edge, Polygon, side_of, touches }
-import ../geometry/region { Piece, Region }
+import ../geometry/region { Region }
 import ../geometry/seam { excludes, is_excluded, is_within }
-import ../geometry/shape { Shape, shapes_of }
+import ../geometry/shape { Shape }
 
 // A district has several parts if it has islands or exclaves.
 pub data District { name: Text, parts: List<Polygon> }
@@ -49,44 +49,44 @@ data PartId { district: Size, at: Size }
 pub type Land {
   pub readonly districts: ProofOnly<List<District>>,
   pub readonly excluded: Exclusions,
-  regions: List<Region<Shape>>,
+  regions: List<Region>,
 
   // Whole districts aren't indexed, since one with scattered parts would be near to everything.
   parts: List<PartId>,
   part_finder: Finder,
 }
   claim @regions.size == @districts.size and every district, region in @regions {
-    region.polygons() == @districts[district].parts and lists_parts(@parts, district, region)
+    region.parts.polygons == @districts[district].parts and lists_parts(@parts, district, region)
   }
   claim @part_finder.boxes.size == @parts.size and every i, part in @parts {
     is_part_of(@regions, part)
-      and @part_finder.boxes[i] == @regions[part.district].pieces[part.at].extent()
+      and @part_finder.boxes[i] == @regions[part.district].parts.items[part.at].extent()
   }
 
-spec fn lists_parts(parts: [PartId], district: Size, region: Region<Shape>) -> Bool {
-  every at in 0..region.pieces.size { parts.has(PartId { district, at }) }
+spec fn lists_parts(parts: [PartId], district: Size, region: Region) -> Bool {
+  every at in 0..region.parts.items.size { parts.has(PartId { district, at }) }
 }
 
-spec fn is_part_of(regions: [Region<Shape>], part: PartId) -> Bool {
-  part.district < regions.size and part.at < regions[part.district].pieces.size
+spec fn is_part_of(regions: [Region], part: PartId) -> Bool {
+  part.district < regions.size and part.at < regions[part.district].parts.items.size
 }
 
 pub fn Land.new(districts: [District], excluded: [Polygon]) -> Land {
-  claim result.districts == districts and result.excluded.polygons == excluded
+  claim result.districts == districts and result.excluded.polygons() == excluded
 
-  var regions = List<Region<Shape>>(), parts = List<PartId>()
+  var regions = List<Region>(), parts = List<PartId>()
   for district, whole in districts {
     invariant regions.size == district and every done, region in regions {
-      region.polygons() == districts[done].parts and lists_parts(parts, done, region)
+      region.parts.polygons == districts[done].parts and lists_parts(parts, done, region)
     }
 
     invariant every part in parts { is_part_of(regions, part) }
 
-    regions.push(Region(shapes_of(whole.parts)))
+    regions.push(Region(whole.parts))
     parts.append(List.filled_by(whole.parts.size, at => PartId { district, at }))
   }
 
-  part_finder = Finder(parts.map(part => regions[part.district].pieces[part.at].extent()))
+  part_finder = Finder(parts.map(part => regions[part.district].parts.items[part.at].extent()))
   Land {
     districts: proof_only(districts),
     excluded: Exclusions(excluded),
@@ -100,7 +100,7 @@ fn Land.shape_of(self, part: PartId) -> read Shape {
   proved require is_part_of(@regions, part)
   claim result.polygon == @districts[part.district].parts[part.at]
 
-  @regions[part.district].pieces[part.at]
+  @regions[part.district].parts.items[part.at]
 }
 
 fn Land.parts_near(self, window: Bounds) -> List<PartId> {
@@ -114,7 +114,7 @@ fn Land.parts_near(self, window: Bounds) -> List<PartId> {
 
   near = @part_finder.near(window).map(i => @parts[i])
   prove every district, region in @regions {
-    every at, shape in region.pieces {
+    every at, shape in region.parts.items {
       near.has(PartId { district, at }) or not shape.extent().overlaps(window)
     }
   }
@@ -155,7 +155,7 @@ pub fn Land.extent_of(self, district: Size) -> Bounds {
     result.has(point) or not belongs_to(@districts, district, point)
   }
 
-  @regions[district].extent()
+  @regions[district].parts.extent()
 }
 
 // An excluded point comes with the position of an area that rules it out.
@@ -164,9 +164,9 @@ pub type Verdict = permitted | excluded(area: Size) | not_in_district
 // Whether a site from this district may be put at this point, and if not, why.
 pub fn Land.judge(self, district: Size, point: Point, choice: AreaChoice) -> Verdict {
   require district < @regions.size
-  claim (result == :permitted) == is_permitted(@districts, @excluded.polygons, district, point)
+  claim (result == :permitted) == is_permitted(@districts, @excluded.polygons(), district, point)
   claim if result is :excluded(area) {
-    area < @excluded.polygons.size and excludes(@excluded.polygons[area], point)
+    area < @excluded.polygons().size and excludes(@excluded.polygons()[area], point)
   }
 
   if not @regions[district].surrounds(point) { return :not_in_district }
@@ -176,7 +176,7 @@ pub fn Land.judge(self, district: Size, point: Point, choice: AreaChoice) -> Ver
 
 pub fn Land.permits(self, district: Size, point: Point) -> Bool {
   require district < @regions.size
-  claim result == is_permitted(@districts, @excluded.polygons, district, point)
+  claim result == is_permitted(@districts, @excluded.polygons(), district, point)
 
   @judge(district, point, :first_found) == :permitted
 }
@@ -193,7 +193,7 @@ fn Land.is_in_earlier(self, district: Size, point: Point) -> Bool {
 // The borders and shores near `window`. Inside it, `permits` only changes its answer at one of
 // them.
 pub fn Land.edges_near(self, window: Bounds) -> List<Edge> {
-  claim traces_polygons(result, window, @excluded.polygons)
+  claim traces_polygons(result, window, @excluded.polygons())
   claim every district in @districts { traces_polygons(result, window, district.parts) }
 
   var edges = @excluded.edges_near(window)

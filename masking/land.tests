@@ -51,7 +51,7 @@ test "polygons agree with the model at every point of a small map, as parts and 
   for x in -1..=12 {
     for y in -1..=12 {
       point = at(x, y)
-      expect land.regions[0].pieces.map(shape => shape.side(point))
+      expect land.regions[0].parts.items.map(shape => shape.side(point))
         == polygons.map(polygon => model_side([polygon], point))
       expect (land.district_of(point) == 0) == (model_side(polygons, point) != :outside)
       expect land.regions[0].surrounds(point) == model_surrounds(polygons, point)

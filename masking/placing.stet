@@ -48,7 +48,7 @@ pub spec fn is_allowed(
     and policy.min_distance <= ring.inner
     and 2 * ring.inner <= ring.outer <= policy.max_distance
     and belongs_to(atlas.land.districts, district, place)
-    and is_permitted(atlas.land.districts, atlas.land.excluded.polygons, district, position)
+    and is_permitted(atlas.land.districts, atlas.land.excluded.polygons(), district, position)
     and neighbors_within(atlas.crowds[district].places(), place, ring.outer) >= policy.neighbors
     and is_round(policy, position)
     and meets_floor(atlas, policy, district, position)

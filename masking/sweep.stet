@@ -36,8 +36,8 @@ pub type Sweep {
   claim every a: Point {
     every b: Point {
       if are_together(@edges.items, @window, a, b) {
-        is_permitted(@land.districts, @land.excluded.polygons, @district, a)
-          == is_permitted(@land.districts, @land.excluded.polygons, @district, b)
+        is_permitted(@land.districts, @land.excluded.polygons(), @district, a)
+          == is_permitted(@land.districts, @land.excluded.polygons(), @district, b)
       }
     }
   }
@@ -45,7 +45,7 @@ pub type Sweep {
 // The point is in the permitted part of the site's ring.
 pub spec fn is_room(land: Land, district: Int, site: Point, ring: Ring, point: Point) -> Bool {
   is_in_ring(ring, site, point)
-    and is_permitted(land.districts, land.excluded.polygons, district, point)
+    and is_permitted(land.districts, land.excluded.polygons(), district, point)
 }
 
 pub spec fn Sweep.has(self, point: Point) -> Bool {
@@ -110,12 +110,12 @@ pub fn Sweep.new(
   prove every a: Point {
     every b: Point {
       if are_together(edges, window, a, b) {
-        is_permitted(land.districts, land.excluded.polygons, district, a)
-          == is_permitted(land.districts, land.excluded.polygons, district, b)
+        is_permitted(land.districts, land.excluded.polygons(), district, a)
+          == is_permitted(land.districts, land.excluded.polygons(), district, b)
       }
     }
   } by {
-    both_are_permitted(land.districts, land.excluded.polygons, district, a, b)
+    both_are_permitted(land.districts, land.excluded.polygons(), district, a, b)
   }
 
   Sweep { land, district, site, ring, patch, window, edges: Index(edges) }

@@ -10,6 +10,7 @@ stet build demo/main.stet -o "$work/demo" >/dev/null
 stet new "$work/user" tool empty >/dev/null
 cd "$work/user"
 stet add "$project" local/geomask >add.log 2>&1 || grep -q 'NOT GRANTED' add.log
+if grep 'NOT PROVED' add.log; then exit 1; fi
 sed 's/may run nothing/may edit private/' package.stet >granted
 printf '  may use Random\n  may reveal\n' >>granted
 mv granted package.stet
