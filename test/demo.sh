@@ -1,5 +1,6 @@
 #!/bin/sh
-# Runs the demo as README.md says to, on real files.
+# Runs several copies of the demo at once, and then gives it a damaged memory. publishing.sh has the
+# rules that it shares with README.md's example.
 set -e
 work=$(mktemp -d)
 trap 'rm -rf "$work"' EXIT
@@ -39,21 +40,3 @@ cmp out/private/memory.json damaged.json
 printf '{"key":' >out/private/memory.json
 if ./demo out 2>/dev/null; then exit 1; fi
 cmp out/points.json before.json
-
-# A memory on a drive that isn't mounted stops it too.
-rm out/private/memory.json
-ln -s "$work/drive/memory.json" out/private/memory.json
-mkdir drive
-if ./demo out >/dev/null 2>&1; then exit 1; fi
-cmp out/points.json before.json
-
-# A flagged release isn't published. R01 keeps its position, but its place has had another.
-./demo flagged --first >/dev/null
-sed -e 's/^{"memory"://' -e 's/,"checksum".*//' \
-  -e 's/\("by_place":\[\[{[^}]*},{"position":{"x":\)/\11/' flagged/private/memory.json >bare.json
-cp bare.json flagged/private/memory.json
-echo earlier >flagged/points.json
-if ./demo flagged >/dev/null 2>error; then exit 1; fi
-grep -q R01 error
-grep -q '^\[{"id":"R01"[^R]*"place_has_other_position":true' flagged/private/report.json
-test "$(cat flagged/points.json)" = earlier

@@ -87,7 +87,7 @@ for program in demo example; do
     cmp points.json first.json
   done
 
-  for state in empty folder broken_link unmounted_link loop; do
+  for state in empty folder broken_link unmounted_link empty_drive loop; do
     start "the memory is replaced: $state"
     rm private/memory.json
     case $state in
@@ -95,6 +95,7 @@ for program in demo example; do
       folder) mkdir private/memory.json ;;
       broken_link) ln -s ../gone.json private/memory.json ;;
       unmounted_link) ln -s ../drive/memory.json private/memory.json ;;
+      empty_drive) mkdir drive; ln -s "$PWD/drive/memory.json" private/memory.json ;;
       loop) ln -s memory.json private/memory.json ;;
     esac
 
