@@ -24,15 +24,17 @@ pub spec fn are_together(edges: [Edge], window: Bounds, a: Point, b: Point) -> B
   window.has(a) and window.has(b) and every edge in edges { not may_divide(edge, a, b) }
 }
 
-// The points are on the same side of the outline, and so is the land beside them.
-pub spec fn look_alike(corners: [Point], a: Point, b: Point) -> Bool {
+// One closed line can't tell the points apart. They're on the same side of it, and so is the land
+// beside them.
+pub spec fn is_same_for_outline(corners: [Point], a: Point, b: Point) -> Bool {
   side_of_outline(corners, a) == side_of_outline(corners, b) and every heading: Heading {
     winds_beside(corners, a, heading) == winds_beside(corners, b, heading)
   }
 }
 
-// The same, for a polygon with its holes.
-pub spec fn are_alike(polygon: Polygon, a: Point, b: Point) -> Bool {
+// A whole polygon, with its holes, can't tell the points apart, whether it's a district's part or
+// an excluded area.
+pub spec fn is_same_for_polygon(polygon: Polygon, a: Point, b: Point) -> Bool {
   is_inside(polygon, a) == is_inside(polygon, b)
     and touches(polygon, a) == touches(polygon, b)
     and excludes(polygon, a) == excludes(polygon, b)
@@ -45,7 +47,7 @@ pub spec fn are_alike(polygon: Polygon, a: Point, b: Point) -> Bool {
 pub spec fn traces_outline(edges: [Edge], window: Bounds, corners: [Point]) -> Bool {
   every a: Point {
     every b: Point {
-      if are_together(edges, window, a, b) { look_alike(corners, a, b) }
+      if are_together(edges, window, a, b) { is_same_for_outline(corners, a, b) }
     }
   }
 }
@@ -54,7 +56,7 @@ pub spec fn traces_outline(edges: [Edge], window: Bounds, corners: [Point]) -> B
 pub spec fn traces_polygon(edges: [Edge], window: Bounds, polygon: Polygon) -> Bool {
   every a: Point {
     every b: Point {
-      if are_together(edges, window, a, b) { are_alike(polygon, a, b) }
+      if are_together(edges, window, a, b) { is_same_for_polygon(polygon, a, b) }
     }
   }
 }
@@ -64,9 +66,10 @@ pub spec fn traces_polygons(edges: [Edge], window: Bounds, polygons: [Polygon]) 
   every polygon in polygons { traces_polygon(edges, window, polygon) }
 }
 
-pub proof fn polygon_is_alike(polygon: Polygon, a: Point, b: Point) {
-  require look_alike(polygon.outline, a, b), every hole in polygon.holes { look_alike(hole, a, b) }
-  claim are_alike(polygon, a, b)
+pub proof fn outlines_decide_polygon(polygon: Polygon, a: Point, b: Point) {
+  require is_same_for_outline(polygon.outline, a, b),
+    every hole in polygon.holes { is_same_for_outline(hole, a, b) }
+  claim is_same_for_polygon(polygon, a, b)
 
   seam_has_both(holes_of(polygon), a, b)
 }
@@ -76,8 +79,8 @@ pub proof fn far_polygon_is_traced(edges: [Edge], window: Bounds, polygon: Polyg
   claim traces_polygon(edges, window, polygon)
 }
 
-pub proof fn group_is_alike(polygons: [Polygon], a: Point, b: Point) {
-  require every polygon in polygons { are_alike(polygon, a, b) }
+pub proof fn polygons_decide_group(polygons: [Polygon], a: Point, b: Point) {
+  require every polygon in polygons { is_same_for_polygon(polygon, a, b) }
   claim side_of(polygons, a) == side_of(polygons, b)
   claim is_within(polygons, a) == is_within(polygons, b)
   claim is_excluded(polygons, a) == is_excluded(polygons, b)
@@ -120,7 +123,7 @@ pub proof fn only_near_edges_divide(corners: [Point], window: Bounds, a: Point, 
     not (edge.bounds().overlaps(window) and may_divide(edge, a, b))
   }
 
-  claim look_alike(corners, a, b)
+  claim is_same_for_outline(corners, a, b)
 
   edges = edges_of(corners)
   if a.y == b.y {

@@ -1,7 +1,8 @@
 // A closed line with its edges indexed, so that a test of a point looks at only a few of them.
 
 import ./dividing {
-  are_together, is_north, look_alike, only_near_edges_divide, passes_from_afar, traces_outline,
+  are_together, is_north, is_same_for_outline, only_near_edges_divide, passes_from_afar,
+  traces_outline,
 }
 import ./fan { Fan }
 import ./index { Index }
@@ -103,7 +104,7 @@ pub fn Loop.edges_near(self, window: Bounds) -> List<Edge> {
   edges = @edges.near(window)
   prove every a: Point {
     every b: Point {
-      if are_together(edges, window, a, b) { look_alike(@corners, a, b) }
+      if are_together(edges, window, a, b) { is_same_for_outline(@corners, a, b) }
     }
   } by {
     only_near_edges_divide(@corners, window, a, b)

@@ -1,7 +1,9 @@
 // Polygons with their outlines and holes indexed, for quick tests of a point.
 
 import ./cuts { Cuts, is_uncut }
-import ./dividing { are_alike, are_together, polygon_is_alike, traces_outline, traces_polygon }
+import ./dividing {
+  is_same_for_polygon, are_together, outlines_decide_polygon, traces_outline, traces_polygon,
+}
 import ./fan { Wedge }
 import ./index { Finder }
 import ./loop { Loop }
@@ -75,10 +77,10 @@ pub fn Shape.edges_near(self, window: Bounds) -> List<Edge> {
 
   prove every a: Point {
     every b: Point {
-      if are_together(edges, window, a, b) { are_alike(@polygon, a, b) }
+      if are_together(edges, window, a, b) { is_same_for_polygon(@polygon, a, b) }
     }
   } by {
-    polygon_is_alike(@polygon, a, b)
+    outlines_decide_polygon(@polygon, a, b)
   }
 
   edges
@@ -89,7 +91,9 @@ pub fn Shape.edges_near(self, window: Bounds) -> List<Edge> {
 pub fn Shape.next_cut(self, point: Point) -> Int {
   claim point.x < result <= max_coordinate + 1
   claim every other: Point {
-    if other.y == point.y and point.x <= other.x < result { are_alike(@polygon, point, other) }
+    if other.y == point.y and point.x <= other.x < result {
+      is_same_for_polygon(@polygon, point, other)
+    }
   }
 
   var reach = first_reach

@@ -5,7 +5,7 @@ import ../geometry/plane { Bounds, Point }
 import ./atlas { Atlas, crowd_of }
 import ./context { Context, rings_over }
 import ./patch { Patch, is_in_patch }
-import ./ring { Policy, grid_of, is_round }
+import ./ring { Floor, Policy, grid_of, is_round }
 
 pub spec fn candidates_at(atlas: Atlas, policy: Policy, district: Int, position: Point) -> Int {
   rings_over(crowd_of(atlas, district), policy, position)
@@ -35,8 +35,13 @@ pub fn has_enough_candidates(edit context: Context, district: Size, position: Po
 }
 
 // The points of `window` that are on the grid and meet the floor.
-pub fn patch_above_floor(edit context: Context, district: Size, window: Bounds) -> Patch {
-  proved require district < context.atlas.crowds.size
+pub fn patch_above_floor(
+  edit context: Context,
+  district: Size,
+  window: Bounds,
+  floor: Floor,
+) -> Patch {
+  proved require district < context.atlas.crowds.size and context.policy.min_candidates == floor
   claim every point: Point {
     is_in_patch(result, point)
       == (window.has(point)
@@ -44,7 +49,6 @@ pub fn patch_above_floor(edit context: Context, district: Size, window: Bounds) 
         and meets_floor(context.atlas, context.policy, district, point))
   }
 
-  grid = grid_of(context.policy)
-  wanted = context.policy.min_candidates else return Patch { bounds: window, grid }
-  Patch { bounds: window, grid, zones: context.zones_near(district, window), wanted }
+  zones = context.zones_near(district, window)
+  Patch { bounds: window, grid: grid_of(context.policy), zones, wanted: floor }
 }

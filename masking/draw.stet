@@ -50,30 +50,30 @@ pub fn draw(
     }
   }
 
-  // There may be a great many parts, so their sweeps aren't kept.
-  parts = patch.divide(Zone { center: site, ring })
+  // There may be a great many patches, so their sweeps aren't kept.
+  patches = patch.divide(Zone { center: site, ring })
   var counts = List<Int>(), room = 0
-  for done, part in parts {
+  for done, small in patches {
     invariant counts.size == done and room == counts.sum()
-    invariant 0 <= room <= parts[..done].sum(passed => passed.bounds.area())
+    invariant 0 <= room <= patches[..done].sum(passed => passed.bounds.area())
     invariant every at, count in counts {
-      0 <= count == Sweep(land, district, site, ring, parts[at]).total()
+      0 <= count == Sweep(land, district, site, ring, patches[at]).total()
     }
 
     invariant every point: Point {
       if room == 0 and is_room(land, district, site, ring, point) {
-        holders_of(parts[..done], point) == 0
+        holders_of(patches[..done], point) == 0
       }
     }
 
-    count = Sweep(land, district, site, ring, part).count()
+    count = Sweep(land, district, site, ring, small).count()
     counts.push(count)
     room += count
   }
 
   if room == 0 { return none }
   (at, rank) = locate(counts, dice.below(room))
-  Sweep(land, district, site, ring, parts[at]).point_at(rank)
+  Sweep(land, district, site, ring, patches[at]).point_at(rank)
 }
 
 // Several sweeps' points are numbered one sweep after another. Returns the sweep that has a number,

@@ -1,7 +1,8 @@
 // The districts and the excluded areas, which say where a site may be put.
 
 import ../geometry/dividing {
-  are_alike, far_polygon_is_traced, group_is_alike, traces_polygon, traces_polygons,
+  is_same_for_polygon, far_polygon_is_traced, polygons_decide_group, traces_polygon,
+  traces_polygons,
 }
 import ../geometry/exclusions { AreaChoice, Exclusions }
 import ../geometry/index { Finder }
@@ -190,8 +191,8 @@ fn Land.is_in_earlier(self, district: Size, point: Point) -> Bool {
     .any(part => part.district < district and @shape_of(part).side(point) != :outside)
 }
 
-// The borders and shores near `window`. Inside it, `permits` only changes its answer at one of
-// them.
+// The edges near `window`: borders, shores and seams. Inside it, `permits` only changes its answer
+// at one of them.
 pub fn Land.edges_near(self, window: Bounds) -> List<Edge> {
   claim traces_polygons(result, window, @excluded.polygons())
   claim every district in @districts { traces_polygons(result, window, district.parts) }
@@ -224,9 +225,9 @@ pub proof fn both_are_permitted(
   a: Point,
   b: Point,
 ) {
-  require every area in excluded { are_alike(area, a, b) }
+  require every area in excluded { is_same_for_polygon(area, a, b) }
   require every whole in districts {
-    every part in whole.parts { are_alike(part, a, b) }
+    every part in whole.parts { is_same_for_polygon(part, a, b) }
   }
 
   claim is_permitted(districts, excluded, district, a)
@@ -236,6 +237,6 @@ pub proof fn both_are_permitted(
     side_of(whole.parts, a) == side_of(whole.parts, b)
       and is_within(whole.parts, a) == is_within(whole.parts, b)
   } by {
-    group_is_alike(whole.parts, a, b)
+    polygons_decide_group(whole.parts, a, b)
   }
 }

@@ -3,7 +3,7 @@
 import ../geometry/grid { grid_has }
 import ../geometry/plane { Bounds, Point, circle_is_in_square }
 import ./atlas { Atlas }
-import ./candidates { has_enough_candidates, meets_floor, patch_above_floor }
+import ./candidates { count_candidates, has_enough_candidates, meets_floor, patch_above_floor }
 import ./context { Context }
 import ./crowd { neighbors_within }
 import ./dice { Dice }
@@ -12,7 +12,8 @@ import ./land { belongs_to, home_of, is_permitted }
 import ./memory { Memory, Placement, placement_for }
 import ./patch { Patch, anywhere }
 import ./ring {
-  Policy, Ring, grid_of, is_in_ring, is_round, more_reach_finds_no_fewer, size_ring, usual_ring,
+  Floor, Policy, Ring, grid_of, is_in_ring, is_round, more_reach_finds_no_fewer, size_ring,
+  usual_ring,
 }
 import ./sweep { is_room }
 
@@ -198,9 +199,10 @@ fn draw_new(edit context: Context, start: Start, memory: Memory) -> Decision {
   var position = draw(context.atlas.land, district, place, ring, edit dice, on_grid)
     else return :withheld(:no_room)
 
-  if not has_enough_candidates(edit context, district, position) {
-    position =
-      draw_above_floor(edit context, start, edit dice) else return :withheld(:too_few_candidates)
+  if context.policy.min_candidates is some(floor)
+      and count_candidates(edit context, district, position) < floor {
+    position = draw_above_floor(edit context, start, floor, edit dice)
+      else return :withheld(:too_few_candidates)
   }
 
   :moved(Move { district, ring, position, was_remembered: false })
@@ -213,8 +215,8 @@ spec fn Start.may_go_to(self, context: Context, point: Point) -> Bool {
     and meets_floor(context.atlas, context.policy, @district, point)
 }
 
-fn draw_above_floor(edit context: Context, start: Start, edit dice: Dice) -> Point? {
-  proved require start.agrees_with(context)
+fn draw_above_floor(edit context: Context, start: Start, floor: Floor, edit dice: Dice) -> Point? {
+  proved require start.agrees_with(context) and context.policy.min_candidates == floor
   claim match result {
     some(position) => start.may_go_to(context, position)
     none => every point: Point { not start.may_go_to(context, point) }
@@ -228,6 +230,6 @@ fn draw_above_floor(edit context: Context, start: Start, edit dice: Dice) -> Poi
     circle_is_in_square(place, ring.outer, point)
   }
 
-  patch = patch_above_floor(edit context, district, square)
+  patch = patch_above_floor(edit context, district, square, floor)
   draw(context.atlas.land, district, place, ring, edit dice, patch)
 }

@@ -233,14 +233,14 @@ fn Sweep.runs_in_row(self, y: Int) -> List<Lines> {
 
   grid = @patch.grid
   end = @window.east + 1
-  rings = @ring_cuts(y)
-  var borders: Cuts? = none, runs = List<Lines>(), from = @window.west
+  ring_cuts = @cut_at_rings(y)
+  var edge_cuts: Cuts? = none, runs = List<Lines>(), from = @window.west
   while from.round_up(grid) < end {
     invariant runs.sum(run => run.count) == @count_west_of(from, y)
     decreases end - from
 
     start = Point { x: from.round_up(grid), y }
-    (to, is_open) = @stretch_from(start, rings, edit borders)
+    (to, is_open) = @stretch_from(start, ring_cuts, edit edge_cuts)
 
     // All of the stretch's points of the grid are permitted if the first is, or else none.
     prove every x in from..to { @has_at(x, y) == (is_open and x % grid == 0) } by {
@@ -275,13 +275,13 @@ fn Sweep.runs_in_row(self, y: Int) -> List<Lines> {
 }
 
 // Returns where the stretch of like points from `start` ends, and whether the sweep has them. An
-// excluded area is passed in one step, whatever lines are inside it. So the row's `borders`, of
+// excluded area is passed in one step, whatever lines are inside it. So the row's `edge_cuts`, of
 // which there may be very many, are only found once they're needed.
-fn Sweep.stretch_from(self, start: Point, rings: Cuts, edit borders: Cuts?) -> (Int, Bool) {
+fn Sweep.stretch_from(self, start: Point, ring_cuts: Cuts, edit edge_cuts: Cuts?) -> (Int, Bool) {
   proved require @window.has(start) and is_on_grid(@patch.grid, start)
-  proved require @are_rings(rings, start.y)
-  proved require if borders is some(cuts) { @are_borders(cuts, start.y) }
-  claim if borders is some(cuts) { @are_borders(cuts, start.y) }
+  proved require @are_ring_cuts(ring_cuts, start.y)
+  proved require if edge_cuts is some(cuts) { @are_edge_cuts(cuts, start.y) }
+  claim if edge_cuts is some(cuts) { @are_edge_cuts(cuts, start.y) }
   claim start.x < result.0 <= @window.east + 1
   claim every point: Point {
     if point.y == start.y and start.x <= point.x < result.0 and is_on_grid(@patch.grid, point) {
@@ -289,14 +289,14 @@ fn Sweep.stretch_from(self, start: Point, rings: Cuts, edit borders: Cuts?) -> (
     }
   }
 
-  ring_cut = rings.after(start.x, @window.east + 1)
+  ring_cut = ring_cuts.after(start.x, @window.east + 1)
   prove every point: Point {
     if point.y == start.y and start.x <= point.x < ring_cut and is_on_grid(@patch.grid, point) {
       is_in_ring(@ring, @site, point) == is_in_ring(@ring, @site, start)
         and is_in_patch(@patch, point) == is_in_patch(@patch, start)
     }
   } by {
-    prove is_uncut(rings.xs, start, point)
+    prove is_uncut(ring_cuts.xs, start, point)
 
     // No ring divides the points, so both meet the floor or neither does.
     same_zones_same_depth(@patch.zones, start, point)
@@ -308,13 +308,13 @@ fn Sweep.stretch_from(self, start: Point, rings: Cuts, edit borders: Cuts?) -> (
     return (min(@land.excluded.excluded_until(area, start), @window.east + 1), false)
   }
 
-  cuts = borders.take() else @border_cuts(start.y)
+  cuts = edge_cuts.take() else @cut_at_edges(start.y)
   cut = cuts.after(start.x, ring_cut)
-  borders = cuts
+  edge_cuts = cuts
   (cut, verdict == :permitted)
 }
 
-spec fn Sweep.are_rings(self, cuts: Cuts, y: Int) -> Bool {
+spec fn Sweep.are_ring_cuts(self, cuts: Cuts, y: Int) -> Bool {
   every a: Point {
     every b: Point {
       if a.y == y and is_uncut(cuts.xs, a, b) {
@@ -325,7 +325,7 @@ spec fn Sweep.are_rings(self, cuts: Cuts, y: Int) -> Bool {
   }
 }
 
-spec fn Sweep.are_borders(self, cuts: Cuts, y: Int) -> Bool {
+spec fn Sweep.are_edge_cuts(self, cuts: Cuts, y: Int) -> Bool {
   every a: Point {
     every b: Point {
       if a.y == y and @window.has(a) and @window.has(b) and is_uncut(cuts.xs, a, b) {
@@ -336,8 +336,8 @@ spec fn Sweep.are_borders(self, cuts: Cuts, y: Int) -> Bool {
 }
 
 // Cuts a row wherever it meets the site's ring or one of the patch's.
-fn Sweep.ring_cuts(self, y: Coordinate) -> Cuts {
-  claim @are_rings(result, y)
+fn Sweep.cut_at_rings(self, y: Coordinate) -> Cuts {
+  claim @are_ring_cuts(result, y)
 
   var cuts = cuts_of_ring(@ring, @site, y)
   for done, zone in @patch.zones {
@@ -356,9 +356,9 @@ fn Sweep.ring_cuts(self, y: Coordinate) -> Cuts {
   Cuts(cuts)
 }
 
-// Cuts a row wherever it meets an edge.
-fn Sweep.border_cuts(self, y: Coordinate) -> Cuts {
-  claim @are_borders(result, y)
+// Cuts a row wherever it meets an edge, whether that's a border, a shore or a seam.
+fn Sweep.cut_at_edges(self, y: Coordinate) -> Cuts {
+  claim @are_edge_cuts(result, y)
 
   row = Bounds { ..@window, south: y, north: y }
   cuts = Cuts.at_edges(@edges.near(row), y)
