@@ -38,7 +38,8 @@ pub fn Exclusions.area_at(self, point: Point, choice: AreaChoice = :first_found)
 fn rules_out(area: Shape, point: Point) -> Bool {
   claim result == excludes(area.polygon, point)
 
-  area.outline.side(point) != :outside and not Pieces.holes_in(area).surround(point)
+  if area.outline.side(point) == :outside { return false }
+  area.holes.is_empty() or not Pieces.holes_in(area).surround(point)
 }
 
 // An area that rules a point out does the same to its row, up to the x that this returns.
