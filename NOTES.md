@@ -1,5 +1,5 @@
 # Notes
-README.md explains the terms that are used here.
+README.md explains the terms that are used here. No question about the spec is open.
 
 ## Rules that must always hold
 1. A released point lies within its ring, so it's never at the true place, nor nearer or farther than the policy allows. That ring has `neighbors` background sites within reach, and its outer radius is at least twice its inner one.
@@ -25,13 +25,13 @@ README.md explains the terms that are used here.
 
 **Repeated ids and remembered sites**
 - An id that's given twice in a release is one site. Each time, it's released at that site's position or withheld.
-- A new id at a remembered place is that site from then on, with its position and first outer radius, even if it's withheld. If it's given at several, the first that's listed counts.
+- A new id at a remembered place is that site from then on, with its position and first outer radius, even if it's withheld.
 - A remembered site's ring is sized on today's map, but keeps its first outer radius if that's larger, up to `max_distance`. So without a floor, a denser background withholds nothing, unless a corrected place has put the position beyond that first radius. A thinner one can, if the position is now inside the inner radius. Under a floor, either can, since it changes the other places' rings.
 - A remembered position that's below the floor is treated like one that's ruled out, for shared places, new ids and flags. So it isn't brought to a new place, where a new id may then be drawn.
 - A site that really has moved away is withheld under its old id, and needs a new one.
 
 **Files**
-- A saved memory with a field that this version doesn't know is refused. So a version from before there were checksums refuses one that has a checksum.
+- A version from before there were checksums refuses a memory that has one.
 - A saved memory whose checksum is lost or changed is refused. One whose entries are only in another order opens.
 - A memory that was made under a narrower policy than is now accepted opens, and its sites are judged like any other remembered ones.
 - A report without `place_has_other_position` can be read, and has no entry flagged.

@@ -6,15 +6,25 @@ trap 'rm -rf "$work"' EXIT
 project=$PWD
 stet build demo/main.stet -o "$work/demo" >/dev/null
 
-# The example is built as README.md says to, in a project of its own.
+# Prints README.md's first block of code in the given language.
+block() {
+  awk -v fence="\`\`\`$1" '$0 == fence { on = 1; next } on && /^```/ { exit } on' "$project/README.md"
+}
+
+# The example is built as README.md says to, in a project of its own, with the package.stet that's
+# shown there.
 stet new "$work/user" tool empty >/dev/null
 cd "$work/user"
 stet add "$project" local/geomask >add.log 2>&1 || grep -q 'NOT GRANTED' add.log
 if grep 'NOT PROVED' add.log; then exit 1; fi
-sed 's/may run nothing/may edit private/' package.stet >granted
-printf '  may use Random\n  may reveal\n' >>granted
+block text | while IFS= read -r line; do
+  case $line in
+    *sha384:...) grep "^${line%...}" package.stet ;;
+    *) echo "$line" ;;
+  esac
+done >granted
 mv granted package.stet
-awk '/^```/ { fences++; next } fences == 1' "$project/README.md" >src/main.stet
+block stet >src/main.stet
 stet build src/main.stet -o "$work/example" >/dev/null
 
 # Each keeps its secrets in private/, and publishes to points.json.
@@ -131,6 +141,11 @@ for program in demo example; do
     test "$(grep -o '[A-Za-z-]*[0-9][0-9]*' "$work/error")" = "$(ids_with_flag true)"
   done
 done
+
+# The example prints what README.md shows, apart from the numbers that are drawn.
+program=example
+start "what it prints"
+test "$(sed 's/:[0-9][0-9]*/:0/g' points.json)" = "$(block json | sed 's/:[0-9][0-9]*/:0/g')"
 
 # The demo withholds three of its sites. A flagged run writes its private files again, for their
 # owner alone.
