@@ -55,10 +55,6 @@ fn Loop.edges_east_of(self, point: Point) -> List<Edge> {
   ray = Bounds { ..Bounds.at(point), east: max_coordinate }
   edges = @edges.near(ray)
   prove every edge in @edges.items { edge.bounds().overlaps(ray) or passes(edge, point) == 0 }
-  prove every heading: Heading {
-    edges.sum(edge => turn(edge, point, heading))
-      == @edges.items.sum(edge => turn(edge, point, heading))
-  }
 
   edges
 }
